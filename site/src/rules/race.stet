@@ -1,0 +1,97 @@
+// A race that's under way. Each pack swims in and is called, until all twelve have a place.
+import ./animals { Animal }
+import ./call { Call }
+import ./pack { Pack }
+import ./playback { Playback }
+import ./swimmer { Frame }
+
+// A pack's finish runs from a little before its first touch to a little after its last.
+const frames_before_finish = 10
+const frames_after_finish = 3
+
+// A race is spoiled by a dropped frame at a finish.
+pub type Stage = ready | swimming | calling | spoiled | finished
+
+pub type Race {
+  pub readonly packs: List<Pack>,
+  pub readonly stage: Stage = :ready,
+  pub readonly playback: Playback = Playback(),
+  // The calls that have been handed in, and then the one that's being made.
+  pub readonly calls: List<Call> = [],
+  pub readonly call: Call = Call(),
+}
+  claim @calls.size <= @packs.size
+  claim (@stage == :finished) == (@calls.size == @packs.size)
+  // A call that's been handed in places everyone in its pack.
+  claim every i in 0..@calls.size { places_everyone(@calls[i], @packs[i]) }
+
+fn places_everyone(call: Call, pack: Pack) -> Bool {
+  pack.swimmers.all(swimmer => call.has(swimmer.animal))
+}
+
+pub fn Race.new(take packs: List<Pack>) -> Race {
+  require packs.size > 0
+
+  Race { packs }
+}
+
+// The pack that's swimming in or being called, or the last one once the race is over.
+pub fn Race.pack(self) -> read Pack { @packs[min(@calls.size, @packs.size - 1)] }
+
+pub fn Race.start(edit self) {
+  claim if old @stage != :ready { identical(self, old self) }
+
+  if @stage == :ready { @stage = :swimming }
+}
+
+// Call this at each refresh of the screen, with the microseconds since the one before.
+pub fn Race.refresh(edit self, gap: Int) {
+  spec was_swimming = old @stage == :swimming
+  spec was_dropped = old @playback.is_dropped(gap)
+  spec was_finishing = old is_at_finish(@pack(), @playback.frame)
+  claim if was_swimming { (@stage == :spoiled) == (was_dropped and was_finishing) }
+  claim if not was_swimming { identical(self, old self) }
+
+  if @stage != :swimming { return }
+  if is_at_finish(@pack(), @playback.frame) and @playback.is_dropped(gap) {
+    @stage = :spoiled
+    return
+  }
+
+  @playback.refresh(gap)
+  if @playback.frame >= @pack().ashore() { @stage = :calling }
+}
+
+fn is_at_finish(pack: Pack, frame: Frame) -> Bool {
+  // Every touch is covered, along with the frames on each side of it.
+  claim every swimmer in pack.swimmers {
+    if (swimmer.finish - frame).abs() <= 3 { result }
+  }
+
+  pack.first_touch() - frames_before_finish <= frame <= pack.last_touch() + frames_after_finish
+}
+
+pub type Change = pick(Animal) | toggle_tie(Animal) | move(Animal, Size)
+
+// Picking an animal that's already been called takes it back.
+pub fn Race.change_call(edit self, change: Change) {
+  claim identical(self, Race { ..old self, call: @call })
+
+  if @stage != :calling { return }
+  match change {
+    :pick(animal) if @call.has(animal) => @call.remove(animal)
+    :pick(animal) => if @pack().swimmers.any(it => it.animal == animal) { @call.add(animal) }
+    :toggle_tie(animal) => @call.toggle_tie(animal)
+    :move(animal, index) => @call.move(animal, index)
+  }
+}
+
+pub fn Race.can_hand_in(self) -> Bool { @stage == :calling and places_everyone(@call, @pack()) }
+
+pub fn Race.hand_in(edit self) {
+  claim if old @stage != :calling { identical(self, old self) }
+
+  if not @can_hand_in() { return }
+  @calls.push(replace(edit @call, Call()))
+  @stage = if @calls.size == @packs.size { :finished } else { :swimming }
+}
