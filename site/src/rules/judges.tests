@@ -1,0 +1,38 @@
+// Simulated judges, who play whole sessions by the rules.
+import random { Rng }
+import ./lineup
+import ./race { Race }
+import ./session { Session }
+import ./swimmer { Swimmer }
+
+// The judge sees each touch `head_start` frames early, give or take `noise` frames.
+pub fn play_session(seed: Int, noise: F64, head_start: fn(Swimmer) -> Int) -> Session {
+  var rng = random.new(seed), session = Session()
+  for round in lineup.rounds {
+    var race = Race(lineup.draw_race(round, edit rng))
+    race.start()
+    while race.stage != :finished {
+      while race.stage == :swimming { race.refresh(16_667) }
+      call_pack(edit race, edit rng, noise, head_start)
+    }
+
+    session.record(race)
+  }
+
+  session
+}
+
+fn call_pack(edit race: Race, edit rng: Rng, noise: F64, head_start: fn(Swimmer) -> Int) {
+  var sightings = List<(F64, Swimmer)>()
+  for swimmer in race.pack().swimmers {
+    sightings.push((F64(swimmer.finish - head_start(swimmer)) + noise * rng.normal(), swimmer))
+  }
+
+  sightings.sort_with((a, b) => a.0 < b.0)
+  for i, (seen, swimmer) in sightings {
+    race.change_call(:pick(swimmer.animal))
+    if i > 0 and seen == sightings[i - 1].0 { race.change_call(:toggle_tie(swimmer.animal)) }
+  }
+
+  race.hand_in()
+}

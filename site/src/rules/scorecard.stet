@@ -1,0 +1,78 @@
+// A judged race, in which each call stands beside what happened. It's marked a pair at a time, so
+// that one slip doesn't make every later place wrong.
+import ./call { Call }
+import ./order
+import ./pack { Pack }
+import ./swimmer { Swimmer }
+
+// `called` is the place that the judge gave it, out of the twelve.
+pub data Ruling { swimmer: Swimmer, called: Int }
+
+pub data JudgedPack { rulings: List<Ruling> } where rulings.size > 0
+pub data Scorecard { packs: List<JudgedPack> }
+
+// Two animals of one pack. Either they tied, or `earlier` touched first.
+pub data Pair { earlier: Ruling, later: Ruling }
+  where earlier.swimmer.finish <= later.swimmer.finish
+
+pub fn Scorecard.new(packs: [Pack], calls: [Call]) -> Scorecard {
+  var judged = List<JudgedPack>(), ahead = 0
+  for i, pack in packs {
+    rulings = pack.swimmers.map(swimmer => {
+      place = calls[i].place_of(swimmer.animal) else panic("a call left an animal out")
+      Ruling { swimmer, called: ahead + place }
+    })
+
+    judged.push(JudgedPack { rulings })
+    ahead += pack.swimmers.size
+  }
+
+  Scorecard { packs: judged }
+}
+
+pub fn Scorecard.rulings(self) -> List<Ruling> { @packs.flat_map(pack => pack.rulings) }
+
+pub fn Scorecard.place_of(self, swimmer: Swimmer) -> Int {
+  order.place_of(swimmer, @rulings().map(ruling => ruling.swimmer))
+}
+
+// Animals of different packs aren't compared, since nobody could mistake those.
+pub fn Scorecard.pairs(self) -> List<Pair> { @packs.flat_map(pack => pack.pairs()) }
+
+pub fn JudgedPack.pack(self) -> Pack { Pack { swimmers: @rulings.map(ruling => ruling.swimmer) } }
+
+pub fn JudgedPack.pairs(self) -> List<Pair> {
+  arrivals = @rulings.sorted_by(ruling => ruling.swimmer.finish)
+  var pairs = List<Pair>()
+  for i, earlier in arrivals {
+    for later in arrivals[i + 1..] { pairs.push(Pair { earlier, later }) }
+  }
+
+  pairs
+}
+
+pub fn Pair.margin(self) -> Int { @later.swimmer.finish - @earlier.swimmer.finish }
+
+pub fn Pair.is_right(self) -> Bool {
+  // Nobody is credited for splitting a dead heat, or for calling one that wasn't.
+  spec is_dead_heat = @earlier.swimmer.finish == @later.swimmer.finish
+  claim if result { is_dead_heat == (@earlier.called == @later.called) }
+
+  if @margin() == 0 { @earlier.called == @later.called } else { @earlier.called < @later.called }
+}
+
+// A judge who gives two animals their true places is never marked wrong for them.
+pub proof fn true_places_are_right(field: [Swimmer], pair: Pair) {
+  require field.has(pair.earlier.swimmer) and field.has(pair.later.swimmer)
+  require pair.earlier.called == order.place_of(pair.earlier.swimmer, field)
+  require pair.later.called == order.place_of(pair.later.swimmer, field)
+  claim pair.is_right()
+}
+
+pub data Score { right: Int, total: Int }
+
+pub fn score_of(pairs: [Pair]) -> Score {
+  Score { right: pairs.count(pair => pair.is_right()), total: pairs.size }
+}
+
+pub fn Score.wrong(self) -> Int { @total - @right }
