@@ -2,6 +2,7 @@
 // tells a judge who will win, and a judge who goes by one of them is caught out.
 import random { Rng }
 import ./animals { Animal, Build }
+import ./bias { Cue }
 import ./pack { Pack }
 import ./swimmer { Frame, Swimmer, fastest_pace, lane_count, slowest_pace, takeoff_frames }
 
@@ -26,7 +27,33 @@ const sprint_frames = 80
 // The rat rides this far behind the ox's nose, in hundredths of a pixel.
 const rat_seat = 5_200
 
+const candidate_count = 40
+
+// Keeps the most even of several draws. If the big animals happened to lose most of a hard race,
+// its honest mistakes would all look like favors to them.
 pub fn draw_race(round: Round, edit rng: Rng) -> List<Pack> {
+  var best = draw_candidate(round, edit rng)
+  for _ in 1..candidate_count {
+    candidate = draw_candidate(round, edit rng)
+    if imbalance(candidate) < imbalance(best) { best = candidate }
+  }
+
+  best
+}
+
+// This is 0 if every cue is on the winning side of a pair as often as on the losing side.
+fn imbalance(packs: [Pack]) -> Int {
+  Cue.all.sum(cue => packs.sum(pack => net_wins(cue, pack)).pow(2))
+}
+
+fn net_wins(cue: Cue, pack: Pack) -> Int {
+  pack.swimmers.sum(swimmer => {
+    rivals = pack.swimmers.filter(rival => cue.amount(rival) < cue.amount(swimmer))
+    rivals.sum(rival => (rival.finish - swimmer.finish).clamp(-1, 1))
+  })
+}
+
+fn draw_candidate(round: Round, edit rng: Rng) -> List<Pack> {
   var packs = List<Pack>()
   for entrants in draw_field(round, edit rng).chunks(round.pack_size) {
     start = packs.last()?.ashore() else 0

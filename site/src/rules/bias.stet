@@ -1,0 +1,101 @@
+// Looks for what a judge's mistakes have in common.
+//
+// Take size. A pair tests it in one of two arrangements: the bigger animal won, or it lost. Errors
+// in only the second could be a taste for big animals or just a poor eye, and the only way to tell
+// is to compare them with the first.
+import ./scorecard { Pair, Score, score_of }
+import ./swimmer { Swimmer }
+
+// Each arrangement has to be tested this often before anything is said.
+pub const fewest_tests = 5
+
+// The two error rates have to be this many standard errors apart. That's stricter than the usual 2,
+// since four cues are tried at once.
+const least_deviation = 2.25
+
+// The pairs of a pack aren't independent, since each animal is in several. In a pack of n, that
+// multiplies the variance by (n + 1) / 3, and this is the average over a session's pairs.
+const variance_inflation = 1.75
+
+pub type Cue = size | lane | leap | splash
+
+table centrality(lane: Int) -> Int {
+  5..=8  => 2
+  3..=10 => 1
+  else   => 0
+}
+
+// How much of the cue a swimmer has. Only comparisons of this mean anything.
+pub fn Cue.amount(self, swimmer: Swimmer) -> Int {
+  match self {
+    :size => Int(swimmer.animal.build)
+    :lane => centrality(swimmer.lane)
+    :leap => Int(swimmer.leaps())
+    :splash => Int(swimmer.splashes)
+  }
+}
+
+// How the judge did when the animal with more of the cue won, and when it lost.
+pub data Evidence { won: Score, lost: Score }
+
+// A dead heat is neither arrangement, so it's left out.
+pub fn Cue.evidence(self, pairs: [Pair]) -> Evidence {
+  Evidence {
+    won: score_of(pairs.filter(pair => pair.margin() > 0 and @winners_excess(pair) > 0)),
+    lost: score_of(pairs.filter(pair => pair.margin() > 0 and @winners_excess(pair) < 0)),
+  }
+}
+
+// How much more of the cue the earlier animal has than the later one.
+pub fn Cue.winners_excess(self, pair: Pair) -> Int {
+  @amount(pair.earlier.swimmer) - @amount(pair.later.swimmer)
+}
+
+pub type Verdict = untested | unclear | favors_more | favors_less
+
+pub fn Cue.verdict(self, pairs: [Pair]) -> Verdict {
+  // A bias is named only after both arrangements have been tested.
+  claim if result != :untested {
+    pairs.count(pair => beat(pair) and has_more(self, pair.earlier.swimmer, pair.later.swimmer))
+        >= 5
+      and pairs.count(
+        pair => beat(pair) and has_more(self, pair.later.swimmer, pair.earlier.swimmer)
+      ) >= 5
+  }
+
+  // Nobody is said to favor a kind of animal without having made a mistake in its favor.
+  claim if result == :favors_more {
+    any pair in pairs {
+      not pair.is_right() and has_more(self, pair.later.swimmer, pair.earlier.swimmer)
+    }
+  }
+
+  claim if result == :favors_less {
+    any pair in pairs {
+      not pair.is_right() and has_more(self, pair.earlier.swimmer, pair.later.swimmer)
+    }
+  }
+
+  @evidence(pairs).verdict()
+}
+
+spec fn beat(pair: Pair) -> Bool { pair.earlier.swimmer.finish < pair.later.swimmer.finish }
+
+spec fn has_more(cue: Cue, a: Swimmer, b: Swimmer) -> Bool { cue.amount(a) > cue.amount(b) }
+
+fn Evidence.verdict(self) -> Verdict {
+  if min(@won.total, @lost.total) < fewest_tests { return :untested }
+  if not @is_beyond_chance() { return :unclear }
+
+  // This compares the two error rates without dividing.
+  lean = @lost.wrong() * @won.total - @won.wrong() * @lost.total
+  if lean > 0 { :favors_more } else if lean < 0 { :favors_less } else { :unclear }
+}
+
+// This is the two-proportion z-test.
+fn Evidence.is_beyond_chance(self) -> Bool {
+  (won, lost) = (F64(@won.total), F64(@lost.total))
+  overall = F64(@won.right + @lost.right) / (won + lost)
+  variance = variance_inflation * overall * (1.0 - overall) * (1.0 / won + 1.0 / lost)
+  (F64(@won.right) / won - F64(@lost.right) / lost).abs() > least_deviation * variance.sqrt()
+}
