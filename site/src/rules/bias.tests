@@ -49,10 +49,10 @@ test "a judge who's as wrong one way as the other has no bias" {
   expect evidence.verdict() == :unclear
 }
 
-// Each of 100 simulated sessions gives a verdict on each cue.
+// Each of 1,000 simulated sessions gives a verdict on each cue.
 fn verdicts(noise: F64, head_start: fn(Swimmer) -> Int) -> List<(Cue, Verdict)> {
   var found = List<(Cue, Verdict)>()
-  for seed in 0..100 {
+  for seed in 0..1000 {
     pairs = judges.play_session(seed, noise, head_start).pairs()
     for cue in Cue.all { found.push((cue, cue.verdict(pairs))) }
   }
@@ -61,14 +61,16 @@ fn verdicts(noise: F64, head_start: fn(Swimmer) -> Int) -> List<(Cue, Verdict)> 
 }
 
 test "a fair judge is wrongly accused in under 1 verdict in 20, even one who guesses" {
+  set_time_limit(120s)
   found = verdicts(each(3.0, 1000.0), _ => 0)
-  expect found.count(((_, verdict)) => verdict is :favors_more | :favors_less) < 20
+  expect found.count(((_, verdict)) => verdict is :favors_more | :favors_less) < 200
   expect found.count(((_, verdict)) => verdict == :untested) == 0
 }
 
 test "a judge who's swayed by one cue is usually caught, and seldom blamed for another" {
+  set_time_limit(120s)
   swayed_by = each(Cue.size, Cue.lane, Cue.leap, Cue.splash)
   found = verdicts(3.0, swimmer => 5 * swayed_by.amount(swimmer))
-  expect found.count(it => it == (swayed_by, Verdict.favors_more)) >= 85
-  expect found.count(((cue, verdict)) => cue != swayed_by and verdict != :unclear) < 15
+  expect found.count(it => it == (swayed_by, Verdict.favors_more)) >= 850
+  expect found.count(((cue, verdict)) => cue != swayed_by and verdict != :unclear) < 150
 }

@@ -65,16 +65,17 @@ fn draw_candidate(round: Round, edit rng: Rng) -> List<Pack> {
 
 // Returns the twelve in the order that they'll finish, with their frames still to be set.
 fn draw_field(round: Round, edit rng: Rng) -> List<Swimmer> {
-  lanes = rng.sample(List.filled_by(lane_count, i => i + 1), lane_count)
+  order = draw_order(round.pack_size, edit rng)
+  lanes = draw_lanes(edit rng)
   leapers = draw_leapers(edit rng)
   splashers = two_of_each_build(edit rng)
 
   var field = List<Swimmer>()
-  for i, animal in draw_order(round.pack_size, edit rng) {
+  for animal in order {
     pace = rng.between(slowest_pace, fastest_pace)
     lunge = if leapers.has(animal) { u16(rng.between(120, 200)) } else { 0 }
     splashes = splashers.has(animal)
-    field.push(Swimmer { animal, lane: lanes[i], finish: 1, pace, lunge, splashes })
+    field.push(Swimmer { animal, lane: lanes[Int(animal)], finish: 1, pace, lunge, splashes })
   }
 
   field
@@ -88,6 +89,15 @@ fn draw_order(pack_size: Int, edit rng: Rng) -> List<Animal> {
   order.insert(position, :ox)
   order.insert(position + rng.below(2), :rat)
   order
+}
+
+// Returns a lane for each of `Animal.all`. The rat's is next to the ox's, within reach of a leap.
+fn draw_lanes(edit rng: Rng) -> List<Int> {
+  var lanes = List.filled_by(lane_count, i => i + 1)
+  loop {
+    rng.shuffle(edit lanes)
+    if (lanes[Int(Animal.rat)] - lanes[Int(Animal.ox)]).abs() == 1 { return lanes }
+  }
 }
 
 fn draw_leapers(edit rng: Rng) -> List<Animal> {

@@ -45,6 +45,7 @@ test "the rat keeps its seat on the ox until it leaps" (round: RoundIndex, seed:
   rat = leaders.first_where(swimmer => swimmer.animal == :rat) else panic("no rat")
   ox = leaders.first_where(swimmer => swimmer.animal == :ox) else panic("no ox")
   expect rat.leaps() and not ox.leaps()
+  expect (rat.lane - ox.lane).abs() == 1
   for frame in 0..=rat.finish - takeoff_frames {
     expect (rat.distance_to_line(frame) - ox.distance_to_line(frame) - rat_seat).abs() < 20
   }
