@@ -86,6 +86,19 @@ pub fn Race.change_call(edit self, change: Change) {
   }
 }
 
+pub fn Race.called_count(self) -> Int { @calls.sum(call => call.entries.size) + @call.entries.size }
+
+// The place that the judge has given an animal so far, out of the twelve.
+pub fn Race.place_of(self, animal: Animal) -> Int? {
+  var ahead = 0
+  for call in @calls {
+    if call.place_of(animal) is some(place) { return ahead + place }
+    ahead += call.entries.size
+  }
+
+  ahead + (try @call.place_of(animal))
+}
+
 pub fn Race.can_hand_in(self) -> Bool { @stage == :calling and places_everyone(@call, @pack()) }
 
 pub fn Race.hand_in(edit self) {

@@ -33,6 +33,7 @@ test "the race holds for each pack until all of it is called" {
   swim(edit race, 999)
   hand_in(edit race, [:pig])
   expect race.stage == :finished
+  expect race.place_of(:ox) == 2 and race.place_of(:pig) == 3 and race.place_of(:dog) is none
 }
 
 test "nobody can be called before landing" {

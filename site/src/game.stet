@@ -1,0 +1,38 @@
+// The page's state, and all that can change it.
+import random
+import ./rules/lineup { Round, rounds }
+import ./rules/race { Change, Race }
+import ./rules/session { Session }
+
+pub var judged = Session()
+pub var current = draw_race(rounds[0])
+
+fn draw_race(round: Round) -> Race {
+  var rng = random.new(Random.bytes(8).load_le64(0))
+  Race(lineup.draw_race(round, edit rng))
+}
+
+// A rerun is a fresh draw too, so a glimpse of the spoiled finish neither helps nor misleads.
+pub fn line_up() {
+  if @judged.next_round() is some(round) { @current = draw_race(round) }
+}
+
+pub fn start() { @current.start() }
+
+pub fn rerun() {
+  line_up()
+  start()
+}
+
+pub fn refresh(gap: Int) { @current.refresh(gap) }
+
+pub fn change_call(change: Change) { @current.change_call(change) }
+
+pub fn hand_in() {
+  if not @current.can_hand_in() { return }
+  @current.hand_in()
+  if @current.stage == :finished {
+    @judged.record(@current)
+    line_up()
+  }
+}

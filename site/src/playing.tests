@@ -1,0 +1,22 @@
+// Steps that the page's tests share.
+import test_tabs { BrowserTab, becomes_true, css, wait }
+
+// Waits for the pack that's swimming to land, and returns its names from the top lane down.
+pub fn await_pack(tab: BrowserTab) -> List<Text> {
+  expect becomes_true(8s, () => tab.count(css(".lane")) > 0)
+  tab.texts(css(".lane .name"))
+}
+
+pub fn call(tab: BrowserTab, names: [Text]) {
+  for name in names { tab.click("Call {name}") }
+}
+
+pub fn prompt(tab: BrowserTab) -> Text { tab.texts(css(".prompt p")).join("") }
+
+// The page gets no frames for a moment.
+pub fn stall(tab: BrowserTab) {
+  tab.hide()
+  wait(60ms)
+  tab.show()
+  wait(40ms)
+}

@@ -1,0 +1,98 @@
+.course {
+  overflow: hidden;
+  border-radius: 14px;
+  background: var(--deep);
+  box-shadow: var(--lift);
+}
+
+.river {
+  position: relative;
+  aspect-ratio: 960 / 640;
+  container-type: size;
+}
+
+/* A narrow screen crops the open water on the left, and keeps the finish. */
+canvas {
+  display: block;
+  width: 100%;
+  height: 100cqh;
+  object-fit: cover;
+  object-position: right;
+}
+
+.banner {
+  position: absolute;
+  top: 54%;
+  right: 9cqh;
+  translate: 0 -50%;
+  display: grid;
+  gap: 0.6rem;
+  width: min(17.5rem, 76cqw);
+  padding: 1.4rem;
+  border-radius: 12px;
+  background: var(--sheet);
+  box-shadow: 0 12px 40px rgb(8 30 38 / 0.45);
+  text-align: center;
+}
+
+.banner h2 { font-size: 1.8rem; line-height: 1.1 }
+.banner button { margin-top: 0.3rem; min-height: 2.75rem }
+
+/* A lane is 46 of the picture's 640 pixels high, or 7.2cqh. */
+.lane {
+  position: absolute;
+  right: 0.5cqh;
+  translate: 0 -50%;
+  display: flex;
+  align-items: center;
+  justify-content: space-between;
+  width: 51cqh;
+  height: 7cqh;
+  min-height: 0;
+  padding: 0 0.6cqh;
+  border: 2px solid var(--cream);
+  border-radius: 4cqh;
+  background: transparent;
+  color: var(--ink);
+  font-size: max(2.5cqh, 0.75rem);
+  font-weight: 700;
+  cursor: pointer;
+  touch-action: manipulation;
+}
+
+.lane:hover { background: rgb(255 255 255 / 0.22) }
+.lane:focus-visible { outline: 3px solid var(--gold); outline-offset: 0 }
+
+.name, .place {
+  display: flex;
+  align-items: center;
+  justify-content: center;
+  gap: 0.9cqh;
+  height: 5.2cqh;
+  border-radius: 3cqh;
+  background: var(--cream);
+}
+
+.name { width: 17cqh }
+.place { width: 5.2cqh }
+.lane[aria-pressed="true"] { border-color: var(--seal) }
+.lane[aria-pressed="true"] :is(.name, .place) { background: var(--seal); color: white }
+
+.prompt {
+  display: flex;
+  align-items: center;
+  justify-content: space-between;
+  gap: 1rem;
+  min-height: 4rem;
+  padding: 0.5rem 0.75rem 0.5rem 1.1rem;
+  color: var(--cream);
+}
+
+.prompt p { font: 1.15rem / 1.25 var(--font-heading) }
+.prompt button { flex: none }
+
+@media (max-width: 40rem) {
+  .river { aspect-ratio: 3 / 4 }
+  .banner { top: auto; right: 50%; bottom: 0.75rem; translate: 50% 0; padding: 1rem }
+  .prompt p { font-size: 1rem }
+}

@@ -1,0 +1,117 @@
+// The river, and the controls for watching and calling a race on it.
+import browser
+import icons { Icon }
+import ../art/river { River }
+import ../art/scenery
+import ../game
+import ../rules/lineup { rounds }
+import ../rules/swimmer { Swimmer }
+import ../words { ordinal }
+
+// The race moves only here, just before it's painted, so every frame that passes is shown.
+fn animate(canvas: HTMLCanvasElement) {
+  picture = River(canvas)
+  var previous = await Window.next_frame()
+  loop {
+    picture.draw(game.current.packs, game.current.playback.frame, previous * 60.0 / 1000.0)
+    now = await Window.next_frame()
+    if game.current.stage == :swimming {
+      game.refresh(((now - previous) * 1000.0).round().to_int_clamped())
+    }
+
+    previous = now
+  }
+}
+
+pub view Course() {
+  <section class="course" aria-label="The race">
+    <div class="river">
+      <canvas
+        role="img"
+        aria-label="Twelve animals swim from left to right, toward a red and white line."
+        on.mount={await animate(element)}
+      ></canvas>
+      match game.current.stage {
+        :ready => <StartBanner/>
+        :spoiled => <RerunBanner/>
+        :calling => for i, swimmer in game.current.pack().swimmers {
+          <LaneButton swimmer={swimmer} index={i}/>
+        }
+        :swimming | :finished => {}
+      }
+    </div>
+    <Prompt/>
+  </section>
+}
+
+view StartBanner() {
+  round = game.judged.next_round() else return
+
+  <div class="banner">
+    <p class="eyebrow">"Race {game.judged.scorecards.size + 1} of {rounds.size}"</p>
+    <h2>{round.title}</h2>
+    <p>
+      "They come in packs of {round.pack_size}, with {round.gap.with_noun("frame", "frames")} between noses."
+      if round.has_ties { " Some may tie." }
+    </p>
+    <button class="primary" autofocus on.click={game.start()}>"Start the race"</button>
+  </div>
+}
+
+view RerunBanner() {
+  <div class="banner" role="alert">
+    <p class="eyebrow">"No penalty"</p>
+    <h2>"A frame was dropped"</h2>
+    <p>"The picture stalled right at the finish, so this race doesn't count."</p>
+    <button class="primary" autofocus on.click={game.rerun()}>"Rerun the race"</button>
+  </div>
+}
+
+// This lies over an animal that's standing on the bank.
+view LaneButton(swimmer: Swimmer, index: Int) {
+  live place = game.current.place_of(swimmer.animal)
+
+  <button
+    class="plain lane"
+    style.top="{100.0 * scenery.lane_level(swimmer.lane) / scenery.height}%"
+    aria-label="Call {swimmer.animal.label}"
+    aria-pressed={@place is not none}
+    autofocus={index == 0}
+    on.click={game.change_call(:pick(swimmer.animal))}
+  >
+    <span class="name">{swimmer.animal.label}</span>
+    <span class="place">
+      if @place is some(place) { "{place}" } else { "?" }
+    </span>
+  </button>
+}
+
+view Prompt() {
+  live pack_count = game.current.packs.size
+  live pack_number = game.current.calls.size + 1
+  live is_complete = game.current.can_hand_in()
+
+  <div class="prompt">
+    <p role="status">
+      match game.current.stage {
+        :ready => "Watch the striped line. Only the nose counts."
+        :swimming => "Here comes pack {@pack_number} of {@pack_count}. Eyes on the line!"
+        :calling if @is_complete => "Happy with that order?"
+        :calling => "Whose nose touched {ordinal(game.current.called_count() + 1)}? Pick it on the bank."
+        :spoiled => "If this keeps happening, try closing other tabs or programs."
+        :finished => {}
+      }
+    </p>
+    if game.current.stage == :calling {
+      <button
+        class="primary"
+        disabled={not @is_complete}
+        autofocus={@is_complete}
+        on.click={game.hand_in()}
+      >
+        if @pack_number < @pack_count { "Next pack" } else { "Develop the photo" }
+        <Icon name={icons.arrow_right}/>
+      </button>
+    }
+  </div>
+}

@@ -1,0 +1,64 @@
+import test_tabs { TestColor, css, open_tab, wait }
+import ../playing { await_pack, call, prompt, stall }
+
+with test_tabs
+
+test "the river has its finish line" {
+  tab = open_tab("/")
+  wait(100ms)
+  scale = tab.bounding_box(css("canvas")).width / 960.0
+  expect tab.color_at(css("canvas"), 762.0 * scale, 80.0 * scale)
+    == TestColor { r: 232, g: 69, b: 47, a: 255 }
+}
+
+test "the race waits until the whole pack is called, and a call can be taken back" {
+  tab = open_tab("/")
+  tab.click("Start the race")
+  pack = await_pack(tab)
+  expect pack.size == 3 and pack.has("Rat") and pack.has("Ox")
+
+  call(tab, [pack[2], pack[0]])
+  expect tab.texts(css(".lane .place")) == ["2", "?", "1"]
+  expect prompt(tab) == "Whose nose touched 3rd? Pick it on the bank."
+  expect tab.is_disabled("Next pack")
+
+  call(tab, [pack[2]])
+  expect tab.texts(css(".lane .place")) == ["1", "?", "?"]
+  call(tab, pack[1..])
+  tab.double_click("Next pack")
+  expect prompt(tab) == "Here comes pack 2 of 4. Eyes on the line!"
+
+  call(tab, await_pack(tab))
+  expect tab.texts(css(".lane .place")) == ["4", "5", "6"]
+}
+
+test "a stall at the finish reruns the race from its first pack" {
+  tab = open_tab("/")
+  tab.click("Start the race")
+  call(tab, await_pack(tab))
+  tab.click("Next pack")
+  wait(1600ms)
+  stall(tab)
+  expect tab.is_visible("A frame was dropped")
+  wait(2s)
+  expect tab.count(css(".lane")) == 0
+
+  tab.click("Rerun the race")
+  expect await_pack(tab).has("Rat")
+  expect prompt(tab) == "Whose nose touched 1st? Pick it on the bank."
+}
+
+test "a stall in open water does no harm" {
+  tab = open_tab("/")
+  tab.click("Start the race")
+  wait(500ms)
+  stall(tab)
+  expect await_pack(tab).size == 3
+}
+
+test "a race can be judged on a slow screen or a fast one" {
+  tab = open_tab("/")
+  tab.set_frame_rate(each(30, 144))
+  tab.click("Start the race")
+  expect await_pack(tab).size == 3
+}
