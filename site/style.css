@@ -17,7 +17,9 @@
 }
 
 body { background: var(--paper) }
-h1, h2, h3 { letter-spacing: 0 }
+h1, h2, h3 { font-family: var(--font-heading); letter-spacing: 0 }
+:where(.page) :where(h1, h2, h3, p, ol, ul) { margin: 0 }
+h2 { font-size: 1.35rem }
 
 /* The page narrows on a short window, so that all twelve lanes stay in view. */
 .page {

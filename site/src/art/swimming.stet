@@ -31,6 +31,7 @@ pub fn draw_swimmer(pen: Pen, sprites: Sprites, swimmer: Swimmer, now: Instant) 
   length = figure_of(swimmer.animal).length
   is_in_water = not is_resting and not is_clear_of_water(swimmer, now.frame)
   if is_resting { draw_shadow(pen, swimmer) }
+  if swimmer.splashes { draw_spray(pen, swimmer, now) }
   if is_in_water {
     pen.global_alpha = 0.2
     draw_body(pen, sprites, swimmer, now, stroke)
@@ -45,7 +46,6 @@ pub fn draw_swimmer(pen: Pen, sprites: Sprites, swimmer: Swimmer, now: Instant) 
   // Foam stays on the river and behind the nose, so the nose is always the first thing to touch.
   clip_left_of(pen, min(shore - nose, -3.0))
   if is_in_water { draw_wake(pen, length, stroke) }
-  if swimmer.splashes { draw_spray(pen, swimmer, now) }
   pen.restore()
 }
 
@@ -121,16 +121,17 @@ fn draw_wake(pen: Pen, length: F64, stroke: F64) {
   stroke_path(pen, "rgb(228 247 242 / 0.4)", 1.6, trail)
 }
 
-// A splasher throws up a plume, which is at its tallest as it reaches the line.
+// A splasher throws up a plume behind its head, which is at its tallest as it reaches the line.
 fn draw_spray(pen: Pen, swimmer: Swimmer, now: Instant) {
-  strength = min(1.6 - F64((now.frame - swimmer.finish).abs()) / 28.0, 1.0)
+  since_touch = F64(now.frame - swimmer.finish)
+  strength = min(min(2.0 + since_touch / 20.0, 1.5 - since_touch / 14.0), 1.0)
   if strength <= 0.0 { return }
 
-  for drop in 0..34 {
+  for drop in 0..48 {
     age = (now.clock / 22.0 + scatter(drop)).floor_mod(1.0)
-    x = -10.0 - 22.0 * scatter(drop + 50) - 44.0 * age
-    y = waterline - strength * (14.0 + 34.0 * scatter(drop + 100)) * (pi * age).sin()
-    radius = strength * (1.2 + 2.6 * scatter(drop + 150)) * (1.0 - 0.6 * age)
+    x = -8.0 - 20.0 * scatter(drop + 50) - 60.0 * age * scatter(drop + 200)
+    y = waterline - strength * (22.0 + 34.0 * scatter(drop + 100)) * (pi * age).sin()
+    radius = strength * (1.6 + 3.0 * scatter(drop + 150)) * (1.0 - 0.6 * age)
     fill_oval(pen, foam, x, y, radius, radius)
   }
 }

@@ -50,7 +50,7 @@ canvas {
   height: 7cqh;
   min-height: 0;
   padding: 0 0.6cqh;
-  border: 2px solid var(--cream);
+  border: 0;
   border-radius: 4cqh;
   background: transparent;
   color: var(--ink);
@@ -60,8 +60,9 @@ canvas {
   touch-action: manipulation;
 }
 
-.lane:hover { background: rgb(255 255 255 / 0.22) }
-.lane:focus-visible { outline: 3px solid var(--gold); outline-offset: 0 }
+.lane:hover :is(.name, .place) { scale: 1.08 }
+.lane:focus-visible { outline: none }
+.lane:focus-visible .name { outline: 3px solid var(--gold); outline-offset: 1px }
 
 .name, .place {
   display: flex;
@@ -71,11 +72,11 @@ canvas {
   height: 5.2cqh;
   border-radius: 3cqh;
   background: var(--cream);
+  box-shadow: 0 2px 6px rgb(8 30 38 / 0.4);
 }
 
 .name { width: 17cqh }
 .place { width: 5.2cqh }
-.lane[aria-pressed="true"] { border-color: var(--seal) }
 .lane[aria-pressed="true"] :is(.name, .place) { background: var(--seal); color: white }
 
 .prompt {
