@@ -1,3 +1,5 @@
+import ./game
+import ./views/card { Card, Instructions }
 import ./views/course { Course }
 
 view Page() {
@@ -10,6 +12,9 @@ view Page() {
         </p>
       </div>
     </header>
-    <div class="desk"><Course/></div>
+    <div class="desk">
+      <Course/>
+      if game.judged.scorecards.is_empty() and game.current.stage == :ready { <Instructions/> } else { <Card/> }
+    </div>
   </main>
 }
