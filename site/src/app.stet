@@ -1,6 +1,7 @@
 import ./game
 import ./views/card { Card, Instructions }
 import ./views/course { Course }
+import ./views/progress { Progress }
 
 view Page() {
   <main class="page">
@@ -11,10 +12,15 @@ view Page() {
           "The rat rode the ox, and leapt ahead at the bank. Or did it? You be the judge."
         </p>
       </div>
+      <Progress/>
     </header>
     <div class="desk">
       <Course/>
-      if game.judged.scorecards.is_empty() and game.current.stage == :ready { <Instructions/> } else { <Card/> }
+      if game.judged.scorecards.is_empty() and game.current.stage == :ready {
+        <Instructions/>
+      } else {
+        <Card/>
+      }
     </div>
   </main>
 }

@@ -1,11 +1,15 @@
 // The page's state, and all that can change it.
 import random
+import storage
 import ./rules/lineup { Round, rounds }
 import ./rules/race { Change, Race }
 import ./rules/session { Session }
 
-pub var judged = Session()
-pub var current = draw_race(rounds[0])
+// Each tab has a session of its own, which outlasts a reload.
+live saved = storage.slot("session", Session(), area: :tab)
+pub live judged = @saved.value
+
+pub var current = draw_race(@judged.next_round() else rounds[0])
 
 fn draw_race(round: Round) -> Race {
   var rng = random.new(Random.bytes(8).load_le64(0))
@@ -32,7 +36,8 @@ pub fn hand_in() {
   if not @current.can_hand_in() { return }
   @current.hand_in()
   if @current.stage == :finished {
-    @judged.record(@current)
+    finished = @current
+    @saved.change(it => it.record(finished))
     line_up()
   }
 }

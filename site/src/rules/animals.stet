@@ -1,4 +1,5 @@
 // The twelve animals of the zodiac, in the legend's order.
+import json { Json }
 
 pub type Build = small | medium | big
 
@@ -16,3 +17,5 @@ pub table Animal | label: Str | build: Build {
   dog            | "Dog"      | :medium
   pig            | "Pig"      | :medium
 }
+
+pub Animal is Json

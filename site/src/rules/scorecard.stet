@@ -1,5 +1,6 @@
 // A judged race, in which each call stands beside what happened. It's marked a pair at a time, so
 // that one slip doesn't make every later place wrong.
+import json { Json }
 import ./call { Call }
 import ./order
 import ./pack { Pack }
@@ -7,9 +8,13 @@ import ./swimmer { Swimmer }
 
 // `called` is the place that the judge gave it, out of the twelve.
 pub data Ruling { swimmer: Swimmer, called: Int }
+pub Ruling is Json
 
 pub data JudgedPack { rulings: List<Ruling> } where rulings.size > 0
+pub JudgedPack is Json
+
 pub data Scorecard { packs: List<JudgedPack> }
+pub Scorecard is Json
 
 // Two animals of one pack. Either they tied, or `earlier` touched first.
 pub data Pair { earlier: Ruling, later: Ruling }

@@ -1,9 +1,11 @@
 // The races that count. The score, the next round and the biases all come from this alone.
+import json { Json }
 import ./lineup { Round, rounds }
 import ./race { Race }
 import ./scorecard { Pair, Scorecard }
 
 pub type Session { pub readonly scorecards: List<Scorecard> = [] }
+pub Session is Json
 
 pub fn Session.new() -> Session { Session {} }
 

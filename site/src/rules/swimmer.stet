@@ -1,5 +1,6 @@
 // One animal's part in a race, and where its nose is on each frame. Distances are whole hundredths
 // of a pixel, so that no rounding can move a touch to another frame.
+import json { Json }
 import ./animals { Animal }
 
 pub const lane_count = 12
@@ -32,6 +33,8 @@ pub data Swimmer {
   lunge: u16 = 0,
   splashes: Bool = false,
 } where sprint_from < finish
+
+pub Swimmer is Json
 
 pub fn Swimmer.leaps(self) -> Bool { @lunge > 0 }
 

@@ -1,0 +1,56 @@
+// Judged races whose results are worked out by hand, for the page's tests to read back.
+import json
+import test_tabs { BrowserTab, open_blank_tab }
+import ./rules/animals { Animal }
+import ./rules/scorecard { JudgedPack, Ruling, Scorecard }
+import ./rules/swimmer { Swimmer }
+
+fn ruling(
+  animal: Animal,
+  lane: Int,
+  finish: Int,
+  called: Int,
+  lunge: u16 = 0,
+  splashes: Bool = false,
+) -> Ruling {
+  Ruling { swimmer: Swimmer { animal, lane, finish, lunge, splashes }, called }
+}
+
+// This has 9 of its 12 pairs right.
+pub const mixed_race = Scorecard {
+  packs: [
+    // These are all right.
+    JudgedPack {
+      rulings: [
+        ruling(:ox, 1, 100, 2),
+        ruling(:rat, 2, 96, 1, lunge: 320),
+        ruling(:goat, 6, 104, 3),
+      ],
+    },
+    // The horse is put ahead of the rabbit, which beat it by a frame.
+    JudgedPack {
+      rulings: [
+        ruling(:rabbit, 3, 260, 5),
+        ruling(:horse, 7, 261, 4, splashes: true),
+        ruling(:dog, 12, 266, 6),
+      ],
+    },
+    // A dead heat between the snake and the tiger is split.
+    JudgedPack {
+      rulings: [ruling(:snake, 4, 420, 8), ruling(:tiger, 8, 420, 7), ruling(:pig, 11, 425, 9)],
+    },
+    // The dragon is tied with the rooster, which beat it by three frames.
+    JudgedPack {
+      rulings: [
+        ruling(:dragon, 5, 588, 11), ruling(:monkey, 9, 580, 10), ruling(:rooster, 10, 585, 11),
+      ],
+    },
+  ],
+}
+
+pub fn open_after(scorecards: List<Scorecard>) -> BrowserTab {
+  tab = open_blank_tab()
+  tab.store(:tab, "session", "\{\"scorecards\":{json.encode(scorecards)}}")
+  tab.visit("/")
+  tab
+}

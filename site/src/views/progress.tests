@@ -1,0 +1,33 @@
+import test_tabs { css, open_blank_tab, open_tab, wait }
+import ../playing { stall }
+import ../samples { mixed_race, open_after }
+
+with test_tabs
+
+test "a session outlasts a reload, and another tab has its own" {
+  tab = open_after([mixed_race])
+  tab.click("Start the race")
+  tab.reload()
+  expect tab.texts(css(".races b")) == ["9/12", "–", "–", "–", "–", "–"]
+  expect tab.texts(css(".banner p"))
+    == ["Race 2 of 6", "They come in packs of 3, with 8 frames between noses."]
+  expect open_tab("/").is_visible("Race 1 of 6")
+}
+
+test "a rerun changes neither the score nor the round" {
+  tab = open_after([mixed_race])
+  before = tab.stored(:tab, "session")
+  tab.click("Start the race")
+  wait(1600ms)
+  stall(tab)
+  tab.click("Rerun the race")
+  expect tab.stored(:tab, "session") == before
+  expect tab.texts(css("[aria-current=step] small")) == ["Race 2"]
+}
+
+test "a saved session that can't be read starts afresh" {
+  tab = open_blank_tab()
+  tab.store(:tab, "session", each("oops", `{"scorecards":[{"packs":[{"rulings":[]}]}]}`))
+  tab.visit("/")
+  expect tab.is_visible("Race 1 of 6")
+}
