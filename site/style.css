@@ -16,7 +16,7 @@
   --seal: #c53727;
 }
 
-body { background: var(--paper) }
+html, body { background: var(--paper) }
 h1, h2, h3 { font-family: var(--font-heading); letter-spacing: 0 }
 :where(.page) :where(h1, h2, h3, p, ol, ul) { margin: 0 }
 h2 { font-size: 1.35rem }

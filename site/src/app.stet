@@ -2,6 +2,7 @@ import ./game
 import ./views/card { Card, Instructions }
 import ./views/course { Course }
 import ./views/progress { Progress }
+import ./views/review { Review }
 
 view Page() {
   <main class="page">
@@ -14,13 +15,20 @@ view Page() {
       </div>
       <Progress/>
     </header>
-    <div class="desk">
-      <Course/>
-      if game.judged.scorecards.is_empty() and game.current.stage == :ready {
-        <Instructions/>
-      } else {
-        <Card/>
-      }
-    </div>
+    <div class="desk"><Screen/></div>
   </main>
+}
+
+view Screen() {
+  if game.reviewed is some(index) and game.judged.scorecards.get(index) is some(card) {
+    <Review key={index} card={card}/>
+    <button class="primary" on.click={game.close_review()}>"Next race"</button>
+  } else {
+    <Course/>
+    if game.judged.scorecards.is_empty() and game.current.stage == :ready {
+      <Instructions/>
+    } else {
+      <Card/>
+    }
+  }
 }

@@ -11,13 +11,16 @@ pub live judged = @saved.value
 
 pub var current = draw_race(@judged.next_round() else rounds[0])
 
+// The judged race whose photos are showing, counting from 0.
+pub var reviewed: Size? = none
+
 fn draw_race(round: Round) -> Race {
   var rng = random.new(Random.bytes(8).load_le64(0))
   Race(lineup.draw_race(round, edit rng))
 }
 
 // A rerun is a fresh draw too, so a glimpse of the spoiled finish neither helps nor misleads.
-pub fn line_up() {
+fn line_up() {
   if @judged.next_round() is some(round) { @current = draw_race(round) }
 }
 
@@ -38,6 +41,16 @@ pub fn hand_in() {
   if @current.stage == :finished {
     finished = @current
     @saved.change(it => it.record(finished))
+    @reviewed = @judged.scorecards.size - 1
     line_up()
   }
 }
+
+// A race that's under way can't be left, since its finish might then be cut in two unnoticed.
+pub live is_racing = @current.stage is :swimming | :calling
+
+pub fn open_review(index: Size) {
+  if not @is_racing { @reviewed = index }
+}
+
+pub fn close_review() { @reviewed = none }

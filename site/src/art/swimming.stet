@@ -1,7 +1,7 @@
 // Draws one swimmer on one frame. The race and its photo both draw with this, so they agree.
 import browser
 import math { pi }
-import ../rules/swimmer { Frame, Swimmer, landing_frames, resting_distance, takeoff_frames }
+import ../rules/swimmer { Frame, Swimmer, resting_distance, takeoff_frames }
 import ./canvas { Pen, fill_oval, scatter, stroke_path }
 import ./figures { figure_of }
 import ./shapes { Legs, ink }
@@ -11,7 +11,10 @@ import ./sprites { Sprites, outline }
 pub const shore = 36.0
 const waterline = 10.0
 
-const leap_height = 24.0
+// A leaper crosses the line in the air, and comes down this many frames later.
+const landing_frames = 8
+
+const leap_height = 20.0
 const saddle_height = 23.0
 const foam = "#e4f7f2"
 
@@ -78,7 +81,7 @@ fn follow_leap(pen: Pen, swimmer: Swimmer, now: Instant) {
   pen.translate(0, -leap_height * (pi * progress).sin())
 
   // It rears up about its nose, and is level again before the touch.
-  pen.rotate(-0.28 * (pi * min(progress / 0.8, 1.0)).sin())
+  pen.rotate(-0.28 * (pi * min(progress / 0.65, 1.0)).sin())
 }
 
 fn draw_legs(pen: Pen, legs: Legs, stroke: F64) {

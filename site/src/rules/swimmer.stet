@@ -10,9 +10,8 @@ pub const slowest_pace = 260
 pub const fastest_pace = 340
 const cruising_pace = 55
 
-// A leap starts this many frames before the touch, and lands this many after it.
+// A leap adds its speed for this many frames, up to the touch.
 pub const takeoff_frames = 20
-pub const landing_frames = 4
 
 // Everyone stops this far past the line, so where they stand says nothing about who came first.
 pub const resting_distance = 15_000
@@ -46,6 +45,6 @@ pub fn Swimmer.distance_to_line(self, frame: Frame) -> Int {
 
   cruise = max(@sprint_from - frame, 0) * cruising_pace
   sprint = (@finish - max(frame, @sprint_from)) * @pace
-  leap = (@finish - frame).clamp(-landing_frames, takeoff_frames) * @lunge
+  leap = (@finish - frame).clamp(0, takeoff_frames) * @lunge
   max(cruise + sprint + leap, -resting_distance)
 }

@@ -17,5 +17,6 @@ li { flex: 1; margin: 0 }
 small { color: inherit; font-size: 0.7rem }
 b { font: 700 1rem var(--font-heading) }
 
-.done { border: 1px solid var(--deep); background: var(--deep); color: var(--cream) }
+.done { opacity: 1; border: 1px solid var(--deep); background: var(--deep); color: var(--cream) }
+.done:enabled:hover { background: #23707c }
 [aria-current="step"] .race { border: 1px solid var(--seal); background: var(--seal); color: white }

@@ -9,9 +9,14 @@ pub view Progress() {
       <li aria-current={if i == game.judged.scorecards.size { "step" } else { "false" }}>
         if game.judged.scorecards.get(i) is some(card) {
           score = score_of(card.pairs())
-          <span class="race done">
+          <button
+            class="plain race done"
+            aria-label="Review race {i + 1}"
+            disabled={game.is_racing}
+            on.click={game.open_review(i)}
+          >
             <small>"Race {i + 1}"</small><b>"{score.right}/{score.total}"</b>
-          </span>
+          </button>
         } else {
           <span class="race"><small>"Race {i + 1}"</small><b>"–"</b></span>
         }

@@ -1,0 +1,32 @@
+.photo { position: relative; overflow: hidden; aspect-ratio: 960 / 500; container-type: size }
+canvas { display: block; width: 100%; height: 100cqh }
+
+.labels { position: absolute; inset-inline: 0; font-size: max(1.4cqw, 0.65rem); white-space: nowrap }
+.entrant, .touch { position: absolute; translate: 0 -65%; border-radius: 6px }
+.labels b { font: 700 1.45em / 1.1 var(--font-heading) }
+
+/* A name fills the replay's side once its animal has swum out of the way. */
+.entrant { left: 2.5cqw; opacity: 0; transition: opacity 300ms }
+.entrant b { margin-right: 0.2em; font-size: 1.8em }
+.entrant.gone { opacity: 1 }
+
+.touch {
+  display: grid;
+  margin-left: 0.5cqw;
+  padding: 0.2em 0.4em;
+  background: var(--cream);
+  color: var(--ink);
+  text-align: center;
+}
+
+.touch small { color: inherit; font-size: 0.85em; line-height: 1.2 }
+
+.winder { display: flex; align-items: center; gap: 0.9rem; padding: 0.6rem 1rem }
+.winder button { background: var(--cream); color: var(--ink) }
+.winder input { flex: 1; min-width: 0 }
+.counter { width: 5.2em; font-variant-numeric: tabular-nums; white-space: nowrap }
+
+@media (max-width: 40rem) {
+  .touch small { display: none }
+  .labels b { font-size: 1.2em }
+}

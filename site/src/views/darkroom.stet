@@ -1,0 +1,87 @@
+// One pack's photo finish, which develops a slice at a time and can then be wound back and forth.
+import browser
+import icons { Icon }
+import ../art/photo { Photo }
+import ../rules/film { Film }
+import ../rules/pack { Pack }
+import ../rules/scorecard { Scorecard }
+import ../rules/swimmer { Frame }
+import ../words { ordinal }
+
+const slice_time = 35ms
+
+// Give this a `key`, so that it starts over for another pack.
+pub view Darkroom(card: Scorecard, pack: Pack) {
+  live strip = Film(pack)
+  var now: Frame = Film(pack).first
+  var picture: Photo? = none
+  var is_playing = true
+
+  task play {
+    run while @is_playing
+
+    while @now < @strip.last() {
+      await sleep(slice_time)
+      @now += 1
+    }
+
+    @is_playing = false
+  }
+
+  task paint {
+    run while @picture is not none
+    restart on @now
+
+    if @picture is some(picture) { picture.draw(@now) }
+  }
+
+  fn replay() {
+    @now = @strip.first
+    @is_playing = true
+  }
+
+  fn wind_to(frame: Frame) {
+    @is_playing = false
+    @now = frame
+  }
+
+  <div class="photo">
+    <canvas
+      role="img"
+      aria-label="The photo finish"
+      on.mount={@picture = Photo(element, pack)}
+    ></canvas>
+    <Labels card={card} pack={pack} now={@now}/>
+  </div>
+  <div class="winder">
+    <button class="small" on.click={replay()}><Icon name={icons.rotate_ccw}/>"Replay"</button>
+    <input
+      type="range"
+      aria-label="Frame"
+      min={@strip.first}
+      max={@strip.last()}
+      value={@now}
+      on.input={wind_to(value)}
+    />
+    <span class="counter">"Frame {@now}"</span>
+  </div>
+}
+
+// A swimmer's place appears on the frame of its touch, and then travels with its nose.
+view Labels(card: Scorecard, pack: Pack, now: Frame) {
+  for row, swimmer in pack.swimmers {
+    <div class="labels" style.top="{100.0 * photo.row_level(pack, row) / photo.height}%">
+      <span class="entrant" class.gone={now > swimmer.finish + 24}>
+        <b>{swimmer.animal.label}</b>" lane {swimmer.lane}"
+      </span>
+      if now >= swimmer.finish {
+        <span
+          class="touch"
+          style.left="{100.0 * photo.slice_edge(swimmer.finish, now) / photo.width}%"
+        >
+          <b>{ordinal(card.place_of(swimmer))}</b>" "<small>"frame {swimmer.finish}"</small>
+        </span>
+      }
+    </div>
+  }
+}

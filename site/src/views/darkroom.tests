@@ -1,0 +1,71 @@
+import test_tabs { BrowserTab, TestColor, css, wait }
+import ../samples { mixed_race, open_after }
+
+with test_tabs
+
+fn open_pack(number: Int) -> BrowserTab {
+  tab = open_after([mixed_race])
+  tab.click("Review race 1")
+  tab.click(css("[role=tab]", showing: "Pack {number}"))
+  tab
+}
+
+// Whether anything but background shows at a swimmer's or a leaper's nose height, at `x` in one of
+// three rows.
+fn shows_animal(tab: BrowserTab, x: F64, row: Int) -> Bool {
+  scale = tab.bounding_box(css("canvas")).width / 960.0
+  level = 121.0 + 144.0 * F64(row)
+  [0.0, -52.0].any(
+    lift => not is_background(tab.color_at(css("canvas"), x * scale, (level + lift) * scale))
+  )
+}
+
+fn is_background(color: TestColor) -> Bool {
+  [0x2a7d88, 0x308590, 0xf6c445, 0xfbdf8f].has(color.r * 0x10000 + color.g * 0x100 + color.b)
+}
+
+test "each nose first shows in the slice for its own frame" {
+  set_time_limit(120s)
+  for i, pack in mixed_race.packs {
+    tab = open_pack(i + 1)
+    for row, ruling in pack.rulings {
+      // Ten frames on, that's the eleventh slice from the line, which runs from 368 to 376.
+      tab.type("Frame", "{ruling.swimmer.finish + 10}")
+      expect shows_animal(tab, 371.0, row)
+      expect not shows_animal(tab, 379.0, row)
+    }
+
+    tab.close()
+  }
+}
+
+test "winding back takes the later slices off the film" {
+  tab = open_pack(2)
+  wait(4s)
+  scale = tab.bounding_box(css("canvas")).width / 960.0
+  expect is_background(tab.color_at(css("canvas"), 940.0 * scale, 50.0))
+  tab.type("Frame", "250")
+  expect not is_background(tab.color_at(css("canvas"), 940.0 * scale, 50.0))
+}
+
+test "places appear on the frame of the touch, and a tie shares one" {
+  tab = open_pack(3)
+  tab.type("Frame", "419")
+  expect tab.count(css(".touch")) == 0
+  tab.type("Frame", "420")
+  wait(5s)
+  expect tab.texts(css(".touch")) == ["7th frame 420", "7th frame 420"]
+  tab.type("Frame", "425")
+  expect tab.texts(css(".touch b")) == ["7th", "7th", "9th"]
+}
+
+test "the photo develops by itself, and can be replayed" {
+  tab = open_pack(1)
+  wait(4s)
+  expect tab.texts(css(".touch")) == ["2nd frame 100", "1st frame 96", "3rd frame 104"]
+  expect tab.texts(css(".entrant")) == ["Ox lane 1", "Rat lane 2", "Goat lane 6"]
+  tab.double_click("Replay")
+  expect tab.texts(css(".counter")) == ["Frame 79"]
+  wait(4s)
+  expect tab.texts(css(".counter")) == ["Frame 162"]
+}
