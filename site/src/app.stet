@@ -2,6 +2,7 @@ import ./game
 import ./views/card { Card, Instructions }
 import ./views/course { Course }
 import ./views/progress { Progress }
+import ./views/result { Result }
 import ./views/review { Review }
 
 view Page() {
@@ -22,7 +23,7 @@ view Page() {
 view Screen() {
   if game.reviewed is some(index) and game.judged.scorecards.get(index) is some(card) {
     <Review key={index} card={card}/>
-    <button class="primary" on.click={game.close_review()}>"Next race"</button>
+    <Result number={index + 1} card={card}/>
   } else {
     <Course/>
     if game.judged.scorecards.is_empty() and game.current.stage == :ready {

@@ -1,4 +1,6 @@
 // The page's wording for numbers and results.
+import ./rules/bias { Cue }
+import ./rules/scorecard { Pair }
 
 // This is right for the twelve places.
 pub table ordinal(place: Int) -> Text {
@@ -6,4 +8,31 @@ pub table ordinal(place: Int) -> Text {
   2    => "2nd"
   3    => "3rd"
   else => "{place}th"
+}
+
+pub fn frames(count: Int) -> Text { count.with_noun("frame", "frames") }
+
+pub fn describe_mistake(pair: Pair) -> Text {
+  (earlier, later) = (pair.earlier.swimmer.animal.label, pair.later.swimmer.animal.label)
+  truth = if pair.margin() == 0 {
+    "{earlier} and {later} tied."
+  } else {
+    "{earlier} beat {later} by {frames(pair.margin())}."
+  }
+
+  if pair.earlier.called == pair.later.called { return "{truth} You called a tie." }
+  "{truth} You gave it to {if pair.earlier.called < pair.later.called { earlier } else { later }}."
+}
+
+// What the loser of a mistaken pair had that the winner didn't.
+pub fn lures(pair: Pair) -> List<Text> {
+  if pair.margin() == 0 { return [] }
+  Cue.all.filter(cue => cue.winners_excess(pair) < 0).map(lure)
+}
+
+table lure(cue: Cue) -> Text {
+  :size   => "bigger"
+  :lane   => "more central"
+  :leap   => "leapt"
+  :splash => "splashed"
 }

@@ -1,6 +1,7 @@
 // The photo finishes of a race that's been judged.
 import widgets/tabs
-import ../rules/scorecard { Scorecard, score_of }
+import ../rules/scorecard { JudgedPack, Scorecard, score_of }
+import ../words
 import ./darkroom { Darkroom }
 
 pub view Review(card: Scorecard) {
@@ -28,7 +29,27 @@ pub view Review(card: Scorecard) {
     <tabs.Panel id="packs" class="pack">
       if card.packs.get(@selected) is some(pack) {
         <Darkroom key={@selected} card={card} pack={pack.pack()}/>
+        <Mistakes pack={pack}/>
       }
     </tabs.Panel>
   </section>
+}
+
+view Mistakes(pack: JudgedPack) {
+  live mistaken = pack.pairs().filter(pair => not pair.is_right())
+
+  <ul class="mistakes">
+    if @mistaken.is_empty() {
+      <li>
+        <span class="right">"✓"</span>" The photo agrees with you on every pair in this pack."
+      </li>
+    }
+    for i, pair in @mistaken key i {
+      <li>
+        <span class="wrong">"✗"</span>
+        " {words.describe_mistake(pair)}"
+        for lure in words.lures(pair) { " " <span class="lure">{lure}</span> }
+      </li>
+    }
+  </ul>
 }
