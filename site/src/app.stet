@@ -1,4 +1,5 @@
 import ./game
+import ./views/biases { Biases }
 import ./views/card { Card, Instructions }
 import ./views/course { Course }
 import ./views/progress { Progress }
@@ -17,6 +18,7 @@ view Page() {
       <Progress/>
     </header>
     <div class="desk"><Screen/></div>
+    <Biases/>
   </main>
 }
 

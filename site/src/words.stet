@@ -1,5 +1,5 @@
 // The page's wording for numbers and results.
-import ./rules/bias { Cue }
+import ./rules/bias { Cue, Verdict }
 import ./rules/scorecard { Pair }
 
 // This is right for the twelve places.
@@ -35,4 +35,32 @@ table lure(cue: Cue) -> Text {
   :lane   => "more central"
   :leap   => "leapt"
   :splash => "splashed"
+}
+
+pub table cue_title(cue: Cue) -> Str {
+  :size   => "Size"
+  :lane   => "Lanes"
+  :leap   => "Leaps"
+  :splash => "Splashes"
+}
+
+// The two arrangements: the animal with more of the cue won, and the one with less did.
+pub table arrangements(cue: Cue) -> (Text, Text) {
+  :size   => ("The bigger one won", "The smaller one won")
+  :lane   => ("The inner one won", "The outer one won")
+  :leap   => ("The leaper won", "The steady one won")
+  :splash => ("The splasher won", "The quiet one won")
+}
+
+// This is the only place where a bias gets a name.
+pub table favorite(cue: Cue, verdict: Verdict) -> Text? {
+  _       | :untested or :unclear => none
+  :size   | :favors_more          => "big animals"
+  :size   | :favors_less          => "small animals"
+  :lane   | :favors_more          => "central lanes"
+  :lane   | :favors_less          => "outer lanes"
+  :leap   | :favors_more          => "last-second leapers"
+  :leap   | :favors_less          => "steady swimmers"
+  :splash | :favors_more          => "splashers"
+  :splash | :favors_less          => "quiet swimmers"
 }

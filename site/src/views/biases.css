@@ -1,0 +1,13 @@
+.biases { margin-top: 0.5rem }
+.cues { display: grid; grid-template-columns: repeat(4, 1fr); gap: 1.1rem; margin-top: 0.8rem }
+.cue { display: grid; align-content: start; gap: 0.8rem }
+.cue h3 { font-size: 1.15rem }
+.biased { outline: 2px solid var(--seal) }
+
+@media (max-width: 62rem) {
+  .cues { grid-template-columns: 1fr 1fr; gap: 0.7rem }
+}
+
+@media (max-width: 34rem) {
+  .cues { grid-template-columns: 1fr }
+}
