@@ -1,7 +1,9 @@
+import widgets/dialog
 import ./game
 import ./views/biases { Biases }
 import ./views/card { Card, Instructions }
 import ./views/course { Course }
+import ./views/finale { Finale }
 import ./views/progress { Progress }
 import ./views/result { Result }
 import ./views/review { Review }
@@ -19,6 +21,10 @@ view Page() {
     </header>
     <div class="desk"><Screen/></div>
     <Biases/>
+    if not game.judged.scorecards.is_empty() and game.judged.next_round() is not none {
+      <p><button disabled={game.is_racing} on.click={game.start_over()}>"Start over"</button></p>
+    }
+    <dialog.ConfirmDialog/>
   </main>
 }
 
@@ -26,6 +32,8 @@ view Screen() {
   if game.reviewed is some(index) and game.judged.scorecards.get(index) is some(card) {
     <Review key={index} card={card}/>
     <Result number={index + 1} card={card}/>
+  } else if game.judged.next_round() is none {
+    <Finale/>
   } else {
     <Course/>
     if game.judged.scorecards.is_empty() and game.current.stage == :ready {

@@ -1,6 +1,7 @@
 // The page's state, and all that can change it.
 import random
 import storage
+import widgets/dialog
 import ./rules/lineup { Round, rounds }
 import ./rules/race { Change, Race }
 import ./rules/session { Session }
@@ -54,3 +55,14 @@ pub fn open_review(index: Size) {
 }
 
 pub fn close_review() { @reviewed = none }
+
+pub action start_over() {
+  skip if running
+
+  detail = "This session's races and photos will be cleared."
+  if await dialog.confirm("Start a new session?", detail: detail, accept: "New session") {
+    @saved.set(Session())
+    @reviewed = none
+    line_up()
+  }
+}

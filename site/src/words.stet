@@ -1,6 +1,6 @@
 // The page's wording for numbers and results.
 import ./rules/bias { Cue, Verdict }
-import ./rules/scorecard { Pair }
+import ./rules/scorecard { Pair, Score }
 
 // This is right for the twelve places.
 pub table ordinal(place: Int) -> Text {
@@ -64,3 +64,16 @@ pub table favorite(cue: Cue, verdict: Verdict) -> Text? {
   :splash | :favors_more          => "splashers"
   :splash | :favors_less          => "quiet swimmers"
 }
+
+pub fn honor(score: Score) -> Str {
+  if score.right * 100 >= score.total * 90 { return "Eye of Heaven" }
+  if score.right * 100 >= score.total * 75 { return "Keeper of the Calendar" }
+  if score.right * 100 >= score.total * 60 { "Clerk of the Riverbank" } else { "Friend of the Rat" }
+}
+
+pub fn listed(items: [Text]) -> Text {
+  if items.size < 2 { return items.join("") }
+  "{items[..items.size - 1].join(", ")} and {items[items.size - 1]}"
+}
+
+expect listed(["a"]) == "a" and listed(["a", "b", "c"]) == "a, b and c"
