@@ -46,10 +46,10 @@ pub table cue_title(cue: Cue) -> Str {
 
 // The two arrangements: the animal with more of the cue won, and the one with less did.
 pub table arrangements(cue: Cue) -> (Text, Text) {
-  :size   => ("The bigger one won", "The smaller one won")
-  :lane   => ("The inner one won", "The outer one won")
-  :leap   => ("The leaper won", "The steady one won")
-  :splash => ("The splasher won", "The quiet one won")
+  :size   => ("When the bigger one won", "When the smaller one won")
+  :lane   => ("When the inner one won", "When the outer one won")
+  :leap   => ("When the leaper won", "When the steady one won")
+  :splash => ("When the splasher won", "When the quiet one won")
 }
 
 // This is the only place where a bias gets a name.

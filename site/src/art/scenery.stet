@@ -20,6 +20,7 @@ pub fn lane_level(lane: Int) -> F64 { horizon + lane_height * (F64(lane) - 0.42)
 pub fn draw_scenery(pen: Pen) {
   draw_sky(pen)
   draw_water(pen)
+  draw_lane_numbers(pen)
   draw_bank(pen)
   draw_gate(pen)
   draw_finish_line(pen)
@@ -77,13 +78,14 @@ fn draw_bank(pen: Pen) {
     y = horizon + (height - horizon) * scatter(i + 300)
     fill_oval(pen, "rgb(150 105 50 / 0.2)", x, y, 1.0 + 2.0 * scatter(i + 600), 1)
   }
+}
 
+// These are kept well away from the bank, where they'd be taken for places.
+fn draw_lane_numbers(pen: Pen) {
   pen.font = "600 15px Georgia, serif"
   pen.text_align = :center
-  pen.fill_style = "#86622f"
-  for lane in 1..=lane_count {
-    pen.fill_text("{lane}", width - 24.0, lane_level(lane) + 5.0)
-  }
+  pen.fill_style = "rgb(228 247 242 / 0.55)"
+  for lane in 1..=lane_count { pen.fill_text("{lane}", 18, lane_level(lane) + 2.0) }
 }
 
 // The Jade Emperor's gate stands at the top of the bank.

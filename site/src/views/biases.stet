@@ -10,7 +10,7 @@ pub view Biases() {
   <section class="biases">
     <h2>"What fools your eye?"</h2>
     <p class="muted">
-      "Each bar counts the close pairs that you called right. A fair judge does as well on both of a card's bars, so no bias is named until each has {fewest_tests} pairs."
+      "Any two animals of a pack are a close pair. A fair judge calls them as well whichever one wins, so no bias is named until you've seen {fewest_tests} pairs go each way."
     </p>
     <div class="cues">
       for cue in Cue.all { <CueCard cue={cue}/> }

@@ -8,16 +8,16 @@ const too_few = "Too few pairs to say"
 test "before any race, nothing is said about the judge" {
   tab = open_tab("/")
   expect tab.count(css(".cue h3", text: too_few)) == 4
-  expect tab.count(css(".cue b", text: "no pairs yet")) == 8
+  expect tab.count(css(".cue b", text: "none yet")) == 8
 }
 
 test "each pair is counted under the arrangement that it tested" {
   tab = open_after([mixed_race])
   expect tab.texts(css(".cue .score")) == [
-    "The bigger one won 4 of 4", "The smaller one won 5 of 7",
-    "The inner one won 4 of 4", "The outer one won 3 of 5",
-    "The leaper won 2 of 2", "The steady one won no pairs yet",
-    "The splasher won 1 of 1", "The quiet one won 0 of 1",
+    "When the bigger one won 4/4 right", "When the smaller one won 5/7 right",
+    "When the inner one won 4/4 right", "When the outer one won 3/5 right",
+    "When the leaper won 2/2 right", "When the steady one won none yet",
+    "When the splasher won 1/1 right", "When the quiet one won 0/1 right",
   ]
   expect tab.count(css(".cue h3", text: too_few)) == 4
 

@@ -8,7 +8,7 @@ import ./portrait { Portrait }
 
 pub view Card() {
   <section class="panel judges-card">
-    <h2>"Your call"</h2>
+    <h2>"Your card"</h2>
     <div>
       <ol class="handed-in">
         for entry in game.current.calls.flat_map(call => call.entries) {

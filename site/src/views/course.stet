@@ -6,7 +6,7 @@ import ../art/scenery
 import ../game
 import ../rules/lineup { rounds }
 import ../rules/swimmer { Swimmer }
-import ../words { ordinal }
+import ../words { frames, ordinal }
 
 // The race moves only here, just before it's painted, so every frame that passes is shown.
 fn animate(canvas: HTMLCanvasElement) {
@@ -51,7 +51,7 @@ view StartBanner() {
     <p class="eyebrow">"Race {game.judged.scorecards.size + 1} of {rounds.size}"</p>
     <h2>{round.title}</h2>
     <p>
-      "They come in packs of {round.pack_size}, with {round.gap.with_noun("frame", "frames")} between noses."
+      "They come in packs of {round.pack_size}, with {frames(round.gap)} between noses."
       if round.has_ties { " Some may tie." }
     </p>
     <button class="primary" autofocus on.click={game.start()}>"Start the race"</button>
@@ -90,12 +90,14 @@ view Prompt() {
   live pack_count = game.current.packs.size
   live pack_number = game.current.calls.size + 1
   live is_complete = game.current.can_hand_in()
+  live may_tie = game.judged.next_round()?.has_ties == true
 
   <div class="prompt">
     <p role="status">
       match game.current.stage {
         :ready => "Watch the striped line. Only the nose counts."
         :swimming => "Here comes pack {@pack_number} of {@pack_count}. Eyes on the line!"
+        :calling if @is_complete and @may_tie => "Happy with that order? Mark any tie on your card."
         :calling if @is_complete => "Happy with that order?"
         :calling => "Whose nose touched {ordinal(game.current.called_count() + 1)}? Pick it on the bank."
         :spoiled => "If this keeps happening, try closing other tabs or programs."

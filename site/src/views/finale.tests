@@ -17,8 +17,12 @@ test "a perfect judge is cleared" {
   tab = open_after(judges.play_session(1, 0.0, _ => 0).scorecards)
   expect tab.is_visible("No bias was found in you.") and tab.is_visible("Eye of Heaven")
   expect tab.texts(css(".rounds .score")) == [
-    "By a length 12 frames 12 of 12", "By a neck 8 frames 12 of 12", "By a head 5 frames 12 of 12",
-    "By a nose 3 frames 18 of 18", "By a whisker 2 frames 18 of 18", "By a breath 1 frame 30 of 30",
+    "By a length 12 frames 12/12 right",
+    "By a neck 8 frames 12/12 right",
+    "By a head 5 frames 12/12 right",
+    "By a nose 3 frames 18/18 right",
+    "By a whisker 2 frames 18/18 right",
+    "By a breath 1 frame 30/30 right",
   ]
 }
 

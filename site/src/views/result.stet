@@ -29,7 +29,7 @@ pub view Result(number: Int, card: Scorecard) {
       <h2>"{@score.right} of {@score.total} close pairs right"</h2>
     </div>
     <Finishers card={card}/>
-    <button class="primary" autofocus on.click={game.close_review()}>
+    <button class="primary" on.click={game.close_review()}>
       if game.judged.next_round() is none { "Hear the verdict" } else { "Next race" }
       <Icon name={icons.arrow_right}/>
     </button>

@@ -1,6 +1,7 @@
 .review {
   align-self: stretch;
   overflow: hidden;
+  outline: none;
   border-radius: 14px;
   background: var(--deep);
   box-shadow: var(--lift);

@@ -8,7 +8,7 @@ pub view Review(card: Scorecard) {
   // It opens on the first pack that the judge got wrong.
   var selected: Int = card.packs.find_where(pack => score_of(pack.pairs()).wrong() > 0) else 0
 
-  <section class="review dark" aria-label="Photo finish">
+  <section class="review dark" aria-label="Photo finish" tabindex="-1" autofocus>
     <tabs.Tabs
       id="packs"
       class="packs"

@@ -6,7 +6,7 @@ pub view ScoreBar(score: Score, children: view()) {
     <span>children()</span>
     " "
     <b>
-      if score.total == 0 { "no pairs yet" } else { "{score.right} of {score.total}" }
+      if score.total == 0 { "none yet" } else { "{score.right}/{score.total} right" }
     </b>
     <div class="track" class.tested={score.total > 0}>
       if score.total > 0 {
