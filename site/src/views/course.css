@@ -11,14 +11,17 @@
   container-type: size;
 }
 
-/* A narrow screen crops the open water on the left, and keeps the finish. */
+/* A narrow screen crops the river. It shows the swimmers, and pans to the finish at the start. */
 canvas {
   display: block;
   width: 100%;
   height: 100cqh;
   object-fit: cover;
   object-position: right;
+  transition: object-position 700ms ease-in-out;
 }
+
+canvas.waiting { object-position: 10% }
 
 .banner {
   position: absolute;

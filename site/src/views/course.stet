@@ -24,9 +24,17 @@ fn animate(canvas: HTMLCanvasElement) {
 }
 
 pub view Course() {
-  <section class="course" aria-label="The race">
+  // On a phone, the judge may have scrolled down to the card, and would miss the top lanes.
+  task keep_in_view {
+    run while game.current.stage == :swimming
+
+    Window.scroll_into_view("course")
+  }
+
+  <section id="course" class="course" aria-label="The race">
     <div class="river">
       <canvas
+        class.waiting={game.current.stage == :ready}
         role="img"
         aria-label="Twelve animals swim from left to right, toward a red and white line."
         on.mount={await animate(element)}
