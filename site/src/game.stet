@@ -27,7 +27,12 @@ fn line_up() {
 
 pub fn start() { @current.start() }
 
+// A device that keeps dropping frames is given a lighter picture to draw.
+var reruns = 0
+pub live is_struggling = @reruns >= 2
+
 pub fn rerun() {
+  @reruns += 1
   line_up()
   start()
 }

@@ -2,18 +2,18 @@
 import browser
 import ../rules/pack { Pack }
 import ../rules/swimmer { Frame, lane_count }
-import ./canvas { Pen, density, offscreen, prepare, scatter, stroke_path }
+import ./canvas { Pen, offscreen, prepare, scatter, stroke_path }
 import ./scenery { finish_line, height, lane_level, width }
 import ./sprites { Sprites }
 import ./swimming { Instant, draw_swimmer }
 
 pub type River { pen: Pen, backdrop: HTMLCanvasElement, sprites: Sprites }
 
-pub fn River.new(element: HTMLCanvasElement) -> River {
-  backdrop = offscreen(width, height, density())
+pub fn River.new(element: HTMLCanvasElement, density: F64) -> River {
+  backdrop = offscreen(width, height, density)
   scenery.draw_scenery(backdrop)
-  pen = prepare(element, width, height, density())
-  River { pen, backdrop: backdrop.canvas, sprites: Sprites(2.0 * density()) }
+  pen = prepare(element, width, height, density)
+  River { pen, backdrop: backdrop.canvas, sprites: Sprites(2.0 * density) }
 }
 
 pub fn River.draw(self, packs: [Pack], frame: Frame, clock: F64) {

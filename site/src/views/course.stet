@@ -1,6 +1,7 @@
 // The river, and the controls for watching and calling a race on it.
 import browser
 import icons { Icon }
+import ../art/canvas { density }
 import ../art/river { River }
 import ../art/scenery
 import ../game
@@ -9,8 +10,8 @@ import ../rules/swimmer { Swimmer }
 import ../words { frames, ordinal }
 
 // The race moves only here, just before it's painted, so every frame that passes is shown.
-fn animate(canvas: HTMLCanvasElement) {
-  picture = River(canvas)
+fn animate(element: HTMLCanvasElement) {
+  picture = River(element, if game.is_struggling { 1.0 } else { density() })
   var previous = await Window.next_frame()
   loop {
     picture.draw(game.current.packs, game.current.playback.frame, previous * 60.0 / 1000.0)
@@ -34,6 +35,7 @@ pub view Course() {
   <section id="course" class="course" aria-label="The race">
     <div class="river">
       <canvas
+        key={game.is_struggling}
         class.waiting={game.current.stage == :ready}
         role="img"
         aria-label="Twelve animals swim from left to right, toward a red and white line."

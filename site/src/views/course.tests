@@ -1,4 +1,4 @@
-import test_tabs { TestColor, css, open_tab, wait }
+import test_tabs { TestColor, css, open_blank_tab, open_tab, wait }
 import ../playing { await_pack, call, prompt, stall }
 
 with test_tabs
@@ -61,4 +61,20 @@ test "a race can be judged on a slow screen or a fast one" {
   tab.set_frame_rate(each(30, 144))
   tab.click("Start the race")
   expect await_pack(tab).size == 3
+}
+
+test "a device that keeps dropping frames gets fewer pixels to draw" {
+  set_time_limit(120s)
+  tab = open_blank_tab()
+  tab.resize(800, 700, pixel_ratio: 1.5)
+  tab.visit("/")
+  tab.set_frame_rate(10)
+  tab.click("Start the race")
+  for _ in 0..2 {
+    expect tab.attribute(css("canvas"), "width") == "1440"
+    wait(9s)
+    tab.click("Rerun the race")
+  }
+
+  expect tab.attribute(css("canvas"), "width") == "960"
 }
