@@ -1,6 +1,7 @@
-import test_tabs { css, wait }
+import test_tabs { BrowserTab, TestColor, css, wait }
 import ./playing { await_pack, call }
 import ./samples { mixed_race, open_after }
+import ./words
 
 with test_tabs
 
@@ -25,4 +26,82 @@ test "on a phone, the next pack brings all the lanes back into view" {
   tab.click("Next pack")
   wait(500ms)
   expect tab.bounding_box(css("canvas")).y > -1.0
+}
+
+// The colors on the finish line in one lane, at a swimmer's and a leaper's nose height.
+fn line_colors(tab: BrowserTab, lane: Int) -> List<TestColor> {
+  scale = tab.bounding_box(css("canvas")).width / 960.0
+  level = 56.0 + 46.0 * F64(lane)
+  [level, level - 10.0].map(y => tab.color_at(css("canvas"), 761.5 * scale, y * scale))
+}
+
+test "the nose that's seen to touch first is the one that wins, through a whole race" {
+  set_time_limit(3m)
+  tab = open_after([])
+  wait(100ms)
+  lanes = List.filled_by(12, i => i + 1)
+  clear = lanes.map(lane => line_colors(tab, lane))
+
+  // The winner is due on frame 96, which is 1,600 ms in.
+  tab.click("Start the race")
+  wait(1570ms)
+  expect lanes.map(lane => line_colors(tab, lane)) == clear
+  wait(80ms)
+  crossed = lanes.filter(lane => line_colors(tab, lane) != clear[lane - 1])
+  expect crossed.size == 1
+
+  var called = List<Text>()
+  for button in ["Next pack", "Next pack", "Next pack", "Develop the photo"] {
+    pack = await_pack(tab)
+    call(tab, pack)
+    called.append(pack)
+    tab.double_click(button)
+  }
+
+  names = tab.texts(css(".result .animal"))
+  rows = tab.texts(css(".result tbody tr"))
+  expect names.size == 12 and rows[0].starts_with("1 {names[0]} 96 ")
+  for i, name in called {
+    row = rows[names.find(name) else panic("{name} isn't in the result")]
+    expect row.contains(" {words.ordinal(i + 1)} ")
+  }
+
+  tab.click(css("[role=tab]", showing: "Pack 1"))
+  wait(4s)
+  expect tab.texts(css(".entrant")).has("{names[0]} lane {crossed[0]}")
+  expect tab.texts(css(".race.done b")) == ["{12 - swapped_pairs(called, names)}/12"]
+  tab.click("Next race")
+  expect tab.is_visible("Race 2 of 6")
+}
+
+fn swapped_pairs(called: [Text], truth: [Text]) -> Int {
+  var swapped = 0
+  for i, name in called {
+    beaten_by = truth[..truth.find(name) else panic("{name} didn't finish")]
+    swapped += called[i + 1..].count(later => beaten_by.has(later))
+  }
+
+  swapped
+}
+
+test "the last race leads to the verdict, even if the browser can't save it" {
+  set_time_limit(3m)
+  tab = open_after(List.filled(5, mixed_race))
+  tab.set_storage_full(each(false, true))
+  tab.click("Start the race")
+  for button in ["Next pack", "Develop the photo"] {
+    call(tab, await_pack(tab))
+    tab.click(button)
+  }
+
+  expect tab.is_visible("Race 6: official result")
+  tab.click("Hear the verdict")
+  expect tab.has_text(css(".summary"), " of 90 close pairs")
+}
+
+test "clicking about at random breaks nothing" {
+  set_time_limit(3m)
+  tab = open_after([mixed_race])
+  tab.set_frame_rate(10)
+  tab.run_random_steps(40)
 }
