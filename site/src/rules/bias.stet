@@ -55,13 +55,13 @@ pub type Verdict = untested | unclear | favors_more | favors_less
 
 pub fn Cue.verdict(self, pairs: [Pair]) -> Verdict {
   // A bias is named only after both arrangements have been tested.
-  claim if result != :untested {
-    pairs.count(pair => beat(pair) and has_more(self, pair.earlier.swimmer, pair.later.swimmer))
-        >= 5
-      and pairs.count(
-        pair => beat(pair) and has_more(self, pair.later.swimmer, pair.earlier.swimmer)
-      ) >= 5
-  }
+  spec wins = pairs.count(
+    pair => is_decided(pair) and has_more(self, pair.earlier.swimmer, pair.later.swimmer)
+  )
+  spec losses = pairs.count(
+    pair => is_decided(pair) and has_more(self, pair.later.swimmer, pair.earlier.swimmer)
+  )
+  claim (result != :untested) == (wins >= 5 and losses >= 5)
 
   // Nobody is said to favor a kind of animal without having made a mistake in its favor.
   claim if result == :favors_more {
@@ -79,7 +79,7 @@ pub fn Cue.verdict(self, pairs: [Pair]) -> Verdict {
   @evidence(pairs).verdict()
 }
 
-spec fn beat(pair: Pair) -> Bool { pair.earlier.swimmer.finish < pair.later.swimmer.finish }
+spec fn is_decided(pair: Pair) -> Bool { pair.earlier.swimmer.finish < pair.later.swimmer.finish }
 
 spec fn has_more(cue: Cue, a: Swimmer, b: Swimmer) -> Bool { cue.amount(a) > cue.amount(b) }
 
