@@ -1,4 +1,6 @@
 import test_tabs { css, open_tab }
+import ../rules/bias { Cue }
+import ../rules/judges
 import ../samples { mixed_race, open_after }
 
 with test_tabs
@@ -30,4 +32,20 @@ test "a bias is named only where both arrangements were tested" {
   tab = open_after(List.filled(5, mixed_race))
   expect tab.texts(css(".cue h3"))
     == ["No clear bias", "You favor central lanes", too_few, "You favor splashers"]
+}
+
+test "a judge with a strong taste hears it called by the right name" {
+  set_time_limit(120s)
+  (cue, head_start, name) = each(
+    (Cue.size, 20, "big animals"),
+    (Cue.size, -20, "small animals"),
+    (Cue.lane, 20, "central lanes"),
+    (Cue.lane, -20, "outer lanes"),
+    (Cue.leap, 20, "last-second leapers"),
+    (Cue.leap, -20, "steady swimmers"),
+    (Cue.splash, 20, "splashers"),
+    (Cue.splash, -20, "quiet swimmers"),
+  )
+  session = judges.play_session(1, 0.0, swimmer => head_start * cue.amount(swimmer))
+  expect open_after(session.scorecards).texts(css(".biased h3")) == ["You favor {name}"]
 }

@@ -69,3 +69,22 @@ test "the photo develops by itself, and can be replayed" {
   wait(4s)
   expect tab.texts(css(".counter")) == ["Frame 162"]
 }
+
+test "just the slices of touches are lit, and each place sits beside its own" {
+  tab = open_pack(1)
+  tab.type("Frame", "106")
+  box = tab.bounding_box(css("canvas"))
+  scale = box.width / 960.0
+
+  // Slices are 8 wide, and the one for frame 106 ends at 296.
+  lit = List.filled_by(12, i => 94 + i).filter(frame => {
+    tab.color_at(css("canvas"), F64(292 + 8 * (106 - frame)) * scale, 36.0 * scale).r > 200
+  })
+
+  expect lit == [96, 100, 104]
+
+  tags = tab.bounding_boxes(css(".touch"))
+  for row, edge in [344.0, 376.0, 312.0] {
+    expect edge < (tags[row].x - box.x) / scale < edge + 8.0
+  }
+}
