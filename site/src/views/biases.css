@@ -4,7 +4,7 @@
 .cue h3 { font-size: 1.15rem }
 .biased { outline: 2px solid var(--seal) }
 
-@media (max-width: 62rem) {
+@media (max-width: 70rem) {
   .cues { grid-template-columns: 1fr 1fr; gap: 0.7rem }
 }
 
