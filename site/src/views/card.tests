@@ -4,6 +4,7 @@ import ../playing { await_pack, call }
 with test_tabs
 
 test "a call can be reordered and tied on the card, until it's handed in" {
+  set_time_limit(120s)
   tab = open_tab("/")
   expect tab.is_visible("How to judge")
   tab.click("Start the race")

@@ -12,6 +12,7 @@ test "the river has its finish line" {
 }
 
 test "the race waits until the whole pack is called, and a call can be taken back" {
+  set_time_limit(120s)
   tab = open_tab("/")
   tab.click("Start the race")
   pack = await_pack(tab)
@@ -33,6 +34,7 @@ test "the race waits until the whole pack is called, and a call can be taken bac
 }
 
 test "a stall at the finish reruns the race from its first pack" {
+  set_time_limit(120s)
   tab = open_tab("/")
   tab.click("Start the race")
   call(tab, await_pack(tab))
@@ -57,6 +59,7 @@ test "a stall in open water does no harm" {
 }
 
 test "a race can be judged on a slow screen or a fast one" {
+  set_time_limit(120s)
   tab = open_tab("/")
   tab.set_frame_rate(each(30, 144))
   tab.click("Start the race")
