@@ -3,6 +3,7 @@ import random
 import storage
 import widgets/dialog
 import ./rules/lineup { Round, rounds }
+import ./rules/playback { Microseconds }
 import ./rules/race { Change, Race }
 import ./rules/session { Session }
 
@@ -37,7 +38,7 @@ pub fn rerun() {
   start()
 }
 
-pub fn refresh(gap: Int) { @current.refresh(gap) }
+pub fn refresh(gap: Microseconds) { @current.refresh(gap) }
 
 pub fn change_call(change: Change) { @current.change_call(change) }
 

@@ -1,5 +1,5 @@
-// Turns the screen's refreshes into race frames, at 60 a second if the screen can keep up. A gap is
-// the time from one refresh to the next, in microseconds.
+// Turns the screen's refreshes into race frames, at about 60 a second if the screen can keep up. A
+// gap is the time from one refresh to the next.
 import ./swimmer { Frame }
 
 const frame_time = 16_667
@@ -10,29 +10,46 @@ const slowest_refresh = 33_333
 // A refresh that comes this much too soon still shows the next frame, since clocks jitter.
 const slack = 4_000
 
-// A screen that's near 60 a second sets the pace itself, or else a frame would sometimes show
-// twice.
-const shortest_pacing_gap = 15_000
+// A frame isn't kept for another refresh if that would leave it up this long. So a screen of up to
+// 83 a second sets the pace itself. It's short of a dropped frame by a coarse clock's tick.
+const overdue_time = 24_000
 
 // The screen's rate is judged from this many of the latest gaps.
 const remembered_gaps = 31
 
-pub type Playback { pub readonly frame: Frame = 0, owed: Int = 0, gaps: List<Int> = [] }
+pub type Microseconds = Int where it >= 0
+
+pub type Playback {
+  pub readonly frame: Frame = 0,
+  // How long that frame had been up at the latest refresh.
+  pub readonly shown_for: Microseconds = 0,
+  owed: Int = 0,
+  gaps: List<Int> = [],
+}
 
 pub fn Playback.new() -> Playback { Playback {} }
 
-pub fn Playback.refresh(edit self, gap: Int) {
+pub fn Playback.refresh(edit self, gap: Microseconds) {
   // However late a refresh is, no frame is skipped.
   claim old @frame <= @frame <= old @frame + 1
   claim if gap >= frame_time { @frame == old @frame + 1 }
 
+  // A frame is timed from the refresh that first shows it.
+  claim @shown_for == if @frame == old @frame { old @shown_for + gap } else { 0 }
+
+  // If the next refresh is on time, playback won't have held a frame for 25 ms by itself.
+  claim if @frame == old @frame { @shown_for + gap < 25_000 }
+
   @gaps.push(gap)
   if @gaps.size > remembered_gaps { _ = @gaps.remove(0) }
 
-  @owed = if gap >= shortest_pacing_gap { frame_time } else { @owed + gap }
-  if @owed >= frame_time - slack {
-    @owed -= frame_time
+  @shown_for += gap
+  @owed += min(gap, frame_time)
+  is_due = @owed >= frame_time - slack
+  if is_due or @shown_for + gap >= overdue_time {
+    @owed = if is_due { @owed - frame_time } else { 0 }
     @frame += 1
+    @shown_for = 0
   }
 }
 

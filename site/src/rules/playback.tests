@@ -6,13 +6,34 @@ fn played(pattern: [Int], refreshes: Int) -> Playback {
 }
 
 test "ten seconds are 600 frames on any fast screen" {
-  rate = each(60, 72, 75, 90, 120, 144, 165, 240)
+  rate = each(60, 85, 90, 100, 120, 144, 165, 240)
   expect played([1_000_000 / rate], rate * 10).frame == 600
 }
 
-test "a screen near 60 a second, or slower, shows a new frame at every refresh" {
-  expect played([each(16_600, 16_683, 20_000, 33_333)], 2000).frame == 2000
+test "a screen of 75 a second, or slower, shows a new frame at every refresh" {
+  expect played([each(13_333, 13_888, 16_600, 16_683, 20_000, 33_333)], 2000).frame == 2000
   expect played([16_000, 17_000, 14_000, 19_000], 2000).frame == 2000
+}
+
+// The longest that one frame stays up in ten seconds, on a clock that counts in `tick`s.
+fn longest_stay(gap: Int, tick: Int) -> Int {
+  var playback = Playback(), previous = 0, shown_at = 0, longest = 0
+  for i in 1..10_000_000 / gap {
+    (now, frame) = (i * gap / tick * tick, playback.frame)
+    playback.refresh(now - previous)
+    longest = max(longest, now - shown_at)
+    if playback.frame > frame { shown_at = now }
+    previous = now
+  }
+
+  longest
+}
+
+// Browsers round their clocks, some to a whole millisecond.
+test "no steady screen from 60 to 360 a second is made to hold a frame for 25 ms" {
+  tick = each(1, 100, 1000)
+  rates = List.filled_by(301, i => 60 + i)
+  expect rates.filter(rate => longest_stay(1_000_000 / rate, tick) >= 25_000) == []
 }
 
 test "one missed refresh is a dropped frame, and jitter isn't" {

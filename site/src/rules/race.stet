@@ -2,7 +2,7 @@
 import ./animals { Animal }
 import ./call { Call }
 import ./pack { Pack }
-import ./playback { Playback }
+import ./playback { Microseconds, Playback }
 import ./swimmer { Frame }
 
 // A pack's finish runs from a little before its first touch to a little after its last.
@@ -44,8 +44,8 @@ pub fn Race.start(edit self) {
   if @stage == :ready { @stage = :swimming }
 }
 
-// Call this at each refresh of the screen, with the microseconds since the one before.
-pub fn Race.refresh(edit self, gap: Int) {
+// Call this at each refresh of the screen, with the time since the one before.
+pub fn Race.refresh(edit self, gap: Microseconds) {
   spec was_swimming = old @stage == :swimming
   spec was_dropped = old @playback.is_dropped(gap)
   spec was_finishing = old is_at_finish(@pack(), @playback.frame)

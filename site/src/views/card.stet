@@ -70,7 +70,7 @@ pub view Instructions() {
     </p>
     <ol>
       <Step animal={:ox} title="Watch the noses">
-        "They reach the line a pack at a time. A frame is a sixtieth of a second."
+        "They reach the line a pack at a time. A frame is about a sixtieth of a second."
       </Step>
       <Step animal={:rat} title="Call the order">
         "The race waits while you pick them, first to last. Noses that touch on the same frame are tied."

@@ -17,7 +17,7 @@ fn animate(element: HTMLCanvasElement) {
     picture.draw(game.current.packs, game.current.playback.frame, previous * 60.0 / 1000.0)
     now = await Window.next_frame()
     if game.current.stage == :swimming {
-      game.refresh(((now - previous) * 1000.0).round().to_int_clamped())
+      game.refresh(((now - previous) * 1000.0).round().to_int_clamped(0, Int.max_value()))
     }
 
     previous = now
