@@ -53,11 +53,11 @@ pub fn Playback.refresh(edit self, gap: Microseconds) {
   }
 }
 
-// A frame was dropped if a refresh took half as long again as a frame usually stays on this screen.
-pub fn Playback.is_dropped(self, gap: Int) -> Bool {
-  claim if gap >= 50_000 { result }
-  claim if gap < 25_000 { not result }
+// A frame was dropped if, after this gap, it has stayed up half as long again as is usual here.
+pub fn Playback.is_dropped(self, gap: Microseconds) -> Bool {
+  claim if @shown_for + gap >= 50_000 { result }
+  claim if @shown_for + gap < 25_000 { not result }
 
   median = @gaps.sorted().get(@gaps.size / 2) else frame_time
-  gap >= median.clamp(frame_time, slowest_refresh) * 3 / 2
+  @shown_for + gap >= median.clamp(frame_time, slowest_refresh) * 3 / 2
 }

@@ -58,3 +58,33 @@ test "a later pack's finish is guarded too" {
   race.refresh(stutter)
   expect race.stage == :spoiled
 }
+
+// Plays these gaps over and over, until the frame comes up or the race stops.
+fn play_to(edit race: Race, frame: Frame, gaps: [Int]) {
+  var refreshes = 0
+  while race.stage == :swimming and race.playback.frame < frame {
+    race.refresh(gaps[refreshes % gaps.size])
+    refreshes += 1
+  }
+}
+
+// Each gap is under 25 ms, but the frame has been up for some refreshes already.
+test "on a fast screen, missed refreshes spoil the race just when a frame stays up for 25 ms" {
+  (rate, missed) = each((144, 1), (144, 2), (240, 3), (240, 4))
+  gap = 1_000_000 / rate
+  var race = started(), shown_for = 0, outcomes = Set<Stage>()
+  play_to(edit race, 90, [gap])
+  while race.playback.frame <= 108 {
+    var stalled = copy race
+    stalled.refresh((missed + 1) * gap)
+    expect (stalled.stage == :spoiled) == (shown_for + (missed + 1) * gap >= 25_000)
+    outcomes.add(stalled.stage)
+
+    frame = race.playback.frame
+    race.refresh(gap)
+    expect race.stage == :swimming
+    shown_for = if race.playback.frame == frame { shown_for + gap } else { 0 }
+  }
+
+  expect outcomes.size == 2
+}
