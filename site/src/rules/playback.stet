@@ -14,8 +14,8 @@ const slack = 4_000
 // 83 a second sets the pace itself. It's short of a dropped frame by a coarse clock's tick.
 const overdue_time = 24_000
 
-// The screen's rate is judged from this many of the latest gaps.
-const remembered_gaps = 31
+// The screen's rate is judged from this many of the latest gaps. No finish has this many frames.
+const remembered_gaps = 40
 
 pub type Microseconds = Int where it >= 0
 
@@ -23,9 +23,10 @@ pub type Playback {
   pub readonly frame: Frame = 0,
   // How long that frame had been up at the latest refresh.
   pub readonly shown_for: Microseconds = 0,
+  pub readonly gaps: List<Microseconds> = [],
   owed: Int = 0,
-  gaps: List<Int> = [],
 }
+  claim @gaps.size <= remembered_gaps
 
 pub fn Playback.new() -> Playback { Playback {} }
 
@@ -40,6 +41,9 @@ pub fn Playback.refresh(edit self, gap: Microseconds) {
   // If the next refresh is on time, playback won't have held a frame for 25 ms by itself.
   claim if @frame == old @frame { @shown_for + gap < 25_000 }
 
+  spec all_gaps = old @gaps + [gap]
+  claim @gaps == all_gaps[max(all_gaps.size - 40, 0)..]
+
   @gaps.push(gap)
   if @gaps.size > remembered_gaps { _ = @gaps.remove(0) }
 
@@ -53,11 +57,17 @@ pub fn Playback.refresh(edit self, gap: Microseconds) {
   }
 }
 
-// A frame was dropped if, after this gap, it has stayed up half as long again as is usual here.
-pub fn Playback.is_dropped(self, gap: Microseconds) -> Bool {
-  claim if @shown_for + gap >= 50_000 { result }
-  claim if @shown_for + gap < 25_000 { not result }
+// Whether a frame that stays up this long was dropped, as of a refresh that comes after `gap`. It
+// was if that's half as long again as the screen needs. The quickest gap shows what the screen
+// needs, since on one that stutters, most gaps may be late.
+pub fn Playback.is_dropped(self, stay: Microseconds, gap: Microseconds) -> Bool {
+  claim if stay >= 50_000 { result }
+  claim if stay < 25_000 { not result }
 
-  median = @gaps.sorted().get(@gaps.size / 2) else frame_time
-  @shown_for + gap >= median.clamp(frame_time, slowest_refresh) * 3 / 2
+  // A slow screen is excused if it's been seen to be steady.
+  spec is_steady = every recent in @gaps + [gap] { 10 * stay <= 14 * recent }
+  claim if not @gaps.is_empty() and is_steady and stay <= 49_000 { not result }
+
+  quickest = min(@gaps.min() else frame_time, gap)
+  stay >= quickest.clamp(frame_time, slowest_refresh) * 3 / 2
 }

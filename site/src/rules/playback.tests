@@ -36,17 +36,24 @@ test "no steady screen from 60 to 360 a second is made to hold a frame for 25 ms
   expect rates.filter(rate => longest_stay(1_000_000 / rate, tick) >= 25_000) == []
 }
 
+// Whether a frame is dropped if it stays up for one such gap, after 60 refreshes of the pattern.
+fn drops(pattern: [Int], gap: Int) -> Bool { played(pattern, 60).is_dropped(gap, gap) }
+
 test "one missed refresh is a dropped frame, and jitter isn't" {
-  expect played([16_667], 60).is_dropped(33_333)
-  expect not played([16_667], 60).is_dropped(20_000)
-  expect Playback().is_dropped(33_333)
+  expect drops([16_667], 33_333) and drops([20_000], 40_000)
+  expect not drops([16_667], 20_000)
+  expect not drops([16_667], 24_999) and drops([16_667], 25_000)
+  expect Playback().is_dropped(33_333, 33_333)
 }
 
 test "a steady 30 a second isn't dropping frames, but a steady 20 is" {
-  expect not played([33_333], 60).is_dropped(33_333)
-  expect played([50_000], 60).is_dropped(50_000)
+  expect not drops([33_333], 33_333)
+  expect not drops([30_000, 36_000], 36_000)
+  expect drops([50_000], 50_000)
 }
 
 test "earlier stutters don't excuse a later one" {
-  expect played([16_667, 16_667, 33_333], 60).is_dropped(33_333)
+  expect drops([16_667, 16_667, 33_333], 33_333)
+  expect drops([33_333, 33_333, 16_667], 33_333)
+  expect drops(List.filled(39, 33_333) + [16_667], 33_333)
 }

@@ -16,6 +16,8 @@ pub type Race {
   pub readonly packs: List<Pack>,
   pub readonly stage: Stage = :ready,
   pub readonly playback: Playback = Playback(),
+  // The longest that a frame of this pack's finish has stayed up.
+  pub readonly longest_stay: Microseconds = 0,
   // The calls that have been handed in, and then the one that's being made.
   pub readonly calls: List<Call> = [],
   pub readonly call: Call = Call(),
@@ -24,6 +26,7 @@ pub type Race {
   claim (@stage == :finished) == (@calls.size == @packs.size)
   // A call that's been handed in places everyone in its pack.
   claim every i in 0..@calls.size { places_everyone(@calls[i], @packs[i]) }
+  claim @stage == :spoiled or @longest_stay < 50_000
 
 fn places_everyone(call: Call, pack: Pack) -> Bool {
   pack.swimmers.all(swimmer => call.has(swimmer.animal))
@@ -47,13 +50,26 @@ pub fn Race.start(edit self) {
 // Call this at each refresh of the screen, with the time since the one before.
 pub fn Race.refresh(edit self, gap: Microseconds) {
   spec was_swimming = old @stage == :swimming
-  spec was_dropped = old @playback.is_dropped(gap)
   spec was_finishing = old is_at_finish(@pack(), @playback.frame)
-  claim if was_swimming { (@stage == :spoiled) == (was_dropped and was_finishing) }
+  spec longest = old max(@longest_stay, @playback.shown_for + gap)
   claim if not was_swimming { identical(self, old self) }
+  claim if was_swimming {
+    @longest_stay == if was_finishing { longest } else { 0 }
+  }
+
+  claim if was_swimming {
+    (@stage == :spoiled) == (was_finishing and (old @playback).is_dropped(@longest_stay, gap))
+  }
+
+  // Nobody is marked on a finish that stood still for 25 ms, on a screen that can do much better.
+  claim if was_swimming and was_finishing and @stage != :spoiled and longest >= 25_000 {
+    every recent in old @playback.gaps + [gap] { 2 * longest < 3 * recent }
+  }
 
   if @stage != :swimming { return }
-  if is_at_finish(@pack(), @playback.frame) and @playback.is_dropped(gap) {
+  is_finishing = is_at_finish(@pack(), @playback.frame)
+  @longest_stay = if is_finishing { max(@longest_stay, @playback.shown_for + gap) } else { 0 }
+  if @playback.is_dropped(@longest_stay, gap) {
     @stage = :spoiled
     return
   }
@@ -65,8 +81,12 @@ pub fn Race.refresh(edit self, gap: Microseconds) {
 fn is_at_finish(pack: Pack, frame: Frame) -> Bool {
   // Every touch is covered, along with the frames on each side of it.
   claim every swimmer in pack.swimmers {
-    if (swimmer.finish - frame).abs() <= 3 { result }
+    if swimmer.finish - 10 <= frame <= swimmer.finish + 3 { result }
   }
+
+  // Open water isn't.
+  claim if every swimmer in pack.swimmers { frame < swimmer.finish - 10 } { not result }
+  claim if every swimmer in pack.swimmers { frame > swimmer.finish + 3 } { not result }
 
   pack.first_touch() - frames_before_finish <= frame <= pack.last_touch() + frames_after_finish
 }

@@ -88,3 +88,32 @@ test "on a fast screen, missed refreshes spoil the race just when a frame stays 
 
   expect outcomes.size == 2
 }
+
+test "a screen that stutters through the whole finish isn't taken for a slow one" {
+  var race = started()
+  play_to(edit race, 165, List.filled(each(1, 2, 3, 10, 39), stutter) + [smooth])
+  expect race.stage == :spoiled
+}
+
+test "a screen may change its rate well before a finish or after it, but not during it" {
+  (first, second) = each((smooth, stutter), (stutter, smooth))
+  (frame, stage) = each(
+    (40, Stage.calling),
+    (91, Stage.spoiled),
+    (102, Stage.spoiled),
+    (108, Stage.spoiled),
+    (109, Stage.calling),
+  )
+  var race = started()
+  play_to(edit race, frame, [first])
+  play_to(edit race, 165, [second])
+  expect race.stage == stage
+}
+
+test "no steady screen from 21 to 360 a second has its race spoiled" {
+  for rate in 21..=360 {
+    var race = started()
+    play_to(edit race, 165, [1_000_000 / rate])
+    expect race.stage == :calling
+  }
+}

@@ -63,7 +63,14 @@ pub fn Pair.is_right(self) -> Bool {
   spec is_dead_heat = @earlier.swimmer.finish == @later.swimmer.finish
   claim if result { is_dead_heat == (@earlier.called == @later.called) }
 
+  // A pair is right just when each animal is called ahead of the other if it was, and only then.
+  claim result == (agrees(@earlier, @later) and agrees(@later, @earlier))
+
   if @margin() == 0 { @earlier.called == @later.called } else { @earlier.called < @later.called }
+}
+
+spec fn agrees(a: Ruling, b: Ruling) -> Bool {
+  (a.called < b.called) == (a.swimmer.finish < b.swimmer.finish)
 }
 
 // A judge who gives two animals their true places is never marked wrong for them.
@@ -74,9 +81,19 @@ pub proof fn true_places_are_right(field: [Swimmer], pair: Pair) {
   claim pair.is_right()
 }
 
+// A judge who puts the loser ahead is never marked right.
+pub proof fn backward_calls_are_wrong(pair: Pair) {
+  require pair.later.called < pair.earlier.called
+  claim not pair.is_right()
+}
+
 pub data Score { right: Int, total: Int }
 
 pub fn score_of(pairs: [Pair]) -> Score {
+  claim result.total == pairs.size
+  claim result.right == pairs.count(pair => pair.is_right())
+  claim result.wrong() == pairs.count(pair => not pair.is_right())
+
   Score { right: pairs.count(pair => pair.is_right()), total: pairs.size }
 }
 

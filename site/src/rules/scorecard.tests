@@ -39,3 +39,11 @@ test "calling everyone level earns only the true ties" {
   expect right([:dog, :pig, :goat], [:pig, :goat]) == 1
   expect right([:goat, :dog, :pig], []) == 0
 }
+
+test "a pair that's called backward costs just that pair" {
+  marks = judged([:dog, :goat, :pig], []).pairs().map(pair => {
+    (pair.earlier.swimmer.animal, pair.later.swimmer.animal, pair.is_right())
+  })
+
+  expect marks == [(:dog, :pig, false), (:dog, :goat, true), (:pig, :goat, false)]
+}

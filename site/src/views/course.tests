@@ -61,9 +61,23 @@ test "a stall in open water does no harm" {
 test "a race can be judged on a slow screen or a fast one" {
   set_time_limit(120s)
   tab = open_tab("/")
-  tab.set_frame_rate(each(30, 144))
+  tab.set_frame_rate(each(30, 75, 144))
   tab.click("Start the race")
   expect await_pack(tab).size == 3
+}
+
+test "a screen that stutters all the way to the bank has its race rerun" {
+  set_time_limit(120s)
+  tab = open_tab("/")
+  tab.click("Start the race")
+  for _ in 0..16 {
+    tab.set_frame_rate(30)
+    wait(200ms)
+    tab.set_frame_rate(60)
+    wait(34ms)
+  }
+
+  expect tab.is_visible("A frame was dropped")
 }
 
 test "a device that keeps dropping frames gets fewer pixels to draw" {
