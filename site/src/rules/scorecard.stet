@@ -4,6 +4,7 @@ import json { Json }
 import ./call { Call }
 import ./order
 import ./pack { Pack }
+import ./pairing { matches, matches_ignore_order, matches_of_two, twos, twos_count_each_match }
 import ./swimmer { Swimmer }
 
 // `called` is the place that the judge gave it, out of the twelve.
@@ -47,13 +48,44 @@ pub fn Scorecard.pairs(self) -> List<Pair> { @packs.flat_map(pack => pack.pairs(
 pub fn JudgedPack.pack(self) -> Pack { Pack { swimmers: @rulings.map(ruling => ruling.swimmer) } }
 
 pub fn JudgedPack.pairs(self) -> List<Pair> {
+  claim 2 * result.size == @rulings.size * (@rulings.size - 1)
+  claim result.map(members) == twos(@rulings.sorted_by(ruling => ruling.swimmer.finish))
+
   arrivals = @rulings.sorted_by(ruling => ruling.swimmer.finish)
   var pairs = List<Pair>()
   for i, earlier in arrivals {
-    for later in arrivals[i + 1..] { pairs.push(Pair { earlier, later }) }
+    invariant pairs.map(members) + twos(arrivals[i..]) == twos(arrivals)
+
+    pairs.append(arrivals[i + 1..].map(later => Pair { earlier, later }))
   }
 
   pairs
+}
+
+spec fn members(pair: Pair) -> (Ruling, Ruling) { (pair.earlier, pair.later) }
+
+// Any two animals of a pack are in exactly one of its pairs.
+pub proof fn each_pair_is_listed_once(pack: JudgedPack, a: Ruling, b: Ruling) {
+  require a != b and pack.rulings.count_of(a) == 1 and pack.rulings.count_of(b) == 1
+  claim pack.pairs().count(pair => members(pair) == (a, b))
+      + pack.pairs().count(pair => members(pair) == (b, a))
+    == 1
+
+  pairs_count_each_match(pack, (x, y) => x == a and y == b)
+  matches_of_two(pack.rulings, pack.rulings, a, b)
+}
+
+// Whatever is asked about two different animals, counting it in the pairs is counting it in the
+// pack.
+pub proof fn pairs_count_each_match(pack: JudgedPack, is_match: fn(Ruling, Ruling) -> Bool) {
+  require every ruling in pack.rulings { not is_match(ruling, ruling) }
+  claim matches(pack.rulings, pack.rulings, is_match)
+    == pack.pairs().count(pair => is_match(pair.earlier, pair.later))
+      + pack.pairs().count(pair => is_match(pair.later, pair.earlier))
+
+  arrivals = pack.rulings.sorted_by(ruling => ruling.swimmer.finish)
+  twos_count_each_match(arrivals, is_match)
+  matches_ignore_order(arrivals, pack.rulings, is_match)
 }
 
 pub fn Pair.margin(self) -> Int { @later.swimmer.finish - @earlier.swimmer.finish }

@@ -47,3 +47,20 @@ test "a pair that's called backward costs just that pair" {
 
   expect marks == [(:dog, :pig, false), (:dog, :goat, true), (:pig, :goat, false)]
 }
+
+type CloseFinish = Int where 100 <= it <= 102
+type Finishes = List<CloseFinish> where 1 <= it.size <= 12
+
+test "any two of a pack are paired once, however they tie" (finishes: Finishes) {
+  rulings = List.filled_by(finishes.size, i => Ruling {
+    swimmer: Swimmer { animal: Animal.all[i], lane: i + 1, finish: finishes[i] },
+    called: i + 1,
+  })
+
+  pairs = JudgedPack { rulings }.pairs()
+  for a in rulings {
+    for b in rulings {
+      expect pairs.count(pair => [(a, b), (b, a)].has((pair.earlier, pair.later))) == Int(a != b)
+    }
+  }
+}
