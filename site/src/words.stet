@@ -65,6 +65,10 @@ pub table favorite(cue: Cue, verdict: Verdict) -> Text? {
   :splash | :favors_less          => "quiet swimmers"
 }
 
+pub proof fn only_a_found_bias_is_named(cue: Cue, verdict: Verdict) {
+  claim (favorite(cue, verdict) is not none) == (verdict is :favors_more | :favors_less)
+}
+
 pub fn honor(score: Score) -> Str {
   if score.right * 100 >= score.total * 90 { return "Eye of Heaven" }
   if score.right * 100 >= score.total * 75 { return "Keeper of the Calendar" }

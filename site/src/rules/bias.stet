@@ -27,6 +27,9 @@ table centrality(lane: Int) -> Int {
 
 // How much of the cue a swimmer has. Only comparisons of this mean anything.
 pub fn Cue.amount(self, swimmer: Swimmer) -> Int {
+  // Lanes 5 to 8 are the most central, and 1, 2, 11 and 12 the least.
+  claim if self == :lane { result == min(swimmer.lane - 1, 12 - swimmer.lane) / 2 }
+
   match self {
     :size => Int(swimmer.animal.build)
     :lane => centrality(swimmer.lane)
@@ -40,6 +43,17 @@ pub data Evidence { won: Score, lost: Score }
 
 // A dead heat is neither arrangement, so it's left out.
 pub fn Cue.evidence(self, pairs: [Pair]) -> Evidence {
+  claim result.won == score_of(
+    pairs.filter(
+      pair => is_decided(pair) and has_more(self, pair.earlier.swimmer, pair.later.swimmer)
+    )
+  )
+  claim result.lost == score_of(
+    pairs.filter(
+      pair => is_decided(pair) and has_more(self, pair.later.swimmer, pair.earlier.swimmer)
+    )
+  )
+
   Evidence {
     won: score_of(pairs.filter(pair => pair.margin() > 0 and @winners_excess(pair) > 0)),
     lost: score_of(pairs.filter(pair => pair.margin() > 0 and @winners_excess(pair) < 0)),
@@ -79,9 +93,11 @@ pub fn Cue.verdict(self, pairs: [Pair]) -> Verdict {
   @evidence(pairs).verdict()
 }
 
-spec fn is_decided(pair: Pair) -> Bool { pair.earlier.swimmer.finish < pair.later.swimmer.finish }
+pub spec fn is_decided(pair: Pair) -> Bool {
+  pair.earlier.swimmer.finish < pair.later.swimmer.finish
+}
 
-spec fn has_more(cue: Cue, a: Swimmer, b: Swimmer) -> Bool { cue.amount(a) > cue.amount(b) }
+pub spec fn has_more(cue: Cue, a: Swimmer, b: Swimmer) -> Bool { cue.amount(a) > cue.amount(b) }
 
 fn Evidence.verdict(self) -> Verdict {
   if min(@won.total, @lost.total) < fewest_tests { return :untested }

@@ -19,9 +19,19 @@ pub proof fn twos_count_each_match<T: Exact>(items: [T], is_match: fn(T, T) -> B
     == twos(items).count(two => is_match(two.0, two.1))
       + twos(items).count(two => is_match(two.1, two.0))
 
-  if items.size > 0 {
-    twos_count_each_match(items[1..], is_match)
-    matches_without_first(items[1..], items, is_match)
+  if items.first() is some(first) {
+    rest = items[1..]
+    twos_count_each_match(rest, is_match)
+    matches_without_first(rest, items, is_match)
+
+    // The first item adds its matches with the rest, each way around, to both sides.
+    ahead = rest.count(later => is_match(first, later))
+    behind = rest.count(later => is_match(later, first))
+    prove matches(items, items, is_match) == ahead + matches(rest, items, is_match)
+    prove twos(items).count(two => is_match(two.0, two.1))
+      == ahead + twos(rest).count(two => is_match(two.0, two.1))
+    prove twos(items).count(two => is_match(two.1, two.0))
+      == behind + twos(rest).count(two => is_match(two.1, two.0))
   }
 }
 

@@ -84,8 +84,22 @@ pub proof fn pairs_count_each_match(pack: JudgedPack, is_match: fn(Ruling, Rulin
       + pack.pairs().count(pair => is_match(pair.later, pair.earlier))
 
   arrivals = pack.rulings.sorted_by(ruling => ruling.swimmer.finish)
+  if pack.pairs() returns pairs { count_members(pairs, twos(arrivals), is_match) }
+
   twos_count_each_match(arrivals, is_match)
   matches_ignore_order(arrivals, pack.rulings, is_match)
+}
+
+proof fn count_members(
+  pairs: [Pair],
+  listed: [(Ruling, Ruling)],
+  is_match: fn(Ruling, Ruling) -> Bool,
+) {
+  require pairs.map(members) == listed
+  claim pairs.count(pair => is_match(pair.earlier, pair.later))
+    == listed.count(two => is_match(two.0, two.1))
+  claim pairs.count(pair => is_match(pair.later, pair.earlier))
+    == listed.count(two => is_match(two.1, two.0))
 }
 
 pub fn Pair.margin(self) -> Int { @later.swimmer.finish - @earlier.swimmer.finish }
