@@ -19,13 +19,26 @@ pub fn Call.has(self, animal: Animal) -> Bool { @entries.any(entry => entry.anim
 // The animal's place within its pack, counted as the true places are: 1, 2, 2, 4.
 pub fn Call.place_of(self, animal: Animal) -> Int? {
   claim (result is not none) == @has(animal)
+  claim every i, entry in @entries {
+    if entry.animal == animal { result == place_at(@entries, i) }
+  }
 
   var index = try @index_of(animal)
   while @entries[index].is_tied { index -= 1 }
   index + 1
 }
 
+spec fn place_at(entries: [Entry], i: Int) -> Int {
+  if 0 < i < entries.size and entries[i].is_tied { place_at(entries, i - 1) } else { i + 1 }
+}
+
 pub fn Call.add(edit self, animal: Animal) {
+  claim if old @has(animal) {
+    identical(self, old self)
+  } else {
+    @entries == old @entries + [Entry { animal }]
+  }
+
   if not @has(animal) { @entries.push(Entry { animal }) }
 }
 

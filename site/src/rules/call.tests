@@ -42,3 +42,33 @@ test "a moved animal leaves its tie, and parts the one that it lands in" {
   call.move(:rat, 3)
   expect places(call) == [4, 2, 3, 1]
 }
+
+type Position = Int where 0 <= it < 4
+
+// This is negative if `a` is called ahead of `b`, and 0 if they're tied.
+fn standing(call: Call, a: Animal, b: Animal) -> Int? {
+  ((try call.place_of(a)) - (try call.place_of(b))).clamp(-1, 1)
+}
+
+test "moving or removing an animal changes no other pair, but for a tie that it parts" (
+  tied: List<Position>,
+  from: Position,
+  to: Position?,
+) {
+  before = call_with_ties(tied.map(i => pack[i]))
+  var call = copy before
+  if to is some(index) { call.move(pack[from], index) } else { call.remove(pack[from]) }
+  expect call.place_of(pack[from]) == to.map(index => index + 1)
+
+  others = pack.filter(animal => animal != pack[from])
+  for a in others {
+    for b in others {
+      is_between = [standing(call, a, pack[from]), standing(call, pack[from], b)] is [
+        some(1), some(1),
+      ] | [some(-1), some(-1)]
+      is_parted = is_between and standing(before, a, b) == 0
+      expect standing(call, a, b)
+        == if is_parted { standing(call, a, pack[from]) } else { standing(before, a, b) }
+    }
+  }
+}

@@ -27,6 +27,16 @@ pub type Race {
   // A call that's been handed in places everyone in its pack.
   claim every i in 0..@calls.size { places_everyone(@calls[i], @packs[i]) }
   claim @stage == :spoiled or @longest_stay < 50_000
+  // Nothing changes the frames of a race once it's drawn, or a call once it's handed in.
+  claim every method { @packs == old @packs }
+  claim every method except [hand_in] { @calls == old @calls }
+  // A spoiled race stays spoiled, and only a refresh that's been timed moves the picture on.
+  claim every method {
+    if old @stage == :spoiled { identical(self, old self) }
+  }
+  claim every method except [refresh] {
+    @playback == old @playback and @longest_stay == old @longest_stay
+  }
 
 fn places_everyone(call: Call, pack: Pack) -> Bool {
   pack.swimmers.all(swimmer => call.has(swimmer.animal))
@@ -123,6 +133,11 @@ pub fn Race.can_hand_in(self) -> Bool { @stage == :calling and places_everyone(@
 
 pub fn Race.hand_in(edit self) {
   claim if old @stage != :calling { identical(self, old self) }
+  claim if old @can_hand_in() {
+    @calls == old @calls + [old @call] and @call.entries.is_empty()
+  } else {
+    identical(self, old self)
+  }
 
   if not @can_hand_in() { return }
   @calls.push(replace(edit @call, Call()))

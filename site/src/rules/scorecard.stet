@@ -22,6 +22,8 @@ pub data Pair { earlier: Ruling, later: Ruling }
   where earlier.swimmer.finish <= later.swimmer.finish
 
 pub fn Scorecard.new(packs: [Pack], calls: [Call]) -> Scorecard {
+  claim is_record_of(result, packs, calls)
+
   var judged = List<JudgedPack>(), ahead = 0
   for i, pack in packs {
     rulings = pack.swimmers.map(swimmer => {
@@ -36,10 +38,31 @@ pub fn Scorecard.new(packs: [Pack], calls: [Call]) -> Scorecard {
   Scorecard { packs: judged }
 }
 
+// The card has each swimmer as it swam, frame and all, with the place that the judge gave it.
+pub spec fn is_record_of(card: Scorecard, packs: [Pack], calls: [Call]) -> Bool {
+  card.packs.size == packs.size and calls.size >= packs.size and every i, pack in packs {
+    is_judged(card.packs[i], pack, calls[i], packs[..i].sum(earlier => earlier.swimmers.size))
+  }
+}
+
+spec fn is_judged(judged: JudgedPack, pack: Pack, call: Call, ahead: Int) -> Bool {
+  judged.rulings.map(ruling => ruling.swimmer) == pack.swimmers and every ruling in judged.rulings {
+    call.place_of(ruling.swimmer.animal) is some(place) and ruling.called == ahead + place
+  }
+}
+
 pub fn Scorecard.rulings(self) -> List<Ruling> { @packs.flat_map(pack => pack.rulings) }
 
 pub fn Scorecard.place_of(self, swimmer: Swimmer) -> Int {
   order.place_of(swimmer, @rulings().map(ruling => ruling.swimmer))
+}
+
+// The official result goes by the frames on the card.
+pub proof fn official_places_follow_frames(card: Scorecard, a: Ruling, b: Ruling) {
+  require any pack in card.packs { pack.rulings.has(a) }
+  require any pack in card.packs { pack.rulings.has(b) }
+  claim (card.place_of(a.swimmer) < card.place_of(b.swimmer))
+    == (a.swimmer.finish < b.swimmer.finish)
 }
 
 // Animals of different packs aren't compared, since nobody could mistake those.
