@@ -3,7 +3,7 @@ import ./animals { Animal }
 import ./call { Call }
 import ./pack { Pack }
 import ./playback { Microseconds, Playback }
-import ./swimmer { Frame }
+import ./swimmer { Frame, Swimmer }
 
 // A pack's finish runs from a little before its first touch to a little after its last.
 const frames_before_finish = 10
@@ -26,6 +26,13 @@ pub type Race {
   claim (@stage == :finished) == (@calls.size == @packs.size)
   // A call that's been handed in places everyone in its pack.
   claim every i in 0..@calls.size { places_everyone(@calls[i], @packs[i]) }
+  // No call has an animal from another pack.
+  claim every i in 0..@calls.size { keeps_to(@calls[i], @packs[i]) }
+  claim if @stage == :finished {
+    @call.entries.is_empty()
+  } else {
+    keeps_to(@call, @packs[@calls.size])
+  }
   claim @stage == :spoiled or @longest_stay < 50_000
   // Nothing changes the frames of a race once it's drawn, or a call once it's handed in.
   claim every method { @packs == old @packs }
@@ -40,6 +47,12 @@ pub type Race {
 
 fn places_everyone(call: Call, pack: Pack) -> Bool {
   pack.swimmers.all(swimmer => call.has(swimmer.animal))
+}
+
+spec fn keeps_to(call: Call, pack: Pack) -> Bool {
+  every entry in call.entries {
+    any swimmer in pack.swimmers { swimmer.animal == entry.animal }
+  }
 }
 
 pub fn Race.new(take packs: List<Pack>) -> Race {
@@ -120,6 +133,12 @@ pub fn Race.called_count(self) -> Int { @calls.sum(call => call.entries.size) + 
 
 // The place that the judge has given an animal so far, out of the twelve.
 pub fn Race.place_of(self, animal: Animal) -> Int? {
+  claim every i, call in @calls + [@call] {
+    if call.place_of(animal) is some(place) and @calls[..i].all(it => not it.has(animal)) {
+      result == some(@calls[..i].sum(it => it.entries.size) + place)
+    }
+  }
+
   var ahead = 0
   for call in @calls {
     if call.place_of(animal) is some(place) { return ahead + place }
@@ -127,6 +146,41 @@ pub fn Race.place_of(self, animal: Animal) -> Int? {
   }
 
   ahead + (try @call.place_of(animal))
+}
+
+// The place that's shown for an animal is its place in its pack, after all of the earlier packs.
+pub proof fn places_carry_on(race: Race, i: Size, swimmer: Swimmer) {
+  require has_no_repeats(race.packs)
+  require i < race.calls.size and race.packs[i].swimmers.has(swimmer)
+  claim race.calls[i].place_of(swimmer.animal) is some(place)
+    and race.place_of(swimmer.animal) == some(race.packs[..i].sum(it => it.swimmers.size) + place)
+
+  prove every j in 0..i { race.calls[j].entries.size == race.packs[j].swimmers.size } by {
+    call_fits_pack(race.calls[j], race.packs[j])
+  }
+
+  prove every j in 0..i { not race.calls[j].has(swimmer.animal) }
+  prove race.calls[..i].sum(it => it.entries.size) == race.packs[..i].sum(it => it.swimmers.size)
+}
+
+// No animal swims twice.
+pub spec fn has_no_repeats(packs: [Pack]) -> Bool {
+  every i, pack in packs {
+    pack.swimmers.all_distinct(it => it.animal) and every j in 0..i {
+      every a in packs[j].swimmers {
+        every b in pack.swimmers { a.animal != b.animal }
+      }
+    }
+  }
+}
+
+proof fn call_fits_pack(call: Call, pack: Pack) {
+  require places_everyone(call, pack) and keeps_to(call, pack)
+  require pack.swimmers.all_distinct(it => it.animal)
+  claim call.entries.size == pack.swimmers.size
+
+  pigeonhole(call.entries, it => it.animal, pack.swimmers.map(it => it.animal))
+  pigeonhole(pack.swimmers, it => it.animal, call.entries.map(it => it.animal))
 }
 
 pub fn Race.can_hand_in(self) -> Bool { @stage == :calling and places_everyone(@call, @pack()) }

@@ -1,5 +1,3 @@
-import ./swimmer { Swimmer }
-
 const smooth = 16_667
 const stutter = 33_333
 

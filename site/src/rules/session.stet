@@ -1,7 +1,7 @@
 // The races that count. The score, the next round and the biases all come from this alone.
 import json { Json }
 import ./lineup { Round, rounds }
-import ./race { Race }
+import ./race { Race, has_no_repeats, places_carry_on }
 import ./scorecard { Pair, Scorecard, is_record_of }
 
 pub type Session { pub readonly scorecards: List<Scorecard> = [] }
@@ -26,6 +26,18 @@ pub fn Session.record(edit self, race: Race) {
   }
 
   if race.stage == :finished { @scorecards.push(Scorecard(race.packs, race.calls)) }
+}
+
+// The record has the same place for an animal as the judge's card showed.
+pub proof fn record_matches_card(race: Race, card: Scorecard, i: Size, row: Size) {
+  require race.stage == :finished and has_no_repeats(race.packs)
+  require is_record_of(card, race.packs, race.calls)
+  require i < card.packs.size and row < card.packs[i].rulings.size
+
+  spec ruling = card.packs[i].rulings[row]
+  claim race.place_of(ruling.swimmer.animal) == ruling.called
+
+  places_carry_on(race, i, ruling.swimmer)
 }
 
 pub fn Session.pairs(self) -> List<Pair> { @scorecards.flat_map(card => card.pairs()) }
