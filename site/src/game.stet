@@ -8,7 +8,7 @@ import ./rules/race { Change, Race }
 import ./rules/session { Session }
 
 // Each tab has a session of its own, which outlasts a reload.
-live saved = storage.slot("session", Session(), area: :tab)
+live saved = storage.slot("session", Session(), from_text: Session.from_saved, area: :tab)
 pub live judged = @saved.value
 
 pub var current = draw_race(@judged.next_round() else rounds[0])

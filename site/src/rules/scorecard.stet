@@ -1,11 +1,15 @@
 // A judged race, in which each call stands beside what happened. It's marked a pair at a time, so
 // that one slip doesn't make every later place wrong.
 import json { Json }
+import ./animals { Animal }
 import ./call { Call }
 import ./order
 import ./pack { Pack }
 import ./pairing { matches, matches_ignore_order, matches_of_two, twos, twos_count_each_match }
 import ./swimmer { Swimmer }
+
+// This is a minute in. No race is a quarter as long.
+const latest_finish = 3_600
 
 // `called` is the place that the judge gave it, out of the twelve.
 pub data Ruling { swimmer: Swimmer, called: Int }
@@ -52,6 +56,28 @@ spec fn is_judged(judged: JudgedPack, pack: Pack, call: Call, ahead: Int) -> Boo
 }
 
 pub fn Scorecard.rulings(self) -> List<Ruling> { @packs.flat_map(pack => pack.rulings) }
+
+// Whether this is a race of all twelve, each in a lane of its own, that was judged to its end.
+pub fn Scorecard.is_whole(self) -> Bool {
+  field = @rulings()
+  field.size == Animal.all.size
+    and field.all(ruling => ruling.fits_in(field))
+    and @packs.all(pack => pack.rulings.size > 1)
+    and every i in 1..@packs.size { @packs[i - 1].is_ahead_of(@packs[i]) }
+}
+
+fn Ruling.fits_in(self, field: [Ruling]) -> Bool {
+  field.count(other => other.swimmer.animal == @swimmer.animal) == 1
+    and field.count(other => other.swimmer.lane == @swimmer.lane) == 1
+    and @called == 1 + field.count(other => other.called < @called)
+    and @swimmer.finish <= latest_finish
+}
+
+fn JudgedPack.is_ahead_of(self, next: JudgedPack) -> Bool {
+  @rulings.all(
+    a => next.rulings.all(b => a.swimmer.finish < b.swimmer.finish and a.called < b.called)
+  )
+}
 
 pub fn Scorecard.place_of(self, swimmer: Swimmer) -> Int {
   order.place_of(swimmer, @rulings().map(ruling => ruling.swimmer))

@@ -1,5 +1,3 @@
-import ./animals { Animal }
-
 // The rat wins alone. Then the dog and the pig tie, two frames ahead of the goat.
 const packs: List<Pack> = [
   Pack { swimmers: [Swimmer { animal: :rat, lane: 9, finish: 100 }] },

@@ -14,6 +14,14 @@ pub Session is Json
 
 pub fn Session.new() -> Session { Session {} }
 
+// Returns none if the text isn't a session that could have been played.
+pub fn Session.from_saved(text: Str) -> Session? {
+  saved = try json.try_decode<Session>(text)
+  is_possible =
+    saved.scorecards.size <= rounds.size and saved.scorecards.all(card => card.is_whole())
+  if is_possible { saved } else { none }
+}
+
 // Returns none once the session is over.
 pub fn Session.next_round(self) -> read Round? { rounds.get(@scorecards.size) }
 

@@ -1,7 +1,8 @@
 import random
+import ../samples { mixed_race }
 import ./judges
 import ./race { Change }
-import ./scorecard { Score, score_of }
+import ./scorecard { JudgedPack, Score, score_of }
 
 test "a perfect eye gets all 102 pairs of a session" {
   session = judges.play_session(each(0..10), 0.0, _ => 0)
@@ -52,6 +53,47 @@ test "the record has the places that the card showed" (seed: Int, fiddles: List<
     rulings = session.scorecards[session.scorecards.size - 1].rulings()
     expect rulings.map(ruling => ruling.swimmer) == packs.flat_map(pack => pack.swimmers)
     expect rulings.map(ruling => some(ruling.called)) == shown
-    expect json.try_decode<Session>(json.encode(session)) == session
+    expect Session.from_saved(json.encode(session)) == session
   }
+}
+
+fn is_readable(scorecards: List<Scorecard>) -> Bool {
+  Session.from_saved("\{\"scorecards\":{json.encode(scorecards)}}") is not none
+}
+
+test "a saved session has at most six races" {
+  count = each(0..=7)
+  expect is_readable(List.filled(count, mixed_race)) == (count <= 6)
+}
+
+fn is_refused(damage: fn(edit List<JudgedPack>)) -> Bool {
+  var card = copy mixed_race
+  damage(edit card.packs)
+  not is_readable([card]) and not is_readable([mixed_race, card])
+}
+
+test "a saved race has each of the twelve once, in a lane of its own" {
+  expect is_refused((edit packs) => packs.clear())
+  expect is_refused((edit packs) => packs.truncate(3))
+  expect is_refused((edit packs) => packs[1].rulings[0].swimmer.animal = :ox)
+  expect is_refused((edit packs) => packs[1].rulings[0].swimmer.lane = 1)
+}
+
+test "a saved race has places that a judge could have given" {
+  // The goat was called third, behind the rat and the ox. It could have been tied with the ox.
+  place = each(-1, 0, 1, 2, 3, 4, 13)
+  expect is_refused((edit packs) => packs[0].rulings[2].called = place) == (place is not 2 | 3)
+  expect is_refused((edit packs) => {
+    packs[0].rulings[2].called = 4
+    packs[1].rulings[1].called = 3
+  })
+}
+
+test "a saved race has packs that could have been swum" {
+  expect is_refused((edit packs) => packs[0].rulings[2].swimmer.finish = 260)
+  expect is_refused((edit packs) => packs[3].rulings[0].swimmer.finish = 1 << 52)
+  expect is_refused((edit packs) => {
+    goat = packs[0].rulings.remove(2)
+    packs.insert(1, JudgedPack { rulings: [goat] })
+  })
 }

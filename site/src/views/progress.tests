@@ -27,7 +27,11 @@ test "a rerun changes neither the score nor the round" {
 
 test "a saved session that can't be read starts afresh" {
   tab = open_blank_tab()
-  tab.store(:tab, "session", each("oops", `{"scorecards":[{"packs":[{"rulings":[]}]}]}`))
+  tab.store(
+    :tab,
+    "session",
+    each("oops", `{"scorecards":[{"packs":[]}]}`, `{"scorecards":[{"packs":[{"rulings":[]}]}]}`),
+  )
   tab.visit("/")
   expect tab.is_visible("Race 1 of 6")
 }
