@@ -8,6 +8,12 @@ import ./views/progress { Progress }
 import ./views/result { Result }
 import ./views/review { Review }
 
+// Only a race that's been judged to its end changes the session, unless the judge asks to start
+// over.
+claim never uses Storage.set except [game.save_race, game.clear_session]
+claim before game.save_race(race) { race.stage == :finished }
+claim before game.clear_session() { dialog.confirm returned true }
+
 view Page() {
   <main class="page">
     <header class="masthead">

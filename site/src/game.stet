@@ -1,8 +1,6 @@
 // The page's state, and all that can change it.
-import random
 import storage
 import widgets/dialog
-import ./rules/lineup { Round, rounds }
 import ./rules/playback { Microseconds }
 import ./rules/race { Change, Race }
 import ./rules/session { Session }
@@ -11,19 +9,17 @@ import ./rules/session { Session }
 live saved = storage.slot("session", Session(), from_text: Session.from_saved, area: :tab)
 pub live judged = @saved.value
 
-pub var current = draw_race(@judged.next_round() else rounds[0])
+pub var current = next_race()
 
 // The judged race whose photos are showing, counting from 0.
 pub var reviewed: Size? = none
 
-fn draw_race(round: Round) -> Race {
-  var rng = random.new(Random.bytes(8).load_le64(0))
-  Race(lineup.draw_race(round, edit rng))
-}
+fn new_seed() -> u64 { Random.bytes(8).load_le64(0) }
 
-// A rerun is a fresh draw too, so a glimpse of the spoiled finish neither helps nor misleads.
-fn line_up() {
-  if @judged.next_round() is some(round) { @current = draw_race(round) }
+// Once the session is over, the next race is the first of a new one.
+fn next_race() -> Race {
+  seed = new_seed()
+  @judged.line_up(seed) else Session().line_up(seed) else panic("a new session has a race")
 }
 
 pub fn start() { @current.start() }
@@ -33,23 +29,27 @@ var reruns = 0
 pub live is_struggling = @reruns >= 2
 
 pub fn rerun() {
+  // The session is only changed through its storage, so this can't cost the judge anything.
+  claim never uses Storage
+  claim Session.rerun.calls.size == 1
+
   @reruns += 1
-  line_up()
-  start()
+  @judged.rerun(edit @current, new_seed())
 }
 
 pub fn refresh(gap: Microseconds) { @current.refresh(gap) }
 
 pub fn change_call(change: Change) { @current.change_call(change) }
 
+fn save_race(finished: Race) { @saved.change(it => it.record(finished)) }
+
 pub fn hand_in() {
   if not @current.can_hand_in() { return }
   @current.hand_in()
   if @current.stage == :finished {
-    finished = @current
-    @saved.change(it => it.record(finished))
+    save_race(@current)
     @reviewed = @judged.scorecards.size - 1
-    line_up()
+    @current = next_race()
   }
 }
 
@@ -62,13 +62,15 @@ pub fn open_review(index: Size) {
 
 pub fn close_review() { @reviewed = none }
 
+fn clear_session() { @saved.set(Session()) }
+
 pub action start_over() {
   skip if running
 
   detail = "This session's races and photos will be cleared."
   if await dialog.confirm("Start a new session?", detail: detail, accept: "New session") {
-    @saved.set(Session())
+    clear_session()
     @reviewed = none
-    line_up()
+    @current = next_race()
   }
 }

@@ -1,6 +1,8 @@
 // The races that count. The score, the next round and the biases all come from this alone.
 import json { Json }
+import random
 import ./lineup { Round, rounds }
+import ./pack { Pack }
 import ./race { Race, has_no_repeats, places_carry_on }
 import ./scorecard { Pair, Scorecard, is_record_of }
 
@@ -24,6 +26,44 @@ pub fn Session.from_saved(text: Str) -> Session? {
 
 // Returns none once the session is over.
 pub fn Session.next_round(self) -> read Round? { rounds.get(@scorecards.size) }
+
+// Draws the race that's due, or returns none once the session is over.
+pub fn Session.line_up(self, seed: u64) -> Race? {
+  claim (result is none) == (@scorecards.size >= 6)
+  claim if result is some(race) {
+    race.stage == :ready and is_fresh_draw(race, rounds[@scorecards.size], seed)
+  }
+
+  Race(draw(try @next_round(), seed))
+}
+
+// A rerun is a fresh draw too, so a glimpse of the spoiled finish neither helps nor misleads. It
+// only reads the session, so it can't cost anything.
+pub fn Session.rerun(self, edit race: Race, seed: u64) {
+  claim if old race.stage == :spoiled and @scorecards.size < 6 {
+    race.stage == :swimming and is_fresh_draw(race, rounds[@scorecards.size], seed)
+  } else {
+    identical(race, old race)
+  }
+
+  if race.stage != :spoiled { return }
+  race = @line_up(seed) else return
+  race.start()
+}
+
+// It's that round, from its first frame, and nothing has been called.
+spec fn is_fresh_draw(race: Race, round: Round, seed: u64) -> Bool {
+  race.packs == draw(round, seed)
+    and race.playback.frame == 0
+    and race.longest_stay == 0
+    and race.calls.is_empty()
+    and race.call.entries.is_empty()
+}
+
+fn draw(round: Round, seed: u64) -> List<Pack> {
+  var rng = random.new(seed)
+  lineup.draw_race(round, edit rng)
+}
 
 pub fn Session.record(edit self, race: Race) {
   // A spoiled race costs nothing, and leaves the same round to be run again.

@@ -1,4 +1,3 @@
-import random
 import ../samples { mixed_race }
 import ./judges
 import ./race { Change }
@@ -18,6 +17,21 @@ test "a spoiled race leaves the same round to run" {
   expect race.stage == :spoiled
   session.record(race)
   expect session.pairs().is_empty() and session.next_round() == rounds[0]
+}
+
+test "a rerun is a new draw of the round that's due, and only a spoiled race gets one" {
+  (judged, gap) = each((0, 12), (1, 8), (5, 1))
+  session = Session { scorecards: List.filled(judged, mixed_race) }
+  var race = session.line_up(1) else panic("no race is due")
+  race.start()
+  under_way = copy race
+  session.rerun(edit race, 2)
+  expect race == under_way
+
+  while race.stage == :swimming { race.refresh(100_000) }
+  session.rerun(edit race, 2)
+  expect race.stage == :swimming and race.playback.frame == 0 and race.packs != under_way.packs
+  expect race.pack().swimmers.map(swimmer => swimmer.finish).filter(it => it > 96).min() == 96 + gap
 }
 
 // Each is about one of the pack's animals, by its position.

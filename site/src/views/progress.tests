@@ -1,5 +1,6 @@
 import test_tabs { css, open_blank_tab, open_tab, wait }
-import ../playing { stall }
+import ../playing { await_pack, call, stall }
+import ../rules/session { Session }
 import ../samples { mixed_race, open_after }
 
 with test_tabs
@@ -23,6 +24,27 @@ test "a rerun changes neither the score nor the round" {
   tab.click("Rerun the race")
   expect tab.stored(:tab, "session") == before
   expect tab.texts(css("[aria-current=step] small")) == ["Race 2"]
+}
+
+test "a race that's rerun is recorded once, with nothing of the spoiled run in it" {
+  set_time_limit(3m)
+  tab = open_after([mixed_race])
+  tab.click("Start the race")
+  call(tab, await_pack(tab).reversed())
+  tab.click("Next pack")
+  wait(1600ms)
+  stall(tab)
+  tab.double_click("Rerun the race")
+  for button in ["Next pack", "Next pack", "Next pack", "Develop the photo"] {
+    call(tab, await_pack(tab))
+    tab.click(button)
+  }
+
+  saved = Session.from_saved(tab.stored(:tab, "session") else "") else panic("nothing was saved")
+  [first, second] = saved.scorecards else panic("there should be two races")
+  expect first == mixed_race
+  expect second.rulings().map(ruling => ruling.called) == List.filled_by(12, i => i + 1)
+  expect second.packs[0].rulings.map(ruling => ruling.swimmer.finish).sorted() == [96, 104, 112]
 }
 
 test "a saved session that can't be read starts afresh" {
