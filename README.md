@@ -46,9 +46,18 @@ one won" and "the smaller one won". A true tie is neither.
 - Proved: a cue gets a verdict just when each arrangement has at least five pairs. Nobody is found
   to favor a kind of animal without a mistaken pair in which that kind didn't win.
 - Only tested: which of two animals counts as bigger or more central, listing the pairs, the
-  verdict's wording, and the statistics that tell a bias from chance. Over 1,000 simulated sessions,
-  under 1 in 20 of a fair judge's final verdicts names a bias. A judge whose eye is good to 3 frames
-  but is swayed by 5 is caught at least 85% of the time. It's a game, and wasn't tried on people.
+  verdict's wording, and the statistics that tell a bias from chance.
+
+A bias can be named by chance, since four cues are tried after each of six races. Over 1,000
+simulated sessions of each fair judge:
+
+| A fair judge | Is given a bias at the end | Is given one after some race |
+|-|-|-|
+| whose eye is good to 3 frames | 3.4% | 3.7% |
+| who only guesses | 7.8% | 17.8% |
+
+A judge whose eye is good to 3 frames but is swayed by 5 is caught at least 85% of the time. A test
+strict enough to clear 19 guessers in 20 would break that. It's a game, and wasn't tried on people.
 
 It's also proved that no animal is called twice in a pack, and that a pack can't be handed in with
 one left out. That the draws are fair, and all else that the page shows, is only tested.
