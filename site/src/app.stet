@@ -1,5 +1,6 @@
 import widgets/dialog
 import ./game
+import ./seeds { RandomSeeds, Seeds }
 import ./views/biases { Biases }
 import ./views/card { Card, Instructions }
 import ./views/course { Course }
@@ -7,6 +8,8 @@ import ./views/finale { Finale }
 import ./views/progress { Progress }
 import ./views/result { Result }
 import ./views/review { Review }
+
+with Seeds = RandomSeeds {}
 
 // Only a race that's been judged to its end changes the session, unless the judge asks to start
 // over.

@@ -4,6 +4,7 @@ import widgets/dialog
 import ./rules/playback { Microseconds }
 import ./rules/race { Change, Race }
 import ./rules/session { Session }
+import ./seeds { Seeds }
 
 // Each tab has a session of its own, which outlasts a reload.
 live saved = storage.slot("session", Session(), from_text: Session.from_saved, area: :tab)
@@ -14,11 +15,9 @@ pub var current = next_race()
 // The judged race whose photos are showing, counting from 0.
 pub var reviewed: Size? = none
 
-fn new_seed() -> u64 { Random.bytes(8).load_le64(0) }
-
 // Once the session is over, the next race is the first of a new one.
 fn next_race() -> Race {
-  seed = new_seed()
+  seed = Seeds.next()
   @judged.line_up(seed) else Session().line_up(seed) else panic("a new session has a race")
 }
 
@@ -34,7 +33,7 @@ pub fn rerun() {
   claim Session.rerun.calls.size == 1
 
   @reruns += 1
-  @judged.rerun(edit @current, new_seed())
+  @judged.rerun(edit @current, Seeds.next())
 }
 
 pub fn refresh(gap: Microseconds) { @current.refresh(gap) }

@@ -1,0 +1,105 @@
+// Steps through the last race on the page, and reads each nose off the river.
+import json
+import test_tabs { BrowserTab, TestColor, css, wait }
+import ../playing { await_pack, call }
+import ../rules/animals { Animal }
+import ../rules/session { Session }
+import ../rules/swimmer { Swimmer }
+import ../samples { mixed_race, open_after }
+import ../seeds { Seeds }
+
+const five_races = List.filled(5, mixed_race)
+const draws: List<u8> = [0, 4, 8]
+
+// At 50 refreshes a second, each one shows the next frame.
+const refresh_rate = 50
+const refresh_time = 20ms
+
+// The page draws its race from this seed, so a test can work out what it should show.
+data Seeded { seed: u8 }
+
+Seeded is Seeds {
+  fn next(self) -> u64 { @seed }
+}
+
+fn last_race(seed: u8) -> List<Pack> {
+  judged = Session.from_saved("\{\"scorecards\":{json.encode(five_races)}}")
+  judged?.line_up(seed)?.packs else panic("no race is due")
+}
+
+test "the draws have each animal both leap and swim, but the rat always leaps and the ox never" {
+  field = draws.flat_map(last_race).flat_map(pack => pack.swimmers)
+  for animal in Animal.all {
+    expect field.any(it => it.animal == animal and it.leaps()) == (animal != :ox)
+    expect field.any(it => it.animal == animal and not it.leaps()) == (animal != :rat)
+  }
+}
+
+// The last column of pixels before the line, and the second one on it, around a nose's height.
+data Columns { before: List<TestColor>, beyond: List<TestColor> }
+
+fn columns(tab: BrowserTab, swimmer: Swimmer) -> Columns {
+  top = 52 + 46 * swimmer.lane - if swimmer.leaps() { 17 } else { 0 }
+  Columns { before: column(tab, 759, top), beyond: column(tab, 761, top) }
+}
+
+fn column(tab: BrowserTab, x: Int, top: Int) -> List<TestColor> {
+  scale = tab.bounding_box(css("canvas")).width / 960.0
+  List.filled_by(
+    9,
+    i => tab.color_at(css("canvas"), (F64(x) + 0.5) * scale, (F64(top + i) + 0.5) * scale),
+  )
+}
+
+type Reach = short | touching | past
+
+fn reach(seen: Columns, empty: Columns) -> Reach {
+  if seen.beyond != empty.beyond { return :past }
+  if seen.before != empty.before { :touching } else { :short }
+}
+
+// Each nose has to touch the line on the very frame that's recorded for it.
+fn check_noses(seed: u8) {
+  tab = open_after(five_races)
+  tab.set_frame_rate(refresh_rate)
+  wait(100ms)
+  packs = last_race(seed)
+  field = packs.flat_map(pack => pack.swimmers)
+  empty = Map.of(field, swimmer => (swimmer.lane, columns(tab, swimmer)))
+
+  tab.click("Start the race")
+  var frame = 0
+  for i, pack in packs {
+    for next in pack.first_touch() - 1..=pack.last_touch() + 1 {
+      wait(refresh_time * (next - frame))
+      frame = next
+      for swimmer in pack.swimmers.filter(it => (it.finish - frame).abs() <= 1) {
+        seen = reach(columns(tab, swimmer), empty.get(swimmer.lane) else panic("no such lane"))
+        due = Reach.all[frame - swimmer.finish + 1]
+        expect (swimmer.animal, seen) == (swimmer.animal, due)
+      }
+    }
+
+    call(tab, await_pack(tab))
+    frame = pack.ashore()
+    tab.click(if i == 0 { "Next pack" } else { "Develop the photo" })
+  }
+
+  saved = Session.from_saved(tab.stored(:tab, "session") else "") else panic("nothing was saved")
+  expect saved.scorecards[5].rulings().map(ruling => ruling.swimmer) == field
+}
+
+test "the first draw's noses are on time" with test_tabs, Seeds = Seeded { seed: draws[0] } {
+  set_time_limit(3m)
+  check_noses(draws[0])
+}
+
+test "the second draw's noses are on time" with test_tabs, Seeds = Seeded { seed: draws[1] } {
+  set_time_limit(3m)
+  check_noses(draws[1])
+}
+
+test "the third draw's noses are on time" with test_tabs, Seeds = Seeded { seed: draws[2] } {
+  set_time_limit(3m)
+  check_noses(draws[2])
+}
