@@ -11,6 +11,14 @@ pub fn call(tab: BrowserTab, names: [Text]) {
   for name in names { tab.click("Call {name}") }
 }
 
+// Calls the race's last `count` packs, each from the top lane down.
+pub fn call_packs(tab: BrowserTab, count: Int) {
+  for number in 1..=count {
+    call(tab, await_pack(tab))
+    tab.click(if number < count { "Next pack" } else { "Develop the photo" })
+  }
+}
+
 pub fn prompt(tab: BrowserTab) -> Text { tab.texts(css(".prompt p")).join("") }
 
 // The page gets no frames for a moment.

@@ -1,3 +1,5 @@
+import ./lineup { rounds }
+
 const smooth = 16_667
 const stutter = 33_333
 
@@ -106,6 +108,16 @@ test "a screen may change its rate well before a finish or after it, but not dur
   play_to(edit race, frame, [first])
   play_to(edit race, 165, [second])
   expect race.stage == stage
+}
+
+// Otherwise a screen that slowed down by degrees could pass for a steady one.
+test "playback remembers the gaps of a whole finish" {
+  var race = started()
+  swim(edit race, 80)
+  for round in rounds {
+    touches = (round.pack_size - 1) * round.gap + 1
+    expect frames_before_finish + touches + frames_after_finish <= race.playback.gaps.size
+  }
 }
 
 test "no steady screen from 21 to 360 a second has its race spoiled" {

@@ -66,7 +66,24 @@ test "a race can be judged on a slow screen or a fast one" {
   expect await_pack(tab).size == 3
 }
 
-test "a screen that stutters all the way to the bank has its race rerun" {
+test "a fast screen that holds frames at the finish has its race rerun, though no gap is 25 ms" {
+  set_time_limit(120s)
+  tab = open_tab("/")
+  tab.set_frame_rate(250)
+  tab.click("Start the race")
+  wait(1500ms)
+  for _ in 0..4 {
+    tab.hide()
+    wait(16ms)
+    tab.show()
+    wait(28ms)
+  }
+
+  expect tab.is_visible("A frame was dropped")
+}
+
+// A page test can't choose each gap, so the exact patterns of stutter are in rules/race.tests.
+test "a screen whose rate keeps changing has its race rerun" {
   set_time_limit(120s)
   tab = open_tab("/")
   tab.click("Start the race")

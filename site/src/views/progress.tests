@@ -1,5 +1,5 @@
 import test_tabs { css, open_blank_tab, open_tab, wait }
-import ../playing { await_pack, call, stall }
+import ../playing { await_pack, call, call_packs, stall }
 import ../rules/session { Session }
 import ../samples { mixed_race, open_after }
 
@@ -35,16 +35,29 @@ test "a race that's rerun is recorded once, with nothing of the spoiled run in i
   wait(1600ms)
   stall(tab)
   tab.double_click("Rerun the race")
-  for button in ["Next pack", "Next pack", "Next pack", "Develop the photo"] {
-    call(tab, await_pack(tab))
-    tab.click(button)
-  }
+  call_packs(tab, 4)
 
   saved = Session.from_saved(tab.stored(:tab, "session") else "") else panic("nothing was saved")
   [first, second] = saved.scorecards else panic("there should be two races")
   expect first == mixed_race
   expect second.rulings().map(ruling => ruling.called) == List.filled_by(12, i => i + 1)
   expect second.packs[0].rulings.map(ruling => ruling.swimmer.finish).sorted() == [96, 104, 112]
+}
+
+test "a race that the browser couldn't save isn't lost when the next is recorded" {
+  set_time_limit(3m)
+  tab = open_after(List.filled(4, mixed_race))
+  tab.set_storage_full(true)
+  tab.click("Start the race")
+  call_packs(tab, 3)
+
+  five_scores = tab.texts(css(".race.done b"))
+  tab.click("Next race")
+  tab.click("Start the race")
+  call_packs(tab, 2)
+
+  scores = tab.texts(css(".race.done b"))
+  expect scores.size == 6 and scores[..5] == five_scores
 }
 
 test "a saved session that can't be read starts afresh" {
