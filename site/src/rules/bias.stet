@@ -43,21 +43,21 @@ pub data Evidence { won: Score, lost: Score }
 
 // A dead heat is neither arrangement, so it's left out.
 pub fn Cue.evidence(self, pairs: [Pair]) -> Evidence {
-  claim result.won == score_of(
-    pairs.filter(
-      pair => is_decided(pair) and has_more(self, pair.earlier.swimmer, pair.later.swimmer)
-    )
-  )
-  claim result.lost == score_of(
-    pairs.filter(
-      pair => is_decided(pair) and has_more(self, pair.later.swimmer, pair.earlier.swimmer)
-    )
-  )
+  claim result.won == score_of(pairs.filter(pair => is_won_with_more(self, pair)))
+  claim result.lost == score_of(pairs.filter(pair => is_won_with_less(self, pair)))
 
   Evidence {
     won: score_of(pairs.filter(pair => pair.margin() > 0 and @winners_excess(pair) > 0)),
     lost: score_of(pairs.filter(pair => pair.margin() > 0 and @winners_excess(pair) < 0)),
   }
+}
+
+spec fn is_won_with_more(cue: Cue, pair: Pair) -> Bool {
+  is_decided(pair) and has_more(cue, pair.earlier.swimmer, pair.later.swimmer)
+}
+
+spec fn is_won_with_less(cue: Cue, pair: Pair) -> Bool {
+  is_decided(pair) and has_more(cue, pair.later.swimmer, pair.earlier.swimmer)
 }
 
 // How much more of the cue the earlier animal has than the later one.
@@ -69,12 +69,8 @@ pub type Verdict = untested | unclear | favors_more | favors_less
 
 pub fn Cue.verdict(self, pairs: [Pair]) -> Verdict {
   // A bias is named only after both arrangements have been tested.
-  spec wins = pairs.count(
-    pair => is_decided(pair) and has_more(self, pair.earlier.swimmer, pair.later.swimmer)
-  )
-  spec losses = pairs.count(
-    pair => is_decided(pair) and has_more(self, pair.later.swimmer, pair.earlier.swimmer)
-  )
+  spec wins = pairs.count(pair => is_won_with_more(self, pair))
+  spec losses = pairs.count(pair => is_won_with_less(self, pair))
   claim (result != :untested) == (wins >= 5 and losses >= 5)
 
   // Nobody is said to favor a kind of animal without having made a mistake in its favor.

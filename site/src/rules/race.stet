@@ -1,6 +1,6 @@
 // A race that's under way. Each pack swims in and is called, until all twelve have a place.
 import ./animals { Animal }
-import ./call { Call }
+import ./call { Call, Entry }
 import ./pack { Pack }
 import ./playback { Microseconds, Playback }
 import ./swimmer { Frame, Swimmer }
@@ -84,6 +84,19 @@ pub fn Race.refresh(edit self, gap: Microseconds) {
     (@stage == :spoiled) == (was_finishing and (old @playback).is_dropped(@longest_stay, gap))
   }
 
+  // Playback is given each gap once, so no frame is skipped or goes untimed.
+  claim old @playback.frame <= @playback.frame <= old @playback.frame + 1
+  claim if was_swimming and @stage != :spoiled {
+    is_held = @playback.frame == old @playback.frame
+    @playback.gaps.last() == gap
+      and @playback.shown_for == if is_held { old @playback.shown_for + gap } else { 0 }
+  }
+
+  // A pack isn't called until all of its finish has been shown.
+  claim if was_swimming and @stage is :calling | :finished {
+    every swimmer in (old @pack()).swimmers { @playback.frame > swimmer.finish + 3 }
+  }
+
   // Nobody is marked on a finish that stood still for 25 ms, on a screen that can do much better.
   claim if was_swimming and was_finishing and @stage != :spoiled and longest >= 25_000 {
     every recent in old @playback.gaps + [gap] { 2 * longest < 3 * recent }
@@ -119,6 +132,10 @@ pub type Change = pick(Animal) | toggle_tie(Animal) | move(Animal, Size)
 // Picking an animal that's already been called takes it back.
 pub fn Race.change_call(edit self, change: Change) {
   claim identical(self, Race { ..old self, call: @call })
+  claim if change is :pick(animal) and @stage == :calling and not (old @call).has(animal) {
+    is_in_pack = @pack().swimmers.any(it => it.animal == animal)
+    @call.entries == old @call.entries + if is_in_pack { [Entry { animal }] } else { [] }
+  }
 
   if @stage != :calling { return }
   match change {
