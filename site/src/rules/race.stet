@@ -175,9 +175,6 @@ pub proof fn places_carry_on(race: Race, i: Size, swimmer: Swimmer) {
   prove every j in 0..i { race.calls[j].entries.size == race.packs[j].swimmers.size } by {
     call_fits_pack(race.calls[j], race.packs[j])
   }
-
-  prove every j in 0..i { not race.calls[j].has(swimmer.animal) }
-  prove race.calls[..i].sum(it => it.entries.size) == race.packs[..i].sum(it => it.swimmers.size)
 }
 
 // No animal swims twice.
