@@ -24,29 +24,45 @@ It's written in Stet, whose pages are experimental. It has been tried only in Ch
 
 **Finishing order comes from whole frame numbers, and animals on the same frame are tied.**
 - Proved: an animal places ahead of another just when its frame is earlier, and they share a place
-  just when it's the same. A judge who gives two animals their true places is never marked wrong,
-  and one who splits a tie or invents one is never marked right.
+  just when it's the same. A pair is marked right just when the judge put the earlier animal ahead,
+  or tied two that were on the same frame. So a backward call is always wrong.
+- Proved: a race's frames never change once it's drawn, and nor does a call once it's handed in. Its
+  record has those frames and the judge's places, and recording it leaves earlier races as they
+  were. Provided that no animal was drawn twice, those places are the numbers worked out for the card.
 - Proved: the position that's worked out for a nose is short of the line before its frame, on the
   line at that frame, and past it afterward. It reaches the camera's slit on that frame too.
-- Only tested: that the river and the photo are painted at those positions. Tests read the pixels
-  of all twelve noses in a photo, and of a winner's on the river.
+- Only tested: that no animal is drawn twice, and that the river and the photo are painted at those
+  positions. Tests read the pixels of all twelve noses in a photo. On the river, they read each nose
+  on its frame, the one before and the one after, in three draws of the last race. Between them,
+  those have every animal both leap and swim, except that the rat always leaps and the ox never does.
 
 **A race with a dropped frame at the finish is rerun without penalty.** A finish runs from 10 frames
-before a pack's first touch to 3 after its last. A frame is dropped if the picture stands still for
-half as long again as usual, which is 25 ms at 60 Hz or faster, and never more than 50 ms. A steady
-30 Hz screen shows every frame, at half speed. A rerun is a new draw of the same round.
-- Proved: playback never skips a frame. A race is spoiled just when a frame drops during a finish,
-  which covers every touch of that pack. A gap of 50 ms is always a drop, and one under 25 ms never
-  is. A spoiled race stays spoiled, and recording it leaves the session exactly as it was.
-- Only tested: how gaps from 25 to 50 ms are judged, measuring the gaps, and starting the rerun. A
-  frame that's lost after the browser has handed it to the screen can't be seen by a page.
+before a pack's first touch to 3 after its last. At 60 Hz or faster, a frame is dropped if it stays
+up for 25 ms, however many refreshes that takes. A slower screen is allowed half as long again as
+the quickest of its last 41 refreshes, and never 50 ms. So a steady 30 Hz screen shows every frame,
+at half speed, but one that stutters between 30 and 60 Hz in a finish has its race rerun. A screen of
+up to 83 Hz shows a new frame at each refresh, so at 75 Hz a race is a quarter faster. To keep to 60
+frames a second there, some would have to stay up for 27 ms.
+- Proved: a race never skips a frame, and times each one from the refresh that first shows it. It's
+  spoiled just when a frame of a finish is dropped, and a pack isn't called until its finish is over.
+  A stay of 50 ms is always a drop, and one under 25 ms never is. In between, it's a drop at 1.5
+  times any recent gap between refreshes, and up to 49 ms it isn't if it's within 1.4 times them all.
+  Playback never keeps a frame for a refresh that would, on time, bring it to 25 ms.
+- Proved: a spoiled race stays spoiled. Its rerun is a draw of the round that's due, from the first
+  frame, with nothing called. The page's `rerun` makes that rerun, and doesn't touch what's saved.
+  The page saves only when a race is finished, or when the judge has agreed to start over.
+- Only tested: measuring the gaps, painting each frame, that the button calls `rerun` with the page's
+  own session and a new seed, and that what's saved is the session with that race recorded. A frame
+  that's lost after the browser has handed it to the screen can't be seen by a page.
 
 **A bias is named only after both arrangements have been tested.** For size, those are "the bigger
 one won" and "the smaller one won". A true tie is neither.
-- Proved: a cue gets a verdict just when each arrangement has at least five pairs. Nobody is found
-  to favor a kind of animal without a mistaken pair in which that kind didn't win.
-- Only tested: which of two animals counts as bigger or more central, listing the pairs, the
-  verdict's wording, and the statistics that tell a bias from chance.
+- Proved: any two animals of a pack make exactly one pair, and there are no others. A cue gets a
+  verdict just when the session's races have at least five pairs in each arrangement, and only a
+  verdict that finds a bias has a name. Nobody is found to favor a kind of animal without a mistaken
+  pair in which that kind didn't win. The lanes fall into three bands, by distance from the edge.
+- Only tested: which animals count as bigger, leaping or splashing, which name goes with which bias,
+  that the page shows those verdicts, and the statistics that tell a bias from chance.
 
 A bias can be named by chance, since four cues are tried after each of six races. Over 1,000
 simulated sessions of each fair judge:
@@ -56,11 +72,17 @@ simulated sessions of each fair judge:
 | whose eye is good to 3 frames | 3.4% | 3.7% |
 | who only guesses | 7.8% | 17.8% |
 
-A judge whose eye is good to 3 frames but is swayed by 5 is caught at least 85% of the time. A test
+A judge whose eye is good to 3 frames but is swayed by 5 is caught at least 85% of the time. A threshold
 strict enough to clear 19 guessers in 20 would break that. It's a game, and wasn't tried on people.
 
-It's also proved that no animal is called twice in a pack, and that a pack can't be handed in with
-one left out. That the draws are fair, and all else that the page shows, is only tested.
+It's also proved that a call has only its own pack's animals, each at most once, and can't be handed
+in with one left out. Dragging, tying and taking back, that the draws are fair, and all else that the
+page shows, is only tested. No proof covers a sum that overflows, which takes a frame near 10^16.
+
+**A saved session is checked each time that it's read,** and the check is only tested. It can have at
+most six races. Each needs all twelve animals in lanes of their own, in packs that arrive in turn, with
+places that a judge could have given. Otherwise the page starts afresh. It doesn't check that a race's
+pack size and gaps are those of its round.
 
 ## The code
 
