@@ -38,15 +38,16 @@ fn line_colors(tab: BrowserTab, lane: Int) -> List<TestColor> {
 test "the nose that's seen to touch first is the one that wins, through a whole race" {
   set_time_limit(3m)
   tab = open_after([])
+  tab.set_frame_rate(50)
   wait(100ms)
   lanes = List.filled_by(12, i => i + 1)
   clear = lanes.map(lane => line_colors(tab, lane))
 
-  // The winner is due on frame 96, which is 1,600 ms in.
+  // Each frame takes 20 ms. The winner reaches the line's edge on frame 96, and then crosses it.
   tab.click("Start the race")
-  wait(1570ms)
+  wait(20ms * 96)
   expect lanes.map(lane => line_colors(tab, lane)) == clear
-  wait(80ms)
+  wait(20ms * 4)
   crossed = lanes.filter(lane => line_colors(tab, lane) != clear[lane - 1])
   expect crossed.size == 1
 
