@@ -48,9 +48,13 @@ pub const mixed_race = Scorecard {
   ],
 }
 
+pub fn save_session(tab: BrowserTab, scorecards: List<Scorecard>) {
+  tab.store(:tab, "session", "\{\"scorecards\":{json.encode(scorecards)}}")
+}
+
 pub fn open_after(scorecards: List<Scorecard>) -> BrowserTab {
   tab = open_blank_tab()
-  tab.store(:tab, "session", "\{\"scorecards\":{json.encode(scorecards)}}")
+  save_session(tab, scorecards)
   tab.visit("/")
   tab
 }

@@ -1,7 +1,7 @@
 import test_tabs { css, open_blank_tab, open_tab, wait }
 import ../playing { await_pack, call, call_packs, stall }
 import ../rules/session { Session }
-import ../samples { mixed_race, open_after }
+import ../samples { mixed_race, open_after, save_session }
 
 with test_tabs
 
@@ -69,4 +69,26 @@ test "a saved session that can't be read starts afresh" {
   )
   tab.visit("/")
   expect tab.is_visible("Race 1 of 6")
+}
+
+// The Back button revives an earlier visit to the page, whose tab's session may have moved on.
+test "a page that's come back to swims the race that it announces" {
+  set_time_limit(120s)
+  tab = open_after([])
+  tab.visit("/?again")
+  save_session(tab, List.filled(5, mixed_race))
+  tab.back()
+  expect tab.is_visible("Race 6 of 6")
+  tab.click("Start the race")
+  expect await_pack(tab).size == 6
+}
+
+test "a page that missed the end of its session doesn't lose it by finishing another race" {
+  set_time_limit(3m)
+  tab = open_after(List.filled(5, mixed_race))
+  tab.click("Start the race")
+  save_session(tab, List.filled(6, mixed_race))
+  call_packs(tab, 2)
+  tab.reload()
+  expect tab.texts(css(".races b")) == List.filled(6, "9/12")
 }
