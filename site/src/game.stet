@@ -12,6 +12,9 @@ pub live judged = @saved.value
 
 pub var current = next_race()
 
+// The race on the river is the one that the page announces.
+tested claim @judged.next_round() is none or @current.round == @judged.scorecards.size
+
 // The judged race whose photos are showing, counting from 0.
 pub var reviewed: Size? = none
 

@@ -8,8 +8,8 @@ import ./swimmer { Swimmer }
 // The judge sees each touch `head_start` frames early, give or take `noise` frames.
 pub fn play_session(seed: Int, noise: F64, head_start: fn(Swimmer) -> Int) -> Session {
   var rng = random.new(seed), session = Session()
-  for round in lineup.rounds {
-    var race = Race(lineup.draw_race(round, edit rng))
+  for number, round in lineup.rounds {
+    var race = Race(number, lineup.draw_race(round, edit rng))
     race.start()
     while race.stage != :finished {
       while race.stage == :swimming { race.refresh(16_667) }

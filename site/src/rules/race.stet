@@ -13,6 +13,8 @@ const frames_after_finish = 3
 pub type Stage = ready | swimming | calling | spoiled | finished
 
 pub type Race {
+  // Which of a session's races it was drawn as, counting from 0.
+  pub readonly round: Size,
   pub readonly packs: List<Pack>,
   pub readonly stage: Stage = :ready,
   pub readonly playback: Playback = Playback(),
@@ -34,8 +36,8 @@ pub type Race {
     keeps_to(@call, @packs[@calls.size])
   }
   claim @stage == :spoiled or @longest_stay < 50_000
-  // Nothing changes the frames of a race once it's drawn, or a call once it's handed in.
-  claim every method { @packs == old @packs }
+  // Nothing changes the round or frames of a race once it's drawn, or a call once it's handed in.
+  claim every method { @round == old @round and @packs == old @packs }
   claim every method except [hand_in] { @calls == old @calls }
   // A spoiled race stays spoiled, and only a refresh that's been timed moves the picture on.
   claim every method {
@@ -55,10 +57,10 @@ spec fn keeps_to(call: Call, pack: Pack) -> Bool {
   }
 }
 
-pub fn Race.new(take packs: List<Pack>) -> Race {
+pub fn Race.new(round: Size, take packs: List<Pack>) -> Race {
   require packs.size > 0
 
-  Race { packs }
+  Race { round, packs }
 }
 
 // The pack that's swimming in or being called, or the last one once the race is over.

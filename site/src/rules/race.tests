@@ -8,7 +8,7 @@ fn started() -> Race {
   rat = Swimmer { animal: :rat, lane: 2, finish: 100 }
   ox = Swimmer { animal: :ox, lane: 1, finish: 105 }
   pig = Swimmer { animal: :pig, lane: 3, finish: 300 }
-  var race = Race([Pack { swimmers: [ox, rat] }, Pack { swimmers: [pig] }])
+  var race = Race(0, [Pack { swimmers: [ox, rat] }, Pack { swimmers: [pig] }])
   race.start()
   race
 }

@@ -7,6 +7,8 @@ import ./race { Race, has_no_repeats, places_carry_on }
 import ./scorecard { Pair, Scorecard, is_record_of }
 
 pub type Session { pub readonly scorecards: List<Scorecard> = [] }
+  // It never gains a seventh race, which would make it unreadable once it was saved.
+  claim every method { @scorecards.size <= max(old @scorecards.size, 6) }
   // Earlier races stay as they were.
   claim every method {
     every i, card in old @scorecards { @scorecards.get(i) == card }
@@ -31,17 +33,17 @@ pub fn Session.next_round(self) -> read Round? { rounds.get(@scorecards.size) }
 pub fn Session.line_up(self, seed: u64) -> Race? {
   claim (result is none) == (@scorecards.size >= 6)
   claim if result is some(race) {
-    race.stage == :ready and is_fresh_draw(race, rounds[@scorecards.size], seed)
+    race.stage == :ready and is_fresh_draw(race, @scorecards.size, seed)
   }
 
-  Race(draw(try @next_round(), seed))
+  Race(@scorecards.size, draw(try @next_round(), seed))
 }
 
 // A rerun is a fresh draw too, so a glimpse of the spoiled finish neither helps nor misleads. It
 // only reads the session, so it can't cost anything.
 pub fn Session.rerun(self, edit race: Race, seed: u64) {
   claim if old race.stage == :spoiled and @scorecards.size < 6 {
-    race.stage == :swimming and is_fresh_draw(race, rounds[@scorecards.size], seed)
+    race.stage == :swimming and is_fresh_draw(race, @scorecards.size, seed)
   } else {
     identical(race, old race)
   }
@@ -52,8 +54,10 @@ pub fn Session.rerun(self, edit race: Race, seed: u64) {
 }
 
 // It's that round, from its first frame, and nothing has been called.
-spec fn is_fresh_draw(race: Race, round: Round, seed: u64) -> Bool {
-  race.packs == draw(round, seed)
+spec fn is_fresh_draw(race: Race, round: Int, seed: u64) -> Bool {
+  race.round == round
+    and round < rounds.size
+    and race.packs == draw(rounds[round], seed)
     and race.playback.frame == 0
     and race.longest_stay == 0
     and race.calls.is_empty()
@@ -68,6 +72,8 @@ fn draw(round: Round, seed: u64) -> List<Pack> {
 pub fn Session.record(edit self, race: Race) {
   // A spoiled race costs nothing, and leaves the same round to be run again.
   claim if race.stage != :finished { identical(self, old self) }
+  // Nor is a race scored as any round but its own.
+  claim if race.round != old @scorecards.size { identical(self, old self) }
   claim if race.stage == :finished { @scorecards.size == old @scorecards.size + 1 }
   claim if race.stage == :finished {
     is_record_of(@scorecards[old @scorecards.size], race.packs, race.calls)

@@ -11,7 +11,7 @@ test "a perfect eye gets all 102 pairs of a session" {
 
 test "a spoiled race leaves the same round to run" {
   var rng = random.new(1), session = Session()
-  var race = Race(lineup.draw_race(rounds[0], edit rng))
+  var race = Race(0, lineup.draw_race(rounds[0], edit rng))
   race.start()
   while race.stage == :swimming { race.refresh(100_000) }
   expect race.stage == :spoiled
@@ -48,9 +48,9 @@ fn change_for(fiddle: Fiddle, race: Race) -> Change {
 
 test "the record has the places that the card showed" (seed: Int, fiddles: List<Fiddle>) {
   var rng = random.new(seed), session = Session()
-  for round in rounds {
+  for number, round in rounds {
     packs = lineup.draw_race(round, edit rng)
-    var race = Race(packs), shown = List<Int?>()
+    var race = Race(number, packs), shown = List<Int?>()
     race.start()
     for pack in packs {
       while race.stage == :swimming { race.refresh(16_667) }
