@@ -79,6 +79,11 @@ It's also proved that a call has only its own pack's animals, each at most once,
 in with one left out. Dragging, tying and taking back, that the draws are fair, and all else that the
 page shows, is only tested. No proof covers a sum that overflows, which takes a frame near 10^16.
 
+**A race counts only as the round that it was drawn for.** The Back button can revive an earlier visit
+after the tab's session has moved on. That page then drops its race, and lines up the one that's due.
+- Proved: a finished race is recorded just when its round is the one that's due, so never as a seventh.
+- Only tested: that the race on the river is the one that the page announces.
+
 **A saved session is checked each time that it's read,** and the check is only tested. It can have at
 most six races. Each needs all twelve animals in lanes of their own, in packs that arrive in turn, with
 places that a judge could have given. Otherwise the page starts afresh. It doesn't check that a race's

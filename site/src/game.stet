@@ -6,8 +6,9 @@ import ./rules/race { Change, Race }
 import ./rules/session { Session }
 import ./seeds { Seeds }
 
-// Each tab has a session of its own, which outlasts a reload.
-live saved = storage.slot("session", Session(), from_text: Session.from_saved, area: :tab)
+// Each tab has a session of its own, which outlasts a reload. It can change while the page is away,
+// since the Back button revives an earlier visit just as it was left.
+live saved = storage.slot("session", Session(), from_text: Session.from_saved, area: :tab, on.outside_change: follow_session())
 pub live judged = @saved.value
 
 pub var current = next_race()
@@ -24,6 +25,11 @@ fn next_race() -> Race {
   @judged.line_up(seed) else Session().line_up(seed) else panic("a new session has a race")
 }
 
+fn follow_session() {
+  @reviewed = none
+  @current = next_race()
+}
+
 pub fn start() { @current.start() }
 
 // A device that keeps dropping frames is given a lighter picture to draw.
@@ -36,21 +42,21 @@ pub fn rerun() {
   claim Session.rerun.calls.size == 1
 
   @reruns += 1
-  @judged.rerun(edit @current, Seeds.next())
+  so_far = copy @judged
+  so_far.rerun(edit @current, Seeds.next())
 }
 
 pub fn refresh(gap: Microseconds) { @current.refresh(gap) }
 
 pub fn change_call(change: Change) { @current.change_call(change) }
 
-fn save_race(finished: Race) { @saved.change(it => it.record(finished)) }
+fn save_race(finished: Race) -> Bool { @saved.change(it => it.record(finished)) }
 
 pub fn hand_in() {
   if not @current.can_hand_in() { return }
   @current.hand_in()
   if @current.stage == :finished {
-    save_race(@current)
-    @reviewed = @judged.scorecards.size - 1
+    if save_race(@current) { @reviewed = @current.round }
     @current = next_race()
   }
 }
@@ -72,7 +78,6 @@ pub action start_over() {
   detail = "This session's races and photos will be cleared."
   if await dialog.confirm("Start a new session?", detail: detail, accept: "New session") {
     clear_session()
-    @reviewed = none
-    @current = next_race()
+    follow_session()
   }
 }

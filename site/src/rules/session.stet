@@ -69,17 +69,25 @@ fn draw(round: Round, seed: u64) -> List<Pack> {
   lineup.draw_race(round, edit rng)
 }
 
-pub fn Session.record(edit self, race: Race) {
+// Returns whether the race counted.
+pub fn Session.record(edit self, race: Race) -> ignorable Bool {
   // A spoiled race costs nothing, and leaves the same round to be run again.
   claim if race.stage != :finished { identical(self, old self) }
+
   // Nor is a race scored as any round but its own.
   claim if race.round != old @scorecards.size { identical(self, old self) }
-  claim if race.stage == :finished { @scorecards.size == old @scorecards.size + 1 }
-  claim if race.stage == :finished {
+
+  claim result
+    == (race.stage == :finished and race.round == old @scorecards.size and race.round < 6)
+  claim if result { @scorecards.size == old @scorecards.size + 1 }
+  claim if result {
     is_record_of(@scorecards[old @scorecards.size], race.packs, race.calls)
   }
 
-  if race.stage == :finished { @scorecards.push(Scorecard(race.packs, race.calls)) }
+  is_due = race.round == @scorecards.size and @next_round() is not none
+  if race.stage != :finished or not is_due { return false }
+  @scorecards.push(Scorecard(race.packs, race.calls))
+  true
 }
 
 // The record has the same place for an animal as the judge's card showed.
