@@ -1,5 +1,7 @@
 import test_tabs { TestColor, css, open_blank_tab, open_tab, wait }
 import ../playing { await_pack, call, prompt, stall }
+import ../rules/playback { Microseconds }
+import ../stopwatch { Stopwatch }
 
 with test_tabs
 
@@ -56,6 +58,24 @@ test "a stall in open water does no harm" {
   wait(500ms)
   stall(tab)
   expect await_pack(tab).size == 3
+}
+
+// Every paint is done this long after its refresh.
+data SteadyLag { lag: Microseconds }
+
+SteadyLag is Stopwatch {
+  fn since(self, _refresh: F64) -> Microseconds { @lag }
+}
+
+// Chromium tells a busy page the time that a refresh was due, however late the page gets to it.
+test "a frame of the finish that's painted 19 ms late has its race rerun"
+    with Stopwatch = SteadyLag { lag: 1_000 } {
+  tab = open_tab("/")
+  tab.click("Start the race")
+  wait(1600ms)
+  Stopwatch.since.answer_next(20_000)
+  wait(100ms)
+  expect tab.is_visible("A frame was dropped")
 }
 
 test "a race can be judged on a slow screen or a fast one" {
