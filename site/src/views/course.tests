@@ -70,12 +70,37 @@ SteadyLag is Stopwatch {
 // Chromium tells a busy page the time that a refresh was due, however late the page gets to it.
 test "a frame of the finish that's painted 19 ms late has its race rerun"
     with Stopwatch = SteadyLag { lag: 1_000 } {
+  set_time_limit(120s)
   tab = open_tab("/")
   tab.click("Start the race")
   wait(1600ms)
   Stopwatch.since.answer_next(20_000)
   wait(100ms)
   expect tab.is_visible("A frame was dropped")
+}
+
+// The first finish runs from frame 86 to 123. A lag that every frame shares does no harm.
+test "a late paint spoils a race just when it holds up a frame of the finish by half a frame"
+    with Stopwatch = SteadyLag { lag: 12_000 } {
+  set_time_limit(3m)
+  (rate, frame, delay) = each(
+    (50, 85, 40_000),
+    (50, 86, 10_000),
+    (50, 96, 9_999),
+    (50, 123, 10_000),
+    (50, 124, 40_000),
+    (25, 96, 16_000),
+    (25, 96, 17_000),
+  )
+  frame_time = 1_000_000 / max(rate, 30)
+  tab = open_tab("/")
+  tab.set_frame_rate(rate)
+  wait(200ms)
+  tab.click("Start the race")
+  wait(1s * (frame - 1) / rate)
+  Stopwatch.since.answer_next(12_000 + delay)
+  wait(100ms)
+  expect tab.is_visible("A frame was dropped") == (86 <= frame <= 123 and 2 * delay >= frame_time)
 }
 
 test "a race can be judged on a slow screen or a fast one" {
