@@ -42,18 +42,22 @@ up for 25 ms, however many refreshes that takes. A slower screen is allowed half
 the quickest of its last 41 refreshes, and never 50 ms. So a steady 30 Hz screen shows every frame,
 at half speed, but one that stutters between 30 and 60 Hz in a finish has its race rerun. A screen of
 up to 83 Hz shows a new frame at each refresh, so at 75 Hz a race is a quarter faster. To keep to 60
-frames a second there, some would have to stay up for 27 ms.
+frames a second there, some would have to stay up for 27 ms. A frame is also dropped if a busy page
+paints it half a frame later, after its refresh, than it painted the one before. That's 8.3 ms, or up
+to twice that on a slow screen.
 - Proved: a race never skips a frame, and times each one from the refresh that first shows it. It's
   spoiled just when a frame of a finish is dropped, and a pack isn't called until its finish is over.
   A stay of 50 ms is always a drop, and one under 25 ms never is. In between, it's a drop at 1.5
   times any recent gap between refreshes, and up to 49 ms it isn't if it's within 1.4 times them all.
-  Playback never keeps a frame for a refresh that would, on time, bring it to 25 ms.
+  Playback never keeps a frame for a refresh that would, on time, bring it to 25 ms. A paint
+  that's 17 ms late is always a drop, and one that's within 8.3 ms never is.
 - Proved: a spoiled race stays spoiled. Its rerun is a draw of the round that's due, from the first
   frame, with nothing called. The page's `rerun` makes that rerun, and doesn't touch what's saved.
   The page saves only when a race is finished, or when the judge has agreed to start over.
 - Only tested: measuring the gaps, painting each frame, that the button calls `rerun` with the page's
-  own session and a new seed, and that what's saved is the session with that race recorded. A frame
-  that's lost after the browser has handed it to the screen can't be seen by a page.
+  own session and a new seed, and that what's saved is the session with that race recorded. Tests
+  make a paint late with a fake stopwatch, and the real one was only tried by hand. A frame that the
+  browser or the screen loses after the page has painted it isn't noticed.
 
 **A bias is named only after both arrangements have been tested.** For size, those are "the bigger
 one won" and "the smaller one won". A true tie is neither.

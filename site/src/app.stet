@@ -1,6 +1,7 @@
 import widgets/dialog
 import ./game
 import ./seeds { RandomSeeds, Seeds }
+import ./stopwatch { BrowserStopwatch, Stopwatch }
 import ./views/biases { Biases }
 import ./views/card { Card, Instructions }
 import ./views/course { Course }
@@ -10,6 +11,7 @@ import ./views/result { Result }
 import ./views/review { Review }
 
 with Seeds = RandomSeeds {}
+with Stopwatch = BrowserStopwatch {}
 
 // Only a race that's been judged to its end changes the session, unless the judge asks to start
 // over.

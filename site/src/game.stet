@@ -48,6 +48,8 @@ pub fn rerun() {
 
 pub fn refresh(gap: Microseconds) { @current.refresh(gap) }
 
+pub fn time_paint(lag: Microseconds) { @current.time_paint(lag) }
+
 pub fn change_call(change: Change) { @current.change_call(change) }
 
 fn save_race(finished: Race) -> Bool { @saved.change(it => it.record(finished)) }

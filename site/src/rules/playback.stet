@@ -71,3 +71,16 @@ pub fn Playback.is_dropped(self, stay: Microseconds, gap: Microseconds) -> Bool 
   quickest = min(@gaps.min() else frame_time, gap)
   stay >= quickest.clamp(frame_time, slowest_refresh) * 3 / 2
 }
+
+// Whether a frame was dropped by being painted this much longer after its refresh than the one
+// before it was. That one then stayed up half as long again as the screen needs.
+pub fn Playback.is_late(self, delay: Microseconds) -> Bool {
+  claim if delay >= 17_000 { result }
+  claim if delay <= 8_300 { not result }
+  claim if 8_400 <= delay <= 16_600 and not @gaps.is_empty() {
+    result == (any recent in @gaps { 2 * delay >= recent })
+  }
+
+  quickest = @gaps.min() else frame_time
+  delay >= quickest.clamp(frame_time, slowest_refresh).ceil_div(2)
+}

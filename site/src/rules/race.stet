@@ -20,6 +20,8 @@ pub type Race {
   pub readonly playback: Playback = Playback(),
   // The longest that a frame of this pack's finish has stayed up.
   pub readonly longest_stay: Microseconds = 0,
+  // How long after its refresh the frame that's showing was first painted.
+  pub readonly paint_lag: Microseconds = 0,
   // The calls that have been handed in, and then the one that's being made.
   pub readonly calls: List<Call> = [],
   pub readonly call: Call = Call(),
@@ -46,6 +48,7 @@ pub type Race {
   claim every method except [refresh] {
     @playback == old @playback and @longest_stay == old @longest_stay
   }
+  claim every method except [time_paint] { @paint_lag == old @paint_lag }
 
 fn places_everyone(call: Call, pack: Pack) -> Bool {
   pack.swimmers.all(swimmer => call.has(swimmer.animal))
@@ -114,6 +117,28 @@ pub fn Race.refresh(edit self, gap: Microseconds) {
 
   @playback.refresh(gap)
   if @playback.frame >= @pack().ashore() { @stage = :calling }
+}
+
+// Call this after each paint, with the time since its refresh. A busy page is told when a refresh
+// was due, and not when it got to it, so the gaps can be perfect while the picture stalls.
+pub fn Race.time_paint(edit self, lag: Microseconds) {
+  spec is_new_frame = old @stage == :swimming and old @playback.shown_for == 0
+  spec is_late = lag > old @paint_lag and (old @playback).is_late(lag - old @paint_lag)
+  claim if not is_new_frame { identical(self, old self) }
+  claim if is_new_frame { @paint_lag == lag }
+  claim if is_new_frame {
+    @stage == if is_late and is_at_finish(@pack(), @playback.frame) { :spoiled } else { :swimming }
+  }
+
+  // Nobody is marked on a touch that was painted a whole frame late.
+  claim if is_new_frame and lag >= old @paint_lag + 17_000 and @stage != :spoiled {
+    every swimmer in @pack().swimmers { swimmer.finish != @playback.frame }
+  }
+
+  if @stage != :swimming or @playback.shown_for > 0 { return }
+  delay = max(lag - @paint_lag, 0)
+  @paint_lag = lag
+  if is_at_finish(@pack(), @playback.frame) and @playback.is_late(delay) { @stage = :spoiled }
 }
 
 fn is_at_finish(pack: Pack, frame: Frame) -> Bool {

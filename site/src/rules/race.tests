@@ -89,6 +89,19 @@ test "on a fast screen, missed refreshes spoil the race just when a frame stays 
   expect outcomes.size == 2
 }
 
+test "a paint that's 9 ms late spoils a finish at any rate from 60 up, and one that's 8 doesn't" {
+  (delay, stage) = each((8_000, Stage.calling), (9_000, Stage.spoiled))
+  for rate in 60..=360 {
+    var race = started()
+    while race.stage == :swimming {
+      race.refresh(1_000_000 / rate)
+      race.time_paint(3_000 + if race.playback.frame == 100 { delay } else { 0 })
+    }
+
+    expect race.stage == stage
+  }
+}
+
 test "a screen that stutters through the whole finish isn't taken for a slow one" {
   var race = started()
   play_to(edit race, 165, List.filled(each(1, 2, 3, 10, 39), stutter) + [smooth])

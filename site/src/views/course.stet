@@ -7,6 +7,7 @@ import ../art/scenery
 import ../game
 import ../rules/lineup { rounds }
 import ../rules/swimmer { Swimmer }
+import ../stopwatch { Stopwatch, time_between }
 import ../words { frames, ordinal }
 
 // The race moves only here, just before it's painted, so every frame that passes is shown.
@@ -15,11 +16,10 @@ fn animate(element: HTMLCanvasElement) {
   var previous = await Window.next_frame()
   loop {
     picture.draw(game.current.packs, game.current.playback.frame, previous * 60.0 / 1000.0)
-    now = await Window.next_frame()
-    if game.current.stage == :swimming {
-      game.refresh(((now - previous) * 1000.0).round().to_int_clamped(0, Int.max_value()))
-    }
+    if game.current.stage == :swimming { game.time_paint(Stopwatch.since(previous)) }
 
+    now = await Window.next_frame()
+    if game.current.stage == :swimming { game.refresh(time_between(previous, now)) }
     previous = now
   }
 }

@@ -97,9 +97,12 @@ test "a late paint spoils a race just when it holds up a frame of the finish by 
   tab.set_frame_rate(rate)
   wait(200ms)
   tab.click("Start the race")
-  wait(1s * (frame - 1) / rate)
-  Stopwatch.since.answer_next(12_000 + delay)
-  wait(100ms)
+  for painted in 1..=frame {
+    Stopwatch.since.answer_next(12_000 + if painted == frame { delay } else { 0 })
+  }
+
+  // One wait covers the finish. Each ends with refreshes that take no time, as no slow screen's do.
+  wait(1s * 126 / rate)
   expect tab.is_visible("A frame was dropped") == (86 <= frame <= 123 and 2 * delay >= frame_time)
 }
 
