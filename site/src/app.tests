@@ -28,6 +28,14 @@ test "on a phone, the next pack brings all the lanes back into view" {
   expect tab.bounding_box(css("canvas")).y > -1.0
 }
 
+test "a phone that's held sideways shows the last lane" {
+  tab = open_after([])
+  tab.resize(844, 390)
+  tab.click("Start the race")
+  river = tab.bounding_box(css("canvas"))
+  expect river.y + river.height < 391.0
+}
+
 // The colors on the finish line in one lane, at a swimmer's and a leaper's nose height.
 fn line_colors(tab: BrowserTab, lane: Int) -> List<TestColor> {
   scale = tab.bounding_box(css("canvas")).width / 960.0
