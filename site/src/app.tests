@@ -36,6 +36,31 @@ test "a phone that's held sideways shows the last lane" {
   expect river.y + river.height < 391.0
 }
 
+// The layout changes at widths of 640 and 896.
+test "a race shows the whole finish line, in a window of any shape and wherever it was scrolled" {
+  set_time_limit(3m)
+  width = each(320, 568, 640, 641, 896, 897, 1920)
+  tab = open_after([])
+  for height in [280, 390, 700, 1100] {
+    for scroll in [-2000.0, 2000.0] {
+      tab.resize(width, height)
+      tab.reload()
+      tab.scroll_by(css(".prompt"), 0.0, scroll)
+      tab.press("enter")
+      expect tab.has_text(css(".prompt"), "Here comes pack 1")
+
+      river = tab.bounding_box(css("canvas"))
+      expect river.y > -1.0 and river.y + river.height < F64(height + 1)
+      expect river.x > -1.0 and river.x + river.width < F64(width + 1)
+
+      // The picture is cropped to its box. A wider box would cut off lanes, and a narrower one
+      // would cut off the run to the line.
+      expect 0.74 < river.width / river.height < 1.51
+      expect river.height >= 279.0
+    }
+  }
+}
+
 // The colors on the finish line in one lane, at a swimmer's and a leaper's nose height.
 fn line_colors(tab: BrowserTab, lane: Int) -> List<TestColor> {
   scale = tab.bounding_box(css("canvas")).width / 960.0
