@@ -1,4 +1,7 @@
+/* The river is never taller than the window, or a finish could be out of sight. */
 .course {
+  justify-self: center;
+  width: min(100%, 100svh * 960 / 640);
   overflow: hidden;
   border-radius: 14px;
   background: var(--deep);
@@ -7,6 +10,8 @@
 
 .river {
   position: relative;
+  width: 100%;
+  max-height: 100svh;
   aspect-ratio: 960 / 640;
   container-type: size;
 }
@@ -78,7 +83,7 @@ canvas.waiting { object-position: 10% }
   box-shadow: 0 2px 6px rgb(8 30 38 / 0.4);
 }
 
-.name { width: 17cqh }
+.name { width: 17cqh; min-width: max-content }
 .place { width: 5.2cqh }
 .lane[aria-pressed="true"] :is(.name, .place) { background: var(--seal); color: white }
 

@@ -29,11 +29,13 @@ pub view Course() {
   task keep_in_view {
     run while game.current.stage == :swimming
 
+    // If there isn't room for the prompt too, the river comes first.
     Window.scroll_into_view("course")
+    Window.scroll_into_view("river")
   }
 
   <section id="course" class="course" aria-label="The race">
-    <div class="river">
+    <div id="river" class="river">
       <canvas
         key={game.is_struggling}
         class.waiting={game.current.stage == :ready}
