@@ -1,7 +1,8 @@
 // When the graphics are reset, the browser wipes every canvas, and its pen and any offscreen
 // picture.
 import test_tabs { BrowserTab, css, wait }
-import ../samples { open_after }
+import ../playing { await_pack }
+import ../samples { mixed_race, open_after }
 
 with test_tabs
 
@@ -21,4 +22,26 @@ fn expect_fresh_picture_after_reset(tab: BrowserTab) {
 
 test "the river is painted afresh after a graphics reset" {
   expect_fresh_picture_after_reset(open_after([]))
+}
+
+test "a photo is painted afresh too, whether it's developing or still" {
+  tab = open_after([mixed_race])
+  tab.click("Review race 1")
+  wait(each(500ms, 4s))
+  expect_fresh_picture_after_reset(tab)
+}
+
+test "no finish is swum on a blank canvas, but the race waits in open water, or else is rerun" {
+  set_time_limit(120s)
+  (lost_after, is_at_finish) = each((500ms, false), (1600ms, true))
+  tab = open_after([])
+  tab.click("Start the race")
+  wait(lost_after)
+  tab.fire_event(css("canvas"), "contextlost")
+  wait(4s)
+  tab.fire_event(css("canvas"), "contextrestored")
+  wait(100ms)
+  expect tab.count(css(".lane")) == 0
+  expect tab.is_visible("A frame was dropped") == is_at_finish
+  if not is_at_finish { expect await_pack(tab).size == 3 }
 }
