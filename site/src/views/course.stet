@@ -10,21 +10,36 @@ import ../rules/swimmer { Swimmer }
 import ../stopwatch { Stopwatch, time_between }
 import ../words { frames, ordinal }
 
-// The race moves only here, just before it's painted, so every frame that passes is shown.
-fn animate(element: HTMLCanvasElement) {
-  picture = River(element, if game.is_struggling { 1.0 } else { density() })
-  var previous = await Window.next_frame()
-  loop {
-    picture.draw(game.current.packs, game.current.playback.frame, previous * 60.0 / 1000.0)
-    if game.current.stage == :swimming { game.time_paint(Stopwatch.since(previous)) }
+fn new_river(element: HTMLCanvasElement) -> River {
+  River(element, if game.is_struggling { 1.0 } else { density() })
+}
 
-    now = await Window.next_frame()
-    if game.current.stage == :swimming { game.refresh(time_between(previous, now)) }
-    previous = now
-  }
+// The race moves only here, just before it's painted, so every frame that passes is shown.
+fn show_refresh(picture: River, previous: F64, now: F64) {
+  if game.current.stage == :swimming { game.refresh(time_between(previous, now)) }
+  picture.draw(game.current.packs, game.current.playback.frame, now * 60.0 / 1000.0)
+  if game.current.stage == :swimming { game.time_paint(Stopwatch.since(now)) }
 }
 
 pub view Course() {
+  // This is none while the browser resets its graphics. That wait counts as one long gap.
+  var picture: River? = none
+
+  fn animate(element: HTMLCanvasElement) {
+    @picture = new_river(element)
+    element.on_contextlost(_ => @picture = none)
+    element.on_contextrestored(_ => @picture = new_river(element))
+
+    var previous: F64? = none
+    loop {
+      now = await Window.next_frame()
+      if @picture is some(picture) {
+        show_refresh(picture, previous else now, now)
+        previous = now
+      }
+    }
+  }
+
   // On a phone, the judge may have scrolled down to the card, and would miss the top lanes.
   task keep_in_view {
     run while game.current.stage == :swimming

@@ -35,6 +35,13 @@ pub view Darkroom(card: Scorecard, pack: Pack) {
     if @picture is some(picture) { picture.draw(@now) }
   }
 
+  // The browser wipes the print if it resets its graphics.
+  fn develop(element: HTMLCanvasElement) {
+    @picture = Photo(element, pack)
+    element.on_contextlost(_ => @picture = none)
+    element.on_contextrestored(_ => @picture = Photo(element, pack))
+  }
+
   fn replay() {
     @now = @strip.first
     @is_playing = true
@@ -49,7 +56,7 @@ pub view Darkroom(card: Scorecard, pack: Pack) {
     <canvas
       role="img"
       aria-label="The photo finish"
-      on.mount={@picture = Photo(element, pack)}
+      on.mount={develop(element)}
     ></canvas>
     <Labels card={card} pack={pack} now={@now}/>
   </div>
