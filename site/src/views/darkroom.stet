@@ -53,11 +53,7 @@ pub view Darkroom(card: Scorecard, pack: Pack) {
   }
 
   <div class="photo">
-    <canvas
-      role="img"
-      aria-label="The photo finish"
-      on.mount={develop(element)}
-    ></canvas>
+    <canvas role="img" aria-label="The photo finish" on.mount={develop(element)}></canvas>
     <Labels card={card} pack={pack} now={@now}/>
   </div>
   <div class="winder">

@@ -1,4 +1,5 @@
 import test_tabs { BrowserTab, TestColor, css, wait }
+import ../rules/judges
 import ../samples { mixed_race, open_after }
 
 with test_tabs
@@ -87,4 +88,18 @@ test "just the slices of touches are lit, and each place sits beside its own" {
   for row, edge in [344.0, 376.0, 312.0] {
     expect edge < (tags[row].x - box.x) / scale < edge + 8.0
   }
+}
+
+fn expect_places_in_view(tab: BrowserTab) {
+  frame = tab.bounding_box(css(".photo"))
+  for tag in tab.bounding_boxes(css(".touch")) { expect tag.x + tag.width <= frame.x + frame.width }
+}
+
+test "on a phone, the first race's last photo shows all of its winner's place" {
+  tab = open_after(judges.play_session(1, 0.0, _ => 0).scorecards)
+  tab.resize(360, 700)
+  tab.click("Review race 1")
+  tab.click("Pack 4 ✓")
+  wait(4s)
+  expect_places_in_view(tab)
 }
