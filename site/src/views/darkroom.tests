@@ -103,3 +103,19 @@ test "on a phone, the first race's last photo shows all of its winner's place" {
   wait(4s)
   expect_places_in_view(tab)
 }
+
+// The last pack has the longest labels, and from a width of 641 they give the frame too.
+test "every round's developed photo shows all of its places, at any width" {
+  set_time_limit(3m)
+  cards = judges.play_session(1, 0.0, _ => 0).scorecards
+  tab = open_after(cards)
+  for i, card in cards {
+    tab.click("Review race {i + 1}")
+    tab.click("Pack {card.packs.size} ✓")
+    wait(4s)
+    for width in [320, 641, 897, 1920] {
+      tab.resize(width, 700)
+      expect_places_in_view(tab)
+    }
+  }
+}
