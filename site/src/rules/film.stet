@@ -11,12 +11,15 @@ pub const slice_count = 84
 // The longest animal takes about this many frames to pass the slit.
 const passing_frames = 42
 
+// This many slices come before the first touch, to leave room for the winner's place on a phone.
+const leader_slices = 16
+
 pub type Film { pub readonly first: Frame }
 
-// The pack goes in the middle of the film.
+// The pack goes in the middle of the film, unless that leaves too little ahead of it.
 pub fn Film.new(pack: Pack) -> Film {
   middle = (pack.first_touch() + pack.last_touch() + passing_frames) / 2
-  Film { first: max(middle - slice_count / 2, 0) }
+  Film { first: max(min(middle - slice_count / 2, pack.first_touch() - leader_slices), 0) }
 }
 
 pub fn Film.last(self) -> Frame { @first + slice_count - 1 }
