@@ -63,10 +63,12 @@ to twice that on a slow screen.
 one won" and "the smaller one won". A true tie is neither.
 - Proved: any two animals of a pack make exactly one pair, and there are no others. A cue gets a
   verdict just when the session's races have at least five pairs in each arrangement, and only a
-  verdict that finds a bias has a name. Nobody is found to favor a kind of animal without a mistaken
-  pair in which that kind didn't win. The lanes fall into three bands, by distance from the edge.
+  verdict that finds a bias has a name. Nobody is found to favor a kind of animal unless they were
+  wrong more often when that kind lost than when it won. The lanes fall into three bands, by distance
+  from the edge.
 - Only tested: which animals count as bigger, leaping or splashing, which name goes with which bias,
-  that the page shows those verdicts, and the statistics that tell a bias from chance.
+  that the page shows those verdicts, and the statistics that tell a bias from chance. No claim says
+  that a bias is ever found.
 
 A bias can be named by chance, since four cues are tried after each of six races. Over 1,000
 simulated sessions of each fair judge:

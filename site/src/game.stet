@@ -8,7 +8,14 @@ import ./seeds { Seeds }
 
 // Each tab has a session of its own, which outlasts a reload. It can change while the page is away,
 // since the Back button revives an earlier visit just as it was left.
-live saved = storage.slot("session", Session(), from_text: Session.from_saved, area: :tab, on.outside_change: follow_session())
+live saved = storage.slot(
+  "session",
+  Session(),
+  from_text: Session.from_saved,
+  area: :tab,
+  on.outside_change: follow_session(),
+)
+
 pub live judged = @saved.value
 
 pub var current = next_race()

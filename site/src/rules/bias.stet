@@ -86,6 +86,12 @@ pub fn Cue.verdict(self, pairs: [Pair]) -> Verdict {
     }
   }
 
+  // Nor unless they were wrong more often when that kind lost than when it won.
+  spec won = score_of(pairs.filter(pair => is_won_with_more(self, pair)))
+  spec lost = score_of(pairs.filter(pair => is_won_with_less(self, pair)))
+  claim if result == :favors_more { lost.wrong() * won.total > won.wrong() * lost.total }
+  claim if result == :favors_less { won.wrong() * lost.total > lost.wrong() * won.total }
+
   @evidence(pairs).verdict()
 }
 

@@ -38,6 +38,14 @@ pub type Race {
     keeps_to(@call, @packs[@calls.size])
   }
   claim @stage == :spoiled or @longest_stay < 50_000
+  // However a pack came to be called, all of its finish has been shown.
+  claim if @stage == :calling {
+    every swimmer in @packs[@calls.size].swimmers { @playback.frame > swimmer.finish + 3 }
+  }
+  // Nothing that the judge does can spoil a race.
+  claim every method except [refresh, time_paint] {
+    (@stage == :spoiled) == (old @stage == :spoiled)
+  }
   // Nothing changes the round or frames of a race once it's drawn, or a call once it's handed in.
   claim every method { @round == old @round and @packs == old @packs }
   claim every method except [hand_in] { @calls == old @calls }
