@@ -83,6 +83,21 @@ test "a page that's come back to swims the race that it announces" {
   expect await_pack(tab).size == 6
 }
 
+test "a page that's come back to keeps its call, if the session hasn't moved on" {
+  set_time_limit(3m)
+  tab = open_after(List.filled(4, mixed_race))
+  tab.set_storage_full(each(false, true))
+  tab.click("Start the race")
+  call_packs(tab, 3)
+  tab.click("Next race")
+  tab.click("Start the race")
+  pack = await_pack(tab)
+  call(tab, pack)
+  tab.visit("/?again")
+  tab.back()
+  expect tab.texts(css(".open-call .name")) == pack
+}
+
 test "a page that missed the end of its session doesn't lose it by finishing another race" {
   set_time_limit(3m)
   tab = open_after(List.filled(5, mixed_race))
