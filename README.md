@@ -11,6 +11,22 @@ It's written in Stet, whose pages are experimental. It has been tried only in Ch
     stet test --thorough --scripts      # needs Chromium
     stet release                        # writes the site to site/dist
 
+## Questions for the owner
+
+The spec doesn't settle these.
+- **Should a bias be named before the last race?** It is, so 17.8% of guessers are given one at some
+  point. Waiting for the end would make that 7.8%, with nothing to read until then.
+- **Should the rat's pairs count toward a bias?** They do, and the rat is always small and leaping. A
+  judge who just backs the rat ends with a bias in about 28% of sessions.
+- **Do the tags on a mistake, such as "bigger", name a bias too soon?** They show from the first race,
+  as facts about that pair, and there's no "smaller". They could wait for that cue's verdict.
+- **Should more be kept?** A reload loses the calls of an unfinished race, and closing the tab loses
+  the session. A rerun discards the packs that were already called, where it could repeat just one.
+- **Should every screen be equally hard?** A race is a quarter faster at 75 Hz, and half as fast at 30,
+  for the same score. The alternative is to allow uneven frames, and to refuse slow screens.
+- **Should a saved race be checked against its round?** It isn't, since refusing one would clear the
+  whole session, and the page doesn't save such a race.
+
 ## How to play
 
 1. **Watch the striped line.** The twelve arrive in packs of three, then four, and at last six.
@@ -43,8 +59,8 @@ the quickest of its last 41 refreshes, and never 50 ms. So a steady 30 Hz screen
 at half speed, but one that stutters between 30 and 60 Hz in a finish has its race rerun. A screen of
 up to 83 Hz shows a new frame at each refresh, so at 75 Hz a race is a quarter faster. To keep to 60
 frames a second there, some would have to stay up for 27 ms. A frame is also dropped if a busy page
-paints it half a frame later, after its refresh, than it painted the one before. That's 8.3 ms, or up
-to twice that on a slow screen.
+paints it late, by taking 8.3 ms longer after its refresh than it took for the frame before. A slow
+screen is allowed up to twice that.
 - Proved: a race never skips a frame, and times each one from the refresh that first shows it. It's
   spoiled just when a frame of a finish is dropped, and a pack isn't called until its finish is over.
   A stay of 50 ms is always a drop, and one under 25 ms never is. In between, it's a drop at 1.5
@@ -84,6 +100,10 @@ strict enough to clear 19 guessers in 20 would break that. It's a game, and wasn
 It's also proved that a call has only its own pack's animals, each at most once, and can't be handed
 in with one left out. Dragging, tying and taking back, that the draws are fair, and all else that the
 page shows, is only tested. No proof covers a sum that overflows, which takes a frame near 10^16.
+
+**The judge can see what they're marked on,** which is only tested. Each pack starts with all twelve
+lanes in the window, though scrolling away after that isn't noticed. While the browser resets its
+graphics, the race waits, or is rerun if it's at a finish, and then the canvas is painted afresh.
 
 **A race counts only as the round that it was drawn for.** The Back button can revive an earlier visit
 after the tab's session has moved on. That page then drops its race, and lines up the one that's due.
