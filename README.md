@@ -11,22 +11,6 @@ It's written in Stet, whose pages are experimental. It has been tried only in Ch
     stet test --thorough --scripts      # needs Chromium
     stet release                        # writes the site to site/dist
 
-## Questions for the owner
-
-The spec doesn't settle these.
-- **Should a bias be named before the last race?** It is, so 17.8% of guessers are given one at some
-  point. Waiting for the end would make that 7.8%, with nothing to read until then.
-- **Should the rat's pairs count toward a bias?** They do, and the rat is always small and leaping. A
-  judge who just backs the rat ends with a bias in about 28% of sessions.
-- **Do the tags on a mistake, such as "bigger", name a bias too soon?** They show from the first race,
-  as facts about that pair, and there's no "smaller". They could wait for that cue's verdict.
-- **Should more be kept?** A reload loses the calls of an unfinished race, and closing the tab loses
-  the session. A rerun discards the packs that were already called, where it could repeat just one.
-- **Should every screen be equally hard?** A race is a quarter faster at 75 Hz, and half as fast at 30,
-  for the same score. The alternative is to allow uneven frames, and to refuse slow screens.
-- **Should a saved race be checked against its round?** It isn't, since refusing one would clear the
-  whole session, and the page doesn't save such a race.
-
 ## How to play
 
 1. **Watch the striped line.** The twelve arrive in packs of three, then four, and at last six.
@@ -34,7 +18,8 @@ The spec doesn't settle these.
    and Enter work too. Pick one again to take it back. On your card, drag a name or mark a tie.
 3. **Face the photo.** It's made as a real one is, from one thin slice of the line for each frame.
    Wind it back and forth, and read which pairs you got wrong. You score for each pair in a pack.
-4. **Hear the verdict.** A session lasts as long as its tab. A reload keeps the races you've judged.
+4. **Hear the verdict** after race 6. Until then each cue's card has its bars, which grow after every
+   race. The Size and Lanes cards list the three sizes and the three bands.
 
 ## The rules that it keeps
 
@@ -75,8 +60,9 @@ screen is allowed up to twice that.
   make a paint late with a fake stopwatch, and the real one was only tried by hand. A frame that the
   browser or the screen loses after the page has painted it isn't noticed.
 
-**A bias is named only after both arrangements have been tested.** For size, those are "the bigger
-one won" and "the smaller one won". A true tie is neither.
+**A bias is named only after the sixth race, and after both arrangements have been tested.** For size,
+those are "the bigger one won" and "the smaller one won". A true tie is neither. A cue's card says
+"Too few pairs to say" until each has five pairs, and then "Verdict after race 6" until that's recorded.
 - Proved: any two animals of a pack make exactly one pair, and there are no others. A cue gets a
   verdict just when the session's races have at least five pairs in each arrangement, and only a
   verdict that finds a bias has a name. Nobody is found to favor a kind of animal unless they were
@@ -85,6 +71,14 @@ one won" and "the smaller one won". A true tie is neither.
 - Only tested: which animals count as bigger, leaping or splashing, which name goes with which bias,
   that the page shows those verdicts, and the statistics that tell a bias from chance. No claim says
   that a bias is ever found.
+
+**A bias can't rest on one animal.** A judge's lean toward a kind of animal is the share of pairs that
+they got wrong when that kind lost, less the share when it won. It's 0 if either arrangement has no
+pairs. A lean that's beyond chance is named only if two thirds of it remain, whichever one animal's
+pairs are left out. So a judge whose mistakes all involve one animal is told of no bias. A lean that
+fails only this rule gets "No clear bias" and, for instance, "Too much rests on the Rat." That's the
+animal whose absence leaves the least lean, and of equals the first in the zodiac. The bars and scores
+count every animal's pairs.
 
 A bias can be named by chance, since four cues are tried after each of six races. Over 1,000
 simulated sessions of each fair judge:
@@ -101,9 +95,15 @@ It's also proved that a call has only its own pack's animals, each at most once,
 in with one left out. Dragging, tying and taking back, that the draws are fair, and all else that the
 page shows, is only tested. No proof covers a sum that overflows, which takes a frame near 10^16.
 
+**The tags on a mistake are facts, and go both ways.** From the first race, they give each cue in which
+the true loser differs from the winner: "bigger" or "smaller", "more central" or "further out", "leapt"
+or "steady", and "splashed" or "quiet". A true tie has none.
+
 **The judge can see what they're marked on,** which is only tested. Each pack starts with all twelve
 lanes in the window, though scrolling away after that isn't noticed. While the browser resets its
 graphics, the race waits, or is rerun if it's at a finish, and then the canvas is painted afresh.
+On a sideways phone, "Next pack" is in view with all twelve lanes, and covers none. The photo's
+captions and ruler numbers are never under 11 pixels.
 
 **A race counts only as the round that it was drawn for.** The Back button can revive an earlier visit
 after the tab's session has moved on. That page then drops its race, and lines up the one that's due.
@@ -112,8 +112,15 @@ after the tab's session has moved on. That page then drops its race, and lines u
 
 **A saved session is checked each time that it's read,** and the check is only tested. It can have at
 most six races. Each needs all twelve animals in lanes of their own, in packs that arrive in turn, with
-places that a judge could have given. Otherwise the page starts afresh. It doesn't check that a race's
-pack size and gaps are those of its round.
+places that a judge could have given. Otherwise the page starts afresh.
+
+## Limits
+
+- A reload keeps the races that were judged, but loses the calls of an unfinished one. Closing the tab
+  loses the session. A rerun discards the packs of that race that were already called.
+- A race is a quarter faster on a 75 Hz screen, and half as fast at 30 Hz, for the same score.
+- A saved race isn't checked against its round's pack size and gaps. The page doesn't save one that
+  differs, and refusing it would clear the whole session.
 
 ## The code
 
