@@ -107,3 +107,17 @@ test "a page that missed the end of its session doesn't lose it by finishing ano
   tab.reload()
   expect tab.texts(css(".races b")) == List.filled(6, "9/12")
 }
+
+// This was saved before verdicts waited for race 6. Keep it as it is if the types change.
+const old_session: Str = embed "saved_session.json"
+
+test "a session that an earlier version saved still loads, with the same scores" {
+  tab = open_blank_tab()
+  tab.store(:tab, "session", old_session)
+  tab.visit("/")
+  expect tab.texts(css(".races b")) == ["12/12", "9/12", "10/12", "12/18", "14/18", "12/30"]
+  expect tab.texts(css(".cue .score b")) == [
+    "25/37 right", "27/37 right", "23/33 right", "27/37 right",
+    "18/27 right", "21/26 right", "14/24 right", "17/28 right",
+  ]
+}
