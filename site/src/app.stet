@@ -1,5 +1,7 @@
 import widgets/dialog
 import ./game
+import ./rules/bias { Cue }
+import ./rules/session { Session }
 import ./seeds { RandomSeeds, Seeds }
 import ./stopwatch { BrowserStopwatch, Stopwatch }
 import ./views/biases { Biases }
@@ -18,6 +20,9 @@ with Stopwatch = BrowserStopwatch {}
 claim never uses Storage.set except [game.save_race, game.clear_session]
 claim before game.save_race(race) { race.stage == :finished }
 claim before game.clear_session() { dialog.confirm returned true }
+
+// No view can get a verdict without waiting for the last race.
+claim never uses Cue.verdict except [Session.verdict]
 
 view Page() {
   <main class="page">

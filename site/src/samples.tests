@@ -5,7 +5,7 @@ import ./rules/animals { Animal }
 import ./rules/scorecard { JudgedPack, Ruling, Scorecard }
 import ./rules/swimmer { Swimmer }
 
-fn ruling(
+pub fn ruling(
   animal: Animal,
   lane: Int,
   finish: Int,

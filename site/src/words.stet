@@ -54,7 +54,7 @@ pub table arrangements(cue: Cue) -> (Text, Text) {
 
 // This is the only place where a bias gets a name.
 pub table favorite(cue: Cue, verdict: Verdict) -> Text? {
-  _       | :untested or :unclear => none
+  _       | :untested or :pending or :unclear => none
   :size   | :favors_more          => "big animals"
   :size   | :favors_less          => "small animals"
   :lane   | :favors_more          => "central lanes"

@@ -10,7 +10,7 @@ pub proof fn verdict_needs_both_arrangements(judged: Session, cue: Cue) {
   claim if judged.pairs() returns pairs {
     wins = wins_in_races(judged.scorecards, (winner, loser) => has_more(cue, winner, loser))
     losses = wins_in_races(judged.scorecards, (winner, loser) => has_more(cue, loser, winner))
-    (cue.verdict(pairs) != :untested) == (wins >= 5 and losses >= 5)
+    (judged.verdict(cue) != :untested) == (wins >= 5 and losses >= 5)
   }
 
   if judged.pairs() returns pairs {

@@ -65,8 +65,10 @@ pub fn Cue.winners_excess(self, pair: Pair) -> Int {
   @amount(pair.earlier.swimmer) - @amount(pair.later.swimmer)
 }
 
-pub type Verdict = untested | unclear | favors_more | favors_less
+// A verdict is pending if it has enough pairs, but there are races still to come.
+pub type Verdict = untested | pending | unclear | favors_more | favors_less
 
+// This takes the pairs to be all that there will be. The page asks `Session.verdict`, which waits.
 pub fn Cue.verdict(self, pairs: [Pair]) -> Verdict {
   // A bias is named only after both arrangements have been tested.
   spec wins = pairs.count(pair => is_won_with_more(self, pair))

@@ -49,37 +49,27 @@ test "a judge who's as wrong one way as the other has no bias" {
   expect evidence.verdict() == :unclear
 }
 
-fn verdicts(pairs: [Pair]) -> List<(Cue, Verdict)> { Cue.all.map(cue => (cue, cue.verdict(pairs))) }
-
 fn biases_named(found: [(Cue, Verdict)]) -> Int {
   found.count(((_, verdict)) => verdict is :favors_more | :favors_less)
 }
 
-// What a player hears in one session. The page names a bias after any race, and not just the last.
-data Hearing { at_end: List<(Cue, Verdict)>, was_ever_accused: Bool }
-
-fn hear_1000_sessions(noise: F64, head_start: fn(Swimmer) -> Int) -> List<Hearing> {
+// The four verdicts that end each of 1,000 sessions.
+fn hear_1000_sessions(noise: F64, head_start: fn(Swimmer) -> Int) -> List<List<(Cue, Verdict)>> {
   List.filled_by(1000, seed => {
-    var pairs = List<Pair>(), was_ever_accused = false
-    for card in judges.play_session(seed, noise, head_start).scorecards {
-      pairs.append(card.pairs())
-      if biases_named(verdicts(pairs)) > 0 { was_ever_accused = true }
-    }
-
-    Hearing { at_end: verdicts(pairs), was_ever_accused }
+    session = judges.play_session(seed, noise, head_start)
+    Cue.all.map(cue => (cue, session.verdict(cue)))
   })
 }
 
 // README.md gives these figures, so change it if they change.
-test "how many fair judges in 1,000 are told of a bias, at the end or after any race" {
+test "how many fair judges in 1,000 are told of a bias" {
   set_time_limit(120s)
-  (noise, at_end, ever) = each((3.0, 34, 37), (1000.0, 78, 178))
+  (noise, accused) = each((3.0, 34), (1000.0, 78))
   hearings = hear_1000_sessions(noise, _ => 0)
-  expect hearings.count(hearing => biases_named(hearing.at_end) > 0) == at_end
-  expect hearings.count(hearing => hearing.was_ever_accused) == ever
+  expect hearings.count(hearing => biases_named(hearing) > 0) == accused
 
   // Taken a cue at a time, it's under 1 verdict in 20.
-  found = hearings.flat_map(hearing => hearing.at_end)
+  found = hearings.flat_map(hearing => hearing)
   expect biases_named(found) < 200
   expect found.count(((_, verdict)) => verdict == :untested) == 0
 }
@@ -88,7 +78,7 @@ test "a judge who's swayed by one cue is usually caught, and seldom blamed for a
   set_time_limit(120s)
   swayed_by = each(Cue.size, Cue.lane, Cue.leap, Cue.splash)
   hearings = hear_1000_sessions(3.0, swimmer => 5 * swayed_by.amount(swimmer))
-  found = hearings.flat_map(hearing => hearing.at_end)
+  found = hearings.flat_map(hearing => hearing)
   expect found.count(it => it == (swayed_by, Verdict.favors_more)) >= 850
   expect found.count(((cue, verdict)) => cue != swayed_by and verdict != :unclear) < 150
 }

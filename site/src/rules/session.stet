@@ -1,6 +1,7 @@
 // The races that count. The score, the next round and the biases all come from this alone.
 import json { Json }
 import random
+import ./bias { Cue, Verdict }
 import ./lineup { Round, rounds }
 import ./pack { Pack }
 import ./race { Race, has_no_repeats, places_carry_on }
@@ -103,3 +104,13 @@ pub proof fn record_matches_card(race: Race, card: Scorecard, i: Size, row: Size
 }
 
 pub fn Session.pairs(self) -> List<Pair> { @scorecards.flat_map(card => card.pairs()) }
+
+// Each look at the evidence is another chance to find a bias by luck, so there's only one.
+pub fn Session.verdict(self, cue: Cue) -> Verdict {
+  // Until six races are recorded, the judge is neither accused nor cleared.
+  claim if @scorecards.size < 6 { result is :untested | :pending }
+  claim if @scorecards.size >= 6 { result == cue.verdict(@pairs()) and result != :pending }
+
+  found = cue.verdict(@pairs())
+  if found == :untested or @next_round() is none { found } else { :pending }
+}

@@ -111,3 +111,11 @@ test "a saved race has packs that could have been swum" {
     packs.insert(1, JudgedPack { rulings: [goat] })
   })
 }
+
+test "no judge is accused or cleared before the sixth race" (seed: Int, cue: Cue, sway: i8) {
+  cards = judges.play_session(seed, 3.0, swimmer => Int(sway) * cue.amount(swimmer)).scorecards
+  for count in 0..=6 {
+    verdict = Session { scorecards: cards[..count] }.verdict(cue)
+    expect (verdict is :untested | :pending) == (count < 6)
+  }
+}

@@ -1,6 +1,7 @@
-// The evidence for each bias, and its verdict so far.
+// The evidence for each bias, and its verdict once the session is over.
 import ../game
 import ../rules/bias { Cue, fewest_tests }
+import ../rules/lineup { rounds }
 import ../words
 import ./score_bar { ScoreBar }
 
@@ -10,7 +11,7 @@ pub view Biases() {
   <section class="biases">
     <h2>"What fools your eye?"</h2>
     <p class="muted">
-      "Any two animals of a pack are a close pair. A fair judge calls them as well whichever one wins, so no bias is named until you've seen {fewest_tests} pairs go each way."
+      "Any two animals of a pack are a close pair. A fair judge calls them as well whichever one wins. The bars grow with every race, but a verdict waits until you've judged all {rounds.size}, and needs {fewest_tests} pairs that went each way."
     </p>
     <div class="cues">
       for cue in Cue.all { <CueCard cue={cue}/> }
@@ -20,7 +21,7 @@ pub view Biases() {
 
 view CueCard(cue: Cue) {
   live evidence = cue.evidence(@pairs)
-  live verdict = cue.verdict(@pairs)
+  live verdict = game.judged.verdict(cue)
   live favorite = words.favorite(cue, @verdict)
 
   <article class="panel cue" class.biased={@favorite is not none}>
@@ -31,6 +32,8 @@ view CueCard(cue: Cue) {
           "You favor {favorite}"
         } else if @verdict == :untested {
           "Too few pairs to say"
+        } else if @verdict == :pending {
+          "Verdict after race {rounds.size}"
         } else {
           "No clear bias"
         }

@@ -1,11 +1,15 @@
 import test_tabs { css, open_tab }
+import ../playing { await_pack, call }
+import ../rules/animals { Animal }
 import ../rules/bias { Cue }
 import ../rules/judges
-import ../samples { mixed_race, open_after }
+import ../rules/scorecard { JudgedPack, Scorecard }
+import ../samples { mixed_race, open_after, ruling }
 
 with test_tabs
 
 const too_few = "Too few pairs to say"
+const pending = "Verdict after race 6"
 
 test "before any race, nothing is said about the judge" {
   tab = open_tab("/")
@@ -27,11 +31,49 @@ test "each pair is counted under the arrangement that it tested" {
   expect (bars[3].width / bars[2].width).is_near(0.6, 0.01)
 }
 
-// By now the leaper has won ten pairs, but it has never lost one.
-test "a bias is named only where both arrangements were tested" {
-  tab = open_after(List.filled(5, mixed_race))
-  expect tab.texts(css(".cue h3"))
+// By now the leaper has won twelve pairs, but it has never lost one.
+test "a bias is named only after six races, and only where both arrangements were tested" {
+  expect open_after(List.filled(5, mixed_race)).texts(css(".cue h3"))
+    == [pending, pending, too_few, pending]
+  expect open_after(List.filled(6, mixed_race)).texts(css(".cue h3"))
     == ["No clear bias", "You favor central lanes", too_few, "You favor splashers"]
+}
+
+test "a verdict is promised once five pairs have gone each way, and four aren't enough" {
+  packs = [
+    [ruling(:rat, 3, 96, 1), ruling(:ox, 2, 108, 2), ruling(:goat, 5, 120, 3)],
+    [ruling(:horse, 6, 276, 4), ruling(:rabbit, 4, 288, 5), ruling(:dog, 7, 300, 6)],
+    [ruling(:tiger, 9, 456, 7), ruling(:snake, 1, 468, 8), ruling(:dragon, 10, 480, 9)],
+    [ruling(:monkey, 11, 636, 10), ruling(:rooster, 8, 648, 11), ruling(:pig, 12, 660, 12)],
+  ]
+  tab = open_after([Scorecard { packs: packs.map(rulings => JudgedPack { rulings }) }])
+  expect tab.texts(css(".cue .score b"))[..4]
+    == ["5/5 right", "5/5 right", "4/4 right", "5/5 right"]
+  expect tab.texts(css(".cue h3")) == [pending, too_few, too_few, too_few]
+}
+
+test "a judge who always puts the bigger animal first is told so only once race 6 is recorded" {
+  set_time_limit(3m)
+  session = judges.play_session(1, 0.0, swimmer => 100 * Cue.size.amount(swimmer))
+  tab = open_after(session.scorecards[..5])
+  for _ in 0..2 {
+    expect tab.texts(css(".cue h3"))[0] == pending
+    expect not tab.screen().contains("You favor") and not tab.screen().contains("No clear bias")
+    tab.reload()
+  }
+
+  biggest_first = Animal.all.sorted_by(animal => -Int(animal.build)).map(animal => "{animal.label}")
+  tab.click("Start the race")
+  for button in ["Next pack", "Develop the photo"] {
+    pack = await_pack(tab)
+    call(tab, biggest_first.filter(name => pack.has(name)))
+    expect not tab.screen().contains("You favor")
+    tab.click(button)
+  }
+
+  expect tab.texts(css(".cue h3"))[0] == "You favor big animals"
+  tab.click("Hear the verdict")
+  expect tab.texts(css(".finale h2")) == ["You favor big animals."]
 }
 
 test "a judge with a strong taste hears it called by the right name" {

@@ -8,9 +8,8 @@ import ./portrait { Portrait }
 import ./score_bar { ScoreBar }
 
 pub view Finale() {
-  live pairs = game.judged.pairs()
-  live score = score_of(@pairs)
-  live favorites = Cue.all.filter_map(cue => words.favorite(cue, cue.verdict(@pairs)))
+  live score = score_of(game.judged.pairs())
+  live favorites = Cue.all.filter_map(cue => words.favorite(cue, game.judged.verdict(cue)))
 
   <section class="finale dark">
     <p class="eyebrow">"The Jade Emperor's verdict"</p>
