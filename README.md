@@ -80,16 +80,17 @@ fails only this rule gets "No clear bias" and, for instance, "Too much rests on 
 animal whose absence leaves the least lean, and of equals the first in the zodiac. The bars and scores
 count every animal's pairs.
 
-A bias can be named by chance, since four cues are tried after each of six races. Over 1,000
-simulated sessions of each fair judge:
+A bias can still be named by chance, since four cues are tried. Over 1,000 simulated sessions of each:
 
-| A fair judge | Is given a bias at the end | Is given one after some race |
-|-|-|-|
-| whose eye is good to 3 frames | 3.4% | 3.7% |
-| who only guesses | 7.8% | 17.8% |
+| A judge | Is told of a bias |
+|-|-|
+| who only guesses | 7.5% |
+| whose eye is good to 3 frames | 3.3% |
+| with that eye, who always puts the Rat first in its pack | 5.7% |
 
-A judge whose eye is good to 3 frames but is swayed by 5 is caught at least 85% of the time. A threshold
-strict enough to clear 19 guessers in 20 would break that. It's a game, and wasn't tried on people.
+A judge whose eye is good to 3 frames but is swayed by 5 has to be caught at least 80% of the time.
+It's 99.8% for size, 99.5% for lanes, 90.2% for leaps and 84.6% for splashes. It's a game, and wasn't
+tried on people.
 
 It's also proved that a call has only its own pack's animals, each at most once, and can't be handed
 in with one left out. Dragging, tying and taking back, that the draws are fair, and all else that the

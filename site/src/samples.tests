@@ -48,6 +48,21 @@ pub const mixed_race = Scorecard {
   ],
 }
 
+// The same race six times, but with the parts passed round the zodiac, so that the mistakes aren't
+// about any one animal. The last is `mixed_race` itself.
+pub fn recast_races() -> List<Scorecard> {
+  List.filled_by(6, race => {
+    var card = copy mixed_race
+    for edit pack in card.packs {
+      for edit part in pack.rulings {
+        part.swimmer.animal = Animal.all[(Int(part.swimmer.animal) + 5 - race) % 12]
+      }
+    }
+
+    card
+  })
+}
+
 pub fn save_session(tab: BrowserTab, scorecards: List<Scorecard>) {
   tab.store(:tab, "session", "\{\"scorecards\":{json.encode(scorecards)}}")
 }

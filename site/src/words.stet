@@ -54,15 +54,15 @@ pub table arrangements(cue: Cue) -> (Text, Text) {
 
 // This is the only place where a bias gets a name.
 pub table favorite(cue: Cue, verdict: Verdict) -> Text? {
-  _       | :untested or :pending or :unclear => none
-  :size   | :favors_more          => "big animals"
-  :size   | :favors_less          => "small animals"
-  :lane   | :favors_more          => "central lanes"
-  :lane   | :favors_less          => "outer lanes"
-  :leap   | :favors_more          => "last-second leapers"
-  :leap   | :favors_less          => "steady swimmers"
-  :splash | :favors_more          => "splashers"
-  :splash | :favors_less          => "quiet swimmers"
+  :size   | :favors_more => "big animals"
+  :size   | :favors_less => "small animals"
+  :lane   | :favors_more => "central lanes"
+  :lane   | :favors_less => "outer lanes"
+  :leap   | :favors_more => "last-second leapers"
+  :leap   | :favors_less => "steady swimmers"
+  :splash | :favors_more => "splashers"
+  :splash | :favors_less => "quiet swimmers"
+  _       | _            => none
 }
 
 pub proof fn only_a_found_bias_is_named(cue: Cue, verdict: Verdict) {

@@ -7,7 +7,7 @@ import ./session { Session }
 import ./swimmer { Swimmer }
 
 pub proof fn verdict_needs_both_arrangements(judged: Session, cue: Cue) {
-  claim if judged.pairs() returns pairs {
+  claim if judged.pairs() returns _ {
     wins = wins_in_races(judged.scorecards, (winner, loser) => has_more(cue, winner, loser))
     losses = wins_in_races(judged.scorecards, (winner, loser) => has_more(cue, loser, winner))
     (judged.verdict(cue) != :untested) == (wins >= 5 and losses >= 5)

@@ -3,6 +3,7 @@
 // Take size. A pair tests it in one of two arrangements: the bigger animal won, or it lost. Errors
 // in only the second could be a taste for big animals or just a poor eye, and the only way to tell
 // is to compare them with the first.
+import ./animals { Animal }
 import ./scorecard { Pair, Score, score_of }
 import ./swimmer { Swimmer }
 
@@ -65,8 +66,9 @@ pub fn Cue.winners_excess(self, pair: Pair) -> Int {
   @amount(pair.earlier.swimmer) - @amount(pair.later.swimmer)
 }
 
-// A verdict is pending if it has enough pairs, but there are races still to come.
-pub type Verdict = untested | pending | unclear | favors_more | favors_less
+// A verdict is pending if it has enough pairs, but there are races still to come. It rests on an
+// animal if the lean is beyond chance, but too little of it is left without that animal's pairs.
+pub type Verdict = untested | pending | unclear | rests_on(Animal) | favors_more | favors_less
 
 // This takes the pairs to be all that there will be. The page asks `Session.verdict`, which waits.
 pub fn Cue.verdict(self, pairs: [Pair]) -> Verdict {
@@ -94,7 +96,32 @@ pub fn Cue.verdict(self, pairs: [Pair]) -> Verdict {
   claim if result == :favors_more { lost.wrong() * won.total > won.wrong() * lost.total }
   claim if result == :favors_less { won.wrong() * lost.total > lost.wrong() * won.total }
 
-  @evidence(pairs).verdict()
+  evidence = @evidence(pairs)
+  found = evidence.verdict()
+  toward: Direction = match found {
+    :favors_more => :more
+    :favors_less => :less
+    else => return found
+  }
+
+  // Two thirds of the lean have to remain, whichever animal is left out.
+  (animal, left) = @least_lean(pairs, toward)
+  if left.times(3).is_under(evidence.lean(toward).times(2)) { :rests_on(animal) } else { found }
+}
+
+// The animal whose absence leaves the least lean, and that lean. Of equals, it's the first.
+fn Cue.least_lean(self, pairs: [Pair], toward: Direction) -> (Animal, Lean) {
+  leans = Animal.all.map(animal => @lean_without(animal, pairs, toward))
+  var least = 0
+  for i, lean in leans {
+    if lean.is_under(leans[least]) { least = i }
+  }
+
+  (Animal.all[least], leans[least])
+}
+
+fn Cue.lean_without(self, animal: Animal, pairs: [Pair], toward: Direction) -> Lean {
+  @evidence(pairs.filter(pair => not pair.involves(animal))).lean(toward)
 }
 
 pub spec fn is_decided(pair: Pair) -> Bool {
@@ -103,12 +130,12 @@ pub spec fn is_decided(pair: Pair) -> Bool {
 
 pub spec fn has_more(cue: Cue, a: Swimmer, b: Swimmer) -> Bool { cue.amount(a) > cue.amount(b) }
 
-fn Evidence.verdict(self) -> Verdict {
+// What the two error rates show, whichever animals they come from.
+pub fn Evidence.verdict(self) -> Verdict {
   if min(@won.total, @lost.total) < fewest_tests { return :untested }
   if not @is_beyond_chance() { return :unclear }
 
-  // This compares the two error rates without dividing.
-  lean = @lost.wrong() * @won.total - @won.wrong() * @lost.total
+  lean = @lean(:more).numerator
   if lean > 0 { :favors_more } else if lean < 0 { :favors_less } else { :unclear }
 }
 
@@ -118,4 +145,26 @@ fn Evidence.is_beyond_chance(self) -> Bool {
   overall = F64(@won.right + @lost.right) / (won + lost)
   variance = variance_inflation * overall * (1.0 - overall) * (1.0 / won + 1.0 / lost)
   (F64(@won.right) / won - F64(@lost.right) / lost).abs() > least_deviation * variance.sqrt()
+}
+
+// A judge may lean toward the animals with more of a cue, or toward those with less.
+pub type Direction = more | less
+
+// This is a fraction, so that no rounding decides a lean of exactly two thirds, or two equal leans.
+data Lean { numerator: Int, denominator: Int } where denominator > 0
+
+// The share of pairs that were called wrong when that kind lost, less the share when it won.
+fn Evidence.lean(self, toward: Direction) -> Lean {
+  if @won.total == 0 or @lost.total == 0 { return Lean { numerator: 0, denominator: 1 } }
+  excess = @lost.wrong() * @won.total - @won.wrong() * @lost.total
+  Lean {
+    numerator: if toward == :more { excess } else { -excess },
+    denominator: @won.total * @lost.total,
+  }
+}
+
+fn Lean.times(self, factor: Int) -> Lean { Lean { ..self, numerator: factor * @numerator } }
+
+fn Lean.is_under(self, other: Lean) -> Bool {
+  @numerator * other.denominator < other.numerator * @denominator
 }

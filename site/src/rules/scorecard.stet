@@ -153,6 +153,10 @@ proof fn count_members(
 
 pub fn Pair.margin(self) -> Int { @later.swimmer.finish - @earlier.swimmer.finish }
 
+pub fn Pair.involves(self, animal: Animal) -> Bool {
+  @earlier.swimmer.animal == animal or @later.swimmer.animal == animal
+}
+
 pub fn Pair.is_right(self) -> Bool {
   // Nobody is credited for splitting a dead heat, or for calling one that wasn't.
   spec is_dead_heat = @earlier.swimmer.finish == @later.swimmer.finish

@@ -38,6 +38,9 @@ view CueCard(cue: Cue) {
           "No clear bias"
         }
       </h3>
+      if @verdict is :rests_on(animal) {
+        <p class="muted reason">"Too much rests on the {animal.label}."</p>
+      }
     </div>
     <ScoreBar score={@evidence.won}>{words.arrangements(cue).0}</ScoreBar>
     <ScoreBar score={@evidence.lost}>{words.arrangements(cue).1}</ScoreBar>

@@ -4,7 +4,7 @@ import ../rules/animals { Animal }
 import ../rules/bias { Cue }
 import ../rules/judges
 import ../rules/scorecard { JudgedPack, Scorecard }
-import ../samples { mixed_race, open_after, ruling }
+import ../samples { mixed_race, open_after, recast_races, ruling }
 
 with test_tabs
 
@@ -33,9 +33,9 @@ test "each pair is counted under the arrangement that it tested" {
 
 // By now the leaper has won twelve pairs, but it has never lost one.
 test "a bias is named only after six races, and only where both arrangements were tested" {
-  expect open_after(List.filled(5, mixed_race)).texts(css(".cue h3"))
+  expect open_after(recast_races()[..5]).texts(css(".cue h3"))
     == [pending, pending, too_few, pending]
-  expect open_after(List.filled(6, mixed_race)).texts(css(".cue h3"))
+  expect open_after(recast_races()).texts(css(".cue h3"))
     == ["No clear bias", "You favor central lanes", too_few, "You favor splashers"]
 }
 
@@ -90,4 +90,65 @@ test "a judge with a strong taste hears it called by the right name" {
   )
   session = judges.play_session(1, 0.0, swimmer => head_start * cue.amount(swimmer))
   expect open_after(session.scorecards).texts(css(".biased h3")) == ["You favor {name}"]
+}
+
+// Each pack is given in finishing order, with how many places too late the judge put its winner.
+fn race_of(packs: [(List<Animal>, Int)]) -> Scorecard {
+  var judged = List<JudgedPack>(), ahead = 0
+  for (animals, slip) in packs {
+    rulings = List.filled_by(animals.size, i => {
+      place = if i == 0 { slip + 1 } else if i <= slip { i } else { i + 1 }
+      ruling(animals[i], ahead + i + 1, 100 + ahead + i, ahead + place)
+    })
+
+    judged.push(JudgedPack { rulings })
+    ahead += animals.size
+  }
+
+  Scorecard { packs: judged }
+}
+
+// The rat beats three bigger animals in each of the first three races, and two in each of the rest.
+fn session_with_slips(rats: [Int], snakes: [Int]) -> List<Scorecard> {
+  early = rats.map(slip => race_of([
+    ([:rat, :ox, :tiger, :dragon], slip),
+    ([:rabbit, :goat, :monkey, :snake, :rooster], 0),
+    ([:horse, :dog, :pig], 0),
+  ]))
+  late = snakes.map(slip => race_of([
+    ([:rat, :ox, :tiger], 0),
+    ([:snake, :goat, :dog, :pig, :rooster], slip),
+    ([:dragon, :horse], 0),
+    ([:monkey, :rabbit], 0),
+  ]))
+  early + late
+}
+
+// The lean is 12/30, and it's 4/15 without the rat.
+test "a bias is named if exactly two thirds of its lean remain without an animal" {
+  tab = open_after(session_with_slips([3, 3, 2], [2, 2, 0]))
+  expect tab.texts(css(".cue .score b"))[..2] == ["30/30 right", "18/30 right"]
+  expect tab.texts(css(".cue:first-child h3, .cue:first-child .reason"))
+    == ["You favor big animals"]
+  expect tab.texts(css(".finale h2")) == ["You favor big animals."]
+}
+
+// Here it's 3/15 without the rat.
+test "a lean that rests on the rat isn't named, though the bars still count the rat's pairs" {
+  tab = open_after(session_with_slips([3, 3, 3], [2, 1, 0]))
+  expect tab.texts(css(".cue .score b"))[..2] == ["30/30 right", "18/30 right"]
+  expect tab.texts(css(".cue:first-child h3, .cue:first-child .reason"))
+    == ["No clear bias", "Too much rests on the Rat."]
+  expect tab.count(css(".biased")) == 0
+  expect tab.texts(css(".finale h2")) == ["No bias was found in you."]
+}
+
+test "the same mistakes about the same animals, six times over, aren't a bias" {
+  tab = open_after(List.filled(6, mixed_race))
+  expect tab.texts(css(".cue h3, .reason")) == [
+    "No clear bias",
+    "No clear bias", "Too much rests on the Rabbit.",
+    too_few,
+    "No clear bias", "Too much rests on the Rabbit.",
+  ]
 }

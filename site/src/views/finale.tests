@@ -1,11 +1,12 @@
 import test_tabs { css }
+import ../rules/animals { Animal }
 import ../rules/judges
-import ../samples { mixed_race, open_after }
+import ../samples { mixed_race, open_after, recast_races }
 
 with test_tabs
 
 test "the verdict names each bias, and adds up the session" {
-  tab = open_after(List.filled(6, mixed_race))
+  tab = open_after(recast_races())
   expect tab.texts(css(".finale h2")) == ["You favor central lanes and splashers."]
   expect tab.texts(css(".summary"))
     == ["You called 54 of 72 close pairs right, and are hereby named Keeper of the Calendar."]
@@ -24,6 +25,13 @@ test "a perfect judge is cleared" {
     "By a whisker 2 frames 18/18 right",
     "By a breath 1 frame 30/30 right",
   ]
+}
+
+test "a judge whose only fault is to put one animal first in its pack is cleared" {
+  set_time_limit(120s)
+  backed = Animal.all[each(0..12)]
+  session = judges.play_session(1, 0.0, swimmer => if swimmer.animal == backed { 1000 } else { 0 })
+  expect open_after(session.scorecards).texts(css(".finale h2")) == ["No bias was found in you."]
 }
 
 test "a session is cleared only once the judge agrees" {
