@@ -24,17 +24,22 @@ pub fn describe_mistake(pair: Pair) -> Text {
   "{truth} You gave it to {if pair.earlier.called < pair.later.called { earlier } else { later }}."
 }
 
-// What the loser of a mistaken pair had that the winner didn't.
+// Each way in which the true loser of a mistaken pair differed from the winner.
 pub fn lures(pair: Pair) -> List<Text> {
   if pair.margin() == 0 { return [] }
-  Cue.all.filter(cue => cue.winners_excess(pair) < 0).map(lure)
+  differences = Cue.all.filter(cue => cue.winners_excess(pair) != 0)
+  differences.map(cue => lure(cue, cue.winners_excess(pair) < 0))
 }
 
-table lure(cue: Cue) -> Text {
-  :size   => "bigger"
-  :lane   => "more central"
-  :leap   => "leapt"
-  :splash => "splashed"
+table lure(cue: Cue, loser_has_more: Bool) -> Text {
+  :size | true => "bigger"
+  :size | false => "smaller"
+  :lane | true => "more central"
+  :lane | false => "further out"
+  :leap | true => "leapt"
+  :leap | false => "steady"
+  :splash | true => "splashed"
+  :splash | false => "quiet"
 }
 
 pub table cue_title(cue: Cue) -> Str {

@@ -1,5 +1,6 @@
 import test_tabs { css }
-import ../samples { mixed_race, open_after }
+import ../rules/scorecard { Ruling }
+import ../samples { mixed_race, open_after, ruling }
 
 with test_tabs
 
@@ -29,6 +30,33 @@ test "the review opens on the first mistake, and explains each kind" {
   tab.click("Pack 1 ✓")
   expect tab.texts(css(".mistakes li"))
     == ["✓ The photo agrees with you on every pair in this pack."]
+}
+
+// The tags after a first race in which these two take the places of the rabbit and the horse.
+fn tags_for(rabbit: Ruling, horse: Ruling) -> List<Text> {
+  var card = copy mixed_race
+  card.packs[1].rulings[0] = rabbit
+  card.packs[1].rulings[1] = horse
+  tab = open_after([card])
+  tab.click("Review race 1")
+  expect tab.count(css(".mistakes li", showing: "Rabbit")) == 1
+  tab.texts(css(".lure"))
+}
+
+test "the tags describe the true loser, whether it was put first or tied" {
+  horse = ruling(:horse, 7, 260, each(5, 4), splashes: true)
+  expect tags_for(ruling(:rabbit, 3, 261, 4), horse) == ["smaller", "further out", "quiet"]
+}
+
+test "one mistake can have tags that point both ways, always in the same order" {
+  expect tags_for(ruling(:rabbit, 7, 261, 4, lunge: 150), ruling(:horse, 3, 260, 5, splashes: true))
+    == ["smaller", "more central", "leapt", "quiet"]
+  expect tags_for(ruling(:rabbit, 7, 260, 5, lunge: 150), ruling(:horse, 3, 261, 4, splashes: true))
+    == ["bigger", "further out", "steady", "splashed"]
+}
+
+test "a true tie has no tags" {
+  expect tags_for(ruling(:rabbit, 3, 260, 5), ruling(:horse, 7, 260, 4, splashes: true)).is_empty()
 }
 
 test "an old race can't be opened while another is under way" {
