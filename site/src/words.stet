@@ -1,4 +1,5 @@
 // The page's wording for numbers and results.
+import ./rules/animals { Animal, Build }
 import ./rules/bias { Cue, Verdict }
 import ./rules/scorecard { Pair, Score }
 
@@ -32,13 +33,13 @@ pub fn lures(pair: Pair) -> List<Text> {
 }
 
 table lure(cue: Cue, loser_has_more: Bool) -> Text {
-  :size | true => "bigger"
-  :size | false => "smaller"
-  :lane | true => "more central"
-  :lane | false => "further out"
-  :leap | true => "leapt"
-  :leap | false => "steady"
-  :splash | true => "splashed"
+  :size   | true  => "bigger"
+  :size   | false => "smaller"
+  :lane   | true  => "more central"
+  :lane   | false => "further out"
+  :leap   | true  => "leapt"
+  :leap   | false => "steady"
+  :splash | true  => "splashed"
   :splash | false => "quiet"
 }
 
@@ -55,6 +56,21 @@ pub table arrangements(cue: Cue) -> (Text, Text) {
   :lane   => ("When the inner one won", "When the outer one won")
   :leap   => ("When the leaper won", "When the steady one won")
   :splash => ("When the splasher won", "When the quiet one won")
+}
+
+// Who has how much of a cue, from most to least. A leap or a splash speaks for itself.
+pub fn legend(cue: Cue) -> List<(Text, Text)> {
+  match cue {
+    :size => [
+      ("Big", animals_of(:big)), ("Medium", animals_of(:medium)), ("Small", animals_of(:small)),
+    ]
+    :lane => [("Central", "5 to 8"), ("Between", "3, 4, 9 and 10"), ("Outer", "1, 2, 11 and 12")]
+    :leap | :splash => []
+  }
+}
+
+fn animals_of(build: Build) -> Text {
+  listed(Animal.all.filter(animal => animal.build == build).map(animal => "{animal.label}"))
 }
 
 // This is the only place where a bias gets a name.

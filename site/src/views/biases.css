@@ -4,6 +4,10 @@
 .cue h3 { font-size: 1.15rem }
 .biased { outline: 2px solid var(--seal) }
 
+.legend { display: grid; grid-template-columns: auto 1fr; gap: 0.15rem 0.6rem; margin: 0; font-size: 0.8rem }
+.legend dt { color: inherit; font-weight: 600 }
+.legend dd { margin: 0 }
+
 @media (max-width: 70rem) {
   .cues { grid-template-columns: 1fr 1fr; gap: 0.7rem }
 }

@@ -44,5 +44,19 @@ view CueCard(cue: Cue) {
     </div>
     <ScoreBar score={@evidence.won}>{words.arrangements(cue).0}</ScoreBar>
     <ScoreBar score={@evidence.lost}>{words.arrangements(cue).1}</ScoreBar>
+    <Legend cue={cue}/>
   </article>
+}
+
+view Legend(cue: Cue) {
+  groups = words.legend(cue)
+
+  if groups.is_empty() { return }
+
+  <dl class="legend">
+    for (name, members) in groups key name {
+      <dt>{name}</dt>
+      <dd class="muted">{members}</dd>
+    }
+  </dl>
 }

@@ -17,6 +17,18 @@ test "before any race, nothing is said about the judge" {
   expect tab.count(css(".cue b", text: "none yet")) == 8
 }
 
+test "the Size card lists the three sizes, and the Lanes card the three bands" {
+  tab = open_after(List.filled(each(0, 6), mixed_race))
+  expect tab.texts(css(".cue:nth-child(1) .legend > *")) == [
+    "Big", "Ox, Tiger, Dragon and Horse",
+    "Medium", "Goat, Monkey, Dog and Pig",
+    "Small", "Rat, Rabbit, Snake and Rooster",
+  ]
+  expect tab.texts(css(".cue:nth-child(2) .legend > *"))
+    == ["Central", "5 to 8", "Between", "3, 4, 9 and 10", "Outer", "1, 2, 11 and 12"]
+  expect tab.count(css(".legend")) == 2
+}
+
 test "each pair is counted under the arrangement that it tested" {
   tab = open_after([mixed_race])
   expect tab.texts(css(".cue .score")) == [
