@@ -14,17 +14,25 @@ pub const height = 500.0
 
 const slice_width = 8.0
 const film_width = slice_width * F64(slice_count)
-const line = width - film_width
+pub const line = width - film_width
 
 // Each of the pack's lanes has a row, between these two edges.
 const top = 32.0
 const bottom = height - 36.0
 
 const edge_color = "#0b232c"
-const label_color = "#cfe3e0"
+const tick_color = "#cfe3e0"
 
 // The right edge of the slice for `frame`, once the film has run as far as `now`.
 pub fn slice_edge(frame: Frame, now: Frame) -> F64 { line + slice_width * F64(now - frame + 1) }
+
+// The middle of that slice, where the ruler marks it.
+pub fn tick_position(frame: Frame, now: Frame) -> F64 { slice_edge(frame, now) - slice_width / 2.0 }
+
+// These get a long tick. The page numbers them, since painted text would shrink with the picture.
+pub fn is_numbered(strip: Film, frame: Frame) -> Bool {
+  frame % 10 == 0 and strip.first + 2 <= frame <= strip.last() - 2
+}
 
 pub fn row_level(pack: Pack, row: Int) -> F64 { top + row_height(pack) * (F64(row) + 0.62) }
 
@@ -48,8 +56,6 @@ pub fn Photo.draw(self, now: Frame) {
   @pen.draw_image(@print, slice_edge(Film(@pack).first, now) - film_width, 0, film_width, height)
   @pen.restore()
   fill_box(@pen, vermilion, line - 1.0, 0, 2, height)
-  draw_label(@pen, "Replay", line / 2.0, 21)
-  draw_label(@pen, "Film: one slice of the line for each frame", line + film_width / 2.0, 21)
 }
 
 fn draw_replay(pen: Pen, pack: Pack, pictures: Sprites, now: Frame) {
@@ -70,7 +76,7 @@ fn develop(pack: Pack, pictures: Sprites) -> HTMLCanvasElement {
   }
 
   draw_edges(pen, pack)
-  draw_ruler(pen, first)
+  draw_ruler(pen, Film(pack))
   pen.canvas
 }
 
@@ -107,20 +113,12 @@ fn draw_edges(pen: Pen, pack: Pack) {
   }
 }
 
-fn draw_ruler(pen: Pen, first: Frame) {
+fn draw_ruler(pen: Pen, strip: Film) {
   for i in 0..slice_count {
     x = film_width - slice_width * (F64(i) + 0.5)
-    is_numbered = (first + i) % 10 == 0 and 2 <= i < slice_count - 2
-    fill_box(pen, label_color, x - 0.5, bottom, 1, if is_numbered { 11.0 } else { 5.0 })
-    if is_numbered { draw_label(pen, "{first + i}", x, height - 9.0) }
+    length = if is_numbered(strip, strip.first + i) { 11.0 } else { 5.0 }
+    fill_box(pen, tick_color, x - 0.5, bottom, 1, length)
   }
-}
-
-fn draw_label(pen: Pen, text: Str, x: F64, y: F64) {
-  pen.font = "14px system-ui, sans-serif"
-  pen.text_align = :center
-  pen.fill_style = label_color
-  pen.fill_text(text, x, y)
 }
 
 fn clip_columns(pen: Pen, left: F64, across: F64) {

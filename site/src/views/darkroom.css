@@ -1,7 +1,22 @@
-.photo { position: relative; overflow: hidden; aspect-ratio: 960 / 500; container-type: size }
+.photo { position: relative; overflow-x: clip; aspect-ratio: 960 / 500; container-type: size }
 canvas { display: block; width: 100%; height: 100cqh }
 
-.labels { position: absolute; inset-inline: 0; font-size: max(1.4cqw, 0.65rem); white-space: nowrap }
+.captions, .ruler {
+  position: absolute;
+  inset-inline: 0;
+  color: #cfe3e0;
+  font-size: max(1.5cqw, 11px);
+  line-height: 1;
+  white-space: nowrap;
+}
+
+/* Of the picture's 500 pixels, the top edge is 32, and the ruler's ticks end at 475. */
+.captions { bottom: 95cqh; display: flex; text-align: center }
+.captions > :last-child { flex: 1 }
+.ruler { top: 95.5cqh }
+.ruler span { position: absolute; translate: -50% }
+
+.labels { position: absolute; inset-inline: 0; font-size: max(1.4cqw, 11px); white-space: nowrap }
 .entrant, .touch { position: absolute; translate: 0 -65%; border-radius: 6px }
 .labels b { font: 700 1.45em / 1.1 var(--font-heading) }
 
@@ -27,6 +42,8 @@ canvas { display: block; width: 100%; height: 100cqh }
 .counter { width: 5.2em; font-variant-numeric: tabular-nums; white-space: nowrap }
 
 @media (max-width: 40rem) {
+  /* The film's edges are too thin here for their text, so this widens them. */
+  .photo { box-sizing: content-box; border-block: 7px solid #0b232c }
   .touch small { display: none }
   .labels b { font-size: 1.2em }
 }

@@ -54,6 +54,8 @@ pub view Darkroom(card: Scorecard, pack: Pack) {
 
   <div class="photo">
     <canvas role="img" aria-label="The photo finish" on.mount={develop(element)}></canvas>
+    <Captions/>
+    <Ruler strip={@strip} now={@now}/>
     <Labels card={card} pack={pack} now={@now}/>
   </div>
   <div class="winder">
@@ -67,6 +69,28 @@ pub view Darkroom(card: Scorecard, pack: Pack) {
       on.input={wind_to(value)}
     />
     <span class="counter">"Frame {@now}"</span>
+  </div>
+}
+
+view Captions() {
+  <div class="captions">
+    <span style.width="{100.0 * photo.line / photo.width}%">"Replay"</span>
+    <span>"Film: one slice "<span class="wide-only">"of the line "</span>"for each frame"</span>
+  </div>
+}
+
+// A number travels with its slice. On a phone, one at the very start of the film wouldn't fit.
+view Ruler(strip: Film, now: Frame) {
+  <div class="ruler" aria-hidden="true">
+    for frame in strip.first..=now {
+      if not photo.is_numbered(strip, frame) { continue }
+      <span
+        class.wide-only={frame < strip.first + 4}
+        style.left="{100.0 * photo.tick_position(frame, now) / photo.width}%"
+      >
+        "{frame}"
+      </span>
+    }
   </div>
 }
 

@@ -119,3 +119,53 @@ test "every round's developed photo shows all of its places, at any width" {
     }
   }
 }
+
+test "the ruler's numbers come onto the film with their slices, and stay under them" {
+  tab = open_pack(1)
+  tab.resize(each(390, 1280), 844)
+  tab.type("Frame", "99")
+  expect tab.texts(css(".ruler span")) == ["90"]
+  tab.type("Frame", "110")
+  expect tab.texts(css(".ruler span")) == ["90", "100", "110"]
+
+  // The slice for frame 110 runs from 288 to 296.
+  box = tab.bounding_box(css("canvas"))
+  for i, number in tab.bounding_boxes(css(".ruler span")) {
+    middle = (number.x + number.width / 2.0 - box.x) * 960.0 / box.width
+    expect middle.is_near([452.0, 372.0, 292.0][i], 1.0)
+  }
+}
+
+test "the film's caption is shortened on a phone" {
+  tab = open_pack(1)
+  expect tab.texts(css(".captions > span"))
+    == ["Replay", "Film: one slice of the line for each frame"]
+  tab.resize(390, 844)
+  expect tab.texts(css(".captions > span")) == ["Replay", "Film: one slice for each frame"]
+}
+
+// Their lines have no leading, so a box is as high as its text is large.
+test "captions and ruler numbers are 11 pixels or more, and are whole and apart" {
+  set_time_limit(3m)
+
+  // Ten delays put the numbers at every distance from the film's ends.
+  delay = each(0..10)
+  var card = copy mixed_race
+  for edit ruling in card.packs[3].rulings { ruling.swimmer.finish += delay }
+  tab = open_after([card])
+  tab.click("Review race 1")
+  tab.click("Pack 4 ✗")
+  tab.press_in("Frame", "end")
+  for width in [320, 390, 641, 897] {
+    tab.resize(width, 844)
+    frame = tab.bounding_box(css(".photo"))
+    labels = tab.bounding_boxes(css(".captions > span, .ruler span"))
+    expect labels.size >= 9
+    for i, label in labels {
+      expect label.height >= 11.0
+      expect frame.x <= label.x and label.x + label.width <= frame.x + frame.width
+      expect frame.y <= label.y and label.y + label.height <= frame.y + frame.height
+      expect not labels[..i].any(other => other.overlaps(label))
+    }
+  }
+}
