@@ -36,12 +36,33 @@ test "a phone that's held sideways shows the last lane" {
   expect river.y + river.height < 391.0
 }
 
-// The layout changes at widths of 640 and 896.
+test "a sideways phone shows all twelve lanes and the button that hands each pack in" {
+  set_time_limit(3m)
+  (width, height) = each((844, 390), (568, 320), (932, 430))
+  tab = open_after([])
+  tab.resize(width, height)
+  tab.click("Start the race")
+  river = tab.bounding_box(css("canvas"))
+  for label in ["Next pack", "Next pack", "Next pack", "Develop the photo"] {
+    call(tab, await_pack(tab))
+    button = tab.bounding_box(label)
+    expect tab.bounding_box(css("canvas")) == river and not button.overlaps(river)
+    for box in [river, button] {
+      expect box.y > -1.0 and box.y + box.height < F64(height + 1)
+      expect box.x > -1.0 and box.x + box.width < F64(width + 1)
+    }
+
+    expect not tab.overflows_horizontally(css(".prompt, .prompt button"))
+    tab.click(label)
+  }
+}
+
+// The layout changes at widths of 544, 640 and 896, and at a height of 448.
 test "a race shows the whole finish line, in a window of any shape and wherever it was scrolled" {
   set_time_limit(3m)
-  width = each(320, 568, 640, 641, 896, 897, 1920)
+  width = each(320, 544, 568, 640, 641, 896, 897, 1920)
   tab = open_after([])
-  for height in [280, 390, 700, 1100] {
+  for height in [280, 390, 448, 700, 1100] {
     for scroll in [-2000.0, 2000.0] {
       tab.resize(width, height)
       tab.reload()

@@ -105,3 +105,21 @@ canvas.waiting { object-position: 10% }
   .banner { top: auto; right: 50%; bottom: 0.75rem; translate: 50% 0; padding: 1rem }
   .prompt p { font-size: 1rem }
 }
+
+/* A sideways phone has no room under the river, so the prompt goes beside it. */
+@media (max-height: 28rem) and (34rem <= width <= 56rem) {
+  .course {
+    display: grid;
+    grid-template-columns: minmax(0, 1fr) 11rem;
+    width: min(100%, 100svh * 960 / 640 + 11rem);
+  }
+
+  .river { height: 100svh; aspect-ratio: auto }
+  .prompt { flex-direction: column; align-items: stretch; padding: 1rem 0.75rem }
+  .prompt button { min-height: 2.75rem; white-space: normal }
+}
+
+/* A wider one has the card there, so its river gives up a little height instead. */
+@media (max-height: 28rem) and (width > 56rem) {
+  .course { width: min(100%, max(100svh - 4rem, min(100svh, 18rem)) * 960 / 640) }
+}
