@@ -63,11 +63,12 @@ screen is allowed up to twice that.
 **A bias is named only after the sixth race, and after both arrangements have been tested.** For size,
 those are "the bigger one won" and "the smaller one won". A true tie is neither. A cue's card says
 "Too few pairs to say" until each has five pairs, and then "Verdict after race 6" until that's recorded.
-- Proved: any two animals of a pack make exactly one pair, and there are no others. A cue gets a
-  verdict just when the session's races have at least five pairs in each arrangement, and only a
-  verdict that finds a bias has a name. Nobody is found to favor a kind of animal unless they were
-  wrong more often when that kind lost than when it won. The lanes fall into three bands, by distance
-  from the edge.
+- Proved: until six races are recorded, the judge is neither accused nor cleared, and after that no
+  verdict is held back. The page can't get a verdict except through that rule.
+- Proved: any two animals of a pack make exactly one pair, and there are no others. A cue has too few
+  pairs just when the session's races have under five in one arrangement, and only a verdict that
+  finds a bias has a name. Nobody is found to favor a kind of animal unless they were wrong more often
+  when that kind lost than when it won. The lanes fall into three bands, by distance from the edge.
 - Only tested: which animals count as bigger, leaping or splashing, which name goes with which bias,
   that the page shows those verdicts, and the statistics that tell a bias from chance. No claim says
   that a bias is ever found.
@@ -79,6 +80,11 @@ pairs are left out. So a judge whose mistakes all involve one animal is told of 
 fails only this rule gets "No clear bias" and, for instance, "Too much rests on the Rat." That's the
 animal whose absence leaves the least lean, and of equals the first in the zodiac. The bars and scores
 count every animal's pairs.
+- Proved: a lean that's beyond chance is a bias just when two thirds of it, in exact fractions, remain
+  without each of the twelve. Otherwise the animal that's blamed is the one described above.
+- Proved: a judge who called every two animals of a pack rightly, except where one of them was a
+  certain animal, is found to have no bias, in any draw.
+- Only tested: the test for chance, and what the cards, their bars and the Emperor then show.
 
 A bias can still be named by chance, since four cues are tried. Over 1,000 simulated sessions of each:
 
@@ -98,13 +104,13 @@ page shows, is only tested. No proof covers a sum that overflows, which takes a 
 
 **The tags on a mistake are facts, and go both ways.** From the first race, they give each cue in which
 the true loser differs from the winner: "bigger" or "smaller", "more central" or "further out", "leapt"
-or "steady", and "splashed" or "quiet". A true tie has none.
+or "steady", and "splashed" or "quiet". A true tie has none. They're only tested.
 
 **The judge can see what they're marked on,** which is only tested. Each pack starts with all twelve
 lanes in the window, though scrolling away after that isn't noticed. While the browser resets its
 graphics, the race waits, or is rerun if it's at a finish, and then the canvas is painted afresh.
-On a sideways phone, "Next pack" is in view with all twelve lanes, and covers none. The photo's
-captions and ruler numbers are never under 11 pixels.
+On a sideways phone, "Next pack" is in view with all twelve lanes, and covers none, though marking a tie
+on the card may take a scroll. The photo's captions and ruler numbers are never under 11 pixels.
 
 **A race counts only as the round that it was drawn for.** The Back button can revive an earlier visit
 after the tab's session has moved on. That page then drops its race, and lines up the one that's due.

@@ -1,6 +1,6 @@
 import widgets/dialog
 import ./game
-import ./rules/bias { Cue }
+import ./rules/bias { Cue, Evidence }
 import ./rules/session { Session }
 import ./seeds { RandomSeeds, Seeds }
 import ./stopwatch { BrowserStopwatch, Stopwatch }
@@ -23,6 +23,7 @@ claim before game.clear_session() { dialog.confirm returned true }
 
 // No view can get a verdict without waiting for the last race.
 claim never uses Cue.verdict except [Session.verdict]
+claim never uses Evidence.verdict except [Session.verdict]
 
 view Page() {
   <main class="page">

@@ -4,6 +4,9 @@
 // in only the second could be a taste for big animals or just a poor eye, and the only way to tell
 // is to compare them with the first.
 import ./animals { Animal }
+import ./one_animal {
+  Fraction, is_less, lean_in, lean_left_by, least_lean_decides, leaves_least, rests_on, tally,
+}
 import ./scorecard { Pair, Score, score_of }
 import ./swimmer { Swimmer }
 
@@ -96,8 +99,19 @@ pub fn Cue.verdict(self, pairs: [Pair]) -> Verdict {
   claim if result == :favors_more { lost.wrong() * won.total > won.wrong() * lost.total }
   claim if result == :favors_less { won.wrong() * lost.total > lost.wrong() * won.total }
 
-  evidence = @evidence(pairs)
-  found = evidence.verdict()
+  // A lean that's beyond chance is named just when it rests on no one animal.
+  spec by_rates = @evidence(pairs).verdict()
+  spec way = if by_rates == :favors_more { Direction.more } else { Direction.less }
+  spec is_fragile = any animal: Animal { rests_on(animal, pairs, self, way) }
+  claim if by_rates is :favors_more | :favors_less and is_fragile {
+    result is :rests_on(_)
+  } else {
+    result == by_rates
+  }
+
+  claim if result is :rests_on(blamed) { leaves_least(blamed, pairs, self, way) }
+
+  found = @evidence(pairs).verdict()
   toward: Direction = match found {
     :favors_more => :more
     :favors_less => :less
@@ -106,22 +120,38 @@ pub fn Cue.verdict(self, pairs: [Pair]) -> Verdict {
 
   // Two thirds of the lean have to remain, whichever animal is left out.
   (animal, left) = @least_lean(pairs, toward)
-  if left.times(3).is_under(evidence.lean(toward).times(2)) { :rests_on(animal) } else { found }
-}
-
-// The animal whose absence leaves the least lean, and that lean. Of equals, it's the first.
-fn Cue.least_lean(self, pairs: [Pair], toward: Direction) -> (Animal, Lean) {
-  leans = Animal.all.map(animal => @lean_without(animal, pairs, toward))
-  var least = 0
-  for i, lean in leans {
-    if lean.is_under(leans[least]) { least = i }
+  prove every other: Animal {
+    if rests_on(other, pairs, self, toward) { rests_on(animal, pairs, self, toward) }
+  } by {
+    least_lean_decides(animal, other, pairs, self, toward)
   }
 
+  if left.times(3).is_under(@lean(pairs, toward).times(2)) { :rests_on(animal) } else { found }
+}
+
+// The animal whose absence leaves the least lean, and that lean.
+fn Cue.least_lean(self, pairs: [Pair], toward: Direction) -> (Animal, Lean) {
+  claim leaves_least(result.0, pairs, self, toward)
+  claim fraction(result.1) == lean_left_by(result.0, pairs, self, toward)
+
+  leans = Animal.all.map(animal => @lean_without(animal, pairs, toward))
+  least = find_least(leans)
   (Animal.all[least], leans[least])
 }
 
 fn Cue.lean_without(self, animal: Animal, pairs: [Pair], toward: Direction) -> Lean {
-  @evidence(pairs.filter(pair => not pair.involves(animal))).lean(toward)
+  claim fraction(result) == lean_left_by(animal, pairs, self, toward)
+
+  @lean(pairs.filter(pair => not pair.involves(animal)), toward)
+}
+
+fn Cue.lean(self, pairs: [Pair], toward: Direction) -> Lean {
+  claim fraction(result) == lean_in(pairs, self, toward)
+
+  evidence = @evidence(pairs)
+  prove (evidence.won.total, evidence.won.wrong()) == tally(pairs, self, :more)
+  prove (evidence.lost.total, evidence.lost.wrong()) == tally(pairs, self, :less)
+  evidence.lean(toward)
 }
 
 pub spec fn is_decided(pair: Pair) -> Bool {
@@ -167,4 +197,27 @@ fn Lean.times(self, factor: Int) -> Lean { Lean { ..self, numerator: factor * @n
 
 fn Lean.is_under(self, other: Lean) -> Bool {
   @numerator * other.denominator < other.numerator * @denominator
+}
+
+// Of equals, this finds the first.
+fn find_least(leans: [Lean]) -> Int {
+  require leans.size > 0
+  claim 0 <= result < leans.size
+  claim every i in 0..leans.size { not is_less(fraction(leans[i]), fraction(leans[result])) }
+  claim every i in 0..result { is_less(fraction(leans[result]), fraction(leans[i])) }
+
+  var least = 0
+  for at, lean in leans {
+    invariant 0 <= least < leans.size and least <= at
+    invariant every i in 0..at { not is_less(fraction(leans[i]), fraction(leans[least])) }
+    invariant every i in 0..least { is_less(fraction(leans[least]), fraction(leans[i])) }
+
+    if lean.is_under(leans[least]) { least = at }
+  }
+
+  least
+}
+
+spec fn fraction(lean: Lean) -> Fraction {
+  Fraction { over: lean.numerator, under: lean.denominator }
 }
