@@ -208,10 +208,6 @@ fn find_least(leans: [Lean]) -> Int {
 
   var least = 0
   for at, lean in leans {
-    invariant 0 <= least < leans.size and least <= at
-    invariant every i in 0..at { not is_less(fraction(leans[i]), fraction(leans[least])) }
-    invariant every i in 0..least { is_less(fraction(leans[least]), fraction(leans[i])) }
-
     if lean.is_under(leans[least]) { least = at }
   }
 

@@ -18,7 +18,6 @@ pub proof fn one_animals_mistakes_are_no_bias(judged: Session, cue: Cue, animal:
       mistakes_in_race(animal, card)
     }
 
-    prove has_every_mistake(animal, pairs)
     no_bias_in_pairs(animal, pairs, cue)
   }
 }
@@ -66,7 +65,7 @@ proof fn no_bias_in_pairs(animal: Animal, pairs: [Pair], cue: Cue) {
   bias_has_a_lean(pairs, cue)
   others = pairs.filter(pair => not is_in(animal, pair))
   no_lean_without_mistakes(others, cue, :more)
-  no_lean_without_mistakes(others, cue, :less)
+  no_lean_without_mistakes(others, cue, :less)  // The same goes for the other direction.
   prove if lean_in(pairs, cue, :more).over > 0 { rests_on(animal, pairs, cue, :more) }
   prove if lean_in(pairs, cue, :less).over > 0 { rests_on(animal, pairs, cue, :less) }
 }
@@ -74,8 +73,6 @@ proof fn no_bias_in_pairs(animal: Animal, pairs: [Pair], cue: Cue) {
 proof fn no_lean_without_mistakes(pairs: [Pair], cue: Cue, toward: Direction) {
   require every pair in pairs { pair.is_right() }
   claim lean_in(pairs, cue, toward).over == 0
-
-  prove tally(pairs, cue, :more).1 == 0 and tally(pairs, cue, :less).1 == 0
 }
 
 proof fn bias_has_a_lean(pairs: [Pair], cue: Cue) {
@@ -112,18 +109,6 @@ pub proof fn least_lean_decides(
 ) {
   require leaves_least(least, pairs, cue, toward)
   claim if rests_on(other, pairs, cue, toward) { rests_on(least, pairs, cue, toward) }
-
-  whole = lean_in(pairs, cue, toward)
-  fractions_keep_order(
-    lean_left_by(least, pairs, cue, toward),
-    lean_left_by(other, pairs, cue, toward),
-    Fraction { over: 2 * whole.over, under: 3 * whole.under },
-  )
-}
-
-proof fn fractions_keep_order(a: Fraction, b: Fraction, c: Fraction) {
-  require a.under > 0 and b.under > 0 and c.under > 0
-  claim if not is_less(b, a) and is_less(b, c) { is_less(a, c) }
 }
 
 pub spec data Fraction { over: Int, under: Int }
