@@ -20,6 +20,8 @@ It's written in Stet, whose pages are experimental. It has been tried only in Ch
    Wind it back and forth, and read which pairs you got wrong. You score for each pair in a pack.
 4. **Hear the verdict** after race 6. Until then each cue's card has its bars, which grow after every
    race. The Size and Lanes cards list the three sizes and the three bands.
+5. **Hold an inquiry** into any cue, from its card, to look for a bias that six races would miss. Two
+   animals swim in each of 36 heats, and you pick the winner. The finding says how far you're swayed.
 
 ## The rules that it keeps
 
@@ -119,7 +121,30 @@ after the tab's session has moved on. That page then drops its race, and lines u
 
 **A saved session is checked each time that it's read,** and the check is only tested. It can have at
 most six races. Each needs all twelve animals in lanes of their own, in packs that arrive in turn, with
-places that a judge could have given. Otherwise the page starts afresh.
+places that a judge could have given. It can have an inquiry only after six races, and only one for
+each cue, whose duels have to keep the rules below. Otherwise the page starts afresh.
+
+## Inquiries
+
+**An inquiry has 18 duels, which differ in its cue alone.** Each sets a suspect (big, central, leaping
+or splashing) against a rival (small, outer, steady or quiet). Nobody leaps or splashes unless that's
+the cue, and nobody rides. Six have a margin of 1 frame, six of 3 and six of 5, and at each margin the
+suspect has the upper lane in three. No animal is in more than five.
+
+**A finished inquiry counts each duel exactly once each way, and no finding comes sooner.** A duel's two
+heats differ only in who wins. Each heat is drawn at random from those still to swim. One that drops a
+frame, or is cut short by a reload, goes back among them. Until the 36th is handed in, nothing shows
+which calls were right.
+
+**An inquiry never changes the six races, the Emperor's verdict or another inquiry.** Each cue gets one
+a session, once race 6 is recorded. "Judge again" clears them with the races.
+
+**The judge can leave between heats, but not during one.** So "Next heat" hands a pick in and lines up
+the next, which waits for "Start the heat".
+
+**The finding goes by how often the suspect was picked.** From 14 to 22 times is "No clear bias". More
+favors the suspect's kind and fewer the rival's, if the two-thirds rule holds over the 36 heats. The sway
+is the count's distance from 18, divided by 3. So large sways read low, and never above 6.0 frames.
 
 ## Limits
 
