@@ -93,7 +93,7 @@ pub proof fn only_a_found_bias_is_named(cue: Cue, verdict: Verdict) {
 pub fn honor(score: Score) -> Str {
   if score.right * 100 >= score.total * 90 { return "Eye of Heaven" }
   if score.right * 100 >= score.total * 75 { return "Keeper of the Calendar" }
-  if score.right * 100 >= score.total * 60 { "Clerk of the Riverbank" } else { "Friend of the Rat" }
+  if score.right * 100 >= score.total * 60 { "Clerk of the Riverbank" } else { "Ferryman's Apprentice" }
 }
 
 pub fn listed(items: [Text]) -> Text {

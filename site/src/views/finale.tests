@@ -27,6 +27,11 @@ test "a perfect judge is cleared" {
   ]
 }
 
+test "a guesser's title doesn't read like a bias" {
+  tab = open_after(judges.play_session(1, 1000.0, _ => 0).scorecards)
+  expect tab.texts(css(".summary b")) == ["Ferryman's Apprentice"]
+}
+
 test "a judge whose only fault is to put one animal first in its pack is cleared" {
   set_time_limit(120s)
   backed = Animal.all[each(0..12)]
