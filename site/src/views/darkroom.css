@@ -16,6 +16,20 @@ canvas { display: block; width: 100%; height: 100cqh }
 .ruler { top: 95.5cqh }
 .ruler span { position: absolute; translate: -50% }
 
+/* The names can fill the rest of the replay's side, so this keeps to its foot. */
+.hint {
+  position: absolute;
+  bottom: 0;
+  left: 0;
+  align-content: center;
+  min-height: 7.2cqh;
+  padding-inline: 1cqw;
+  color: var(--gold);
+  font-size: max(1.6cqw, 11px);
+  line-height: 1;
+  text-align: center;
+}
+
 .labels { position: absolute; inset-inline: 0; font-size: max(1.4cqw, 11px); white-space: nowrap }
 .entrant, .touch { position: absolute; translate: 0 -65%; border-radius: 6px }
 .labels b { font: 700 1.45em / 1.1 var(--font-heading) }
@@ -43,7 +57,8 @@ canvas { display: block; width: 100%; height: 100cqh }
 
 @media (max-width: 40rem) {
   /* The film's edges are too thin here for their text, so this widens them. */
-  .photo { box-sizing: content-box; border-block: 7px solid #0b232c }
+  .photo { box-sizing: content-box; border-block: solid #0b232c; border-block-width: 7px 24px }
+  .hint { top: 95cqh; bottom: auto }
   .touch small { display: none }
   .labels b { font-size: 1.2em }
 }

@@ -57,6 +57,7 @@ pub view Darkroom(card: Scorecard, pack: Pack) {
     <Captions/>
     <Ruler strip={@strip} now={@now}/>
     <Labels card={card} pack={pack} now={@now}/>
+    if @now == @strip.last() { <WindBackHint/> }
   </div>
   <div class="winder">
     <button class="small" on.click={replay()}><Icon name={icons.rotate_ccw}/>"Replay"</button>
@@ -77,6 +78,11 @@ view Captions() {
     <span style.width="{100.0 * photo.line / photo.width}%">"Replay"</span>
     <span>"Film: one slice "<span class="wide-only">"of the line "</span>"for each frame"</span>
   </div>
+}
+
+// By the end of the film, everyone has swum out of the replay.
+view WindBackHint() {
+  <p class="hint" style.width="{100.0 * photo.line / photo.width}%">"Wind back to see swimmers"</p>
 }
 
 // A number travels with its slice. On a phone, one at the very start of the film wouldn't fit.

@@ -71,6 +71,30 @@ test "the photo develops by itself, and can be replayed" {
   expect tab.texts(css(".counter")) == ["Frame 162"]
 }
 
+test "a fully developed photo hints that winding back shows the swimmers" {
+  tab = open_pack(1)
+  expect tab.count(css(".hint")) == 0
+  wait(4s)
+  expect tab.texts(css(".hint")) == ["Wind back to see swimmers"]
+  tab.type("Frame", "100")
+  expect tab.count(css(".hint")) == 0
+}
+
+test "the hint stays on the replay's side, and covers no name, even in a pack of six" {
+  set_time_limit(120s)
+  tab = open_after(judges.play_session(1, 0.0, _ => 0).scorecards)
+  tab.click("Review race 6")
+  tab.press_in("Frame", "end")
+  for width in [320, 390, 641, 897, 1920] {
+    tab.resize(width, 844)
+    (frame, hint) = (tab.bounding_box(css(".photo")), tab.bounding_box(css(".hint")))
+    expect frame.x <= hint.x and hint.x + hint.width <= frame.x + 0.301 * frame.width
+    expect hint.y + hint.height <= frame.y + frame.height + 0.1
+    expect not tab.overflows_horizontally(css(".hint"))
+    expect not tab.bounding_boxes(css(".entrant")).any(name => name.overlaps(hint))
+  }
+}
+
 test "just the slices of touches are lit, and each place sits beside its own" {
   tab = open_pack(1)
   tab.type("Frame", "106")
