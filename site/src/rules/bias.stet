@@ -23,7 +23,7 @@ const variance_inflation = 1.75
 
 pub type Cue = size | lane | leap | splash
 
-table centrality(lane: Int) -> Int {
+pub table centrality(lane: Int) -> Int {
   5..=8  => 2
   3..=10 => 1
   else   => 0

@@ -21,8 +21,8 @@ pub const rounds: List<Round> = [
 const tie_chance = 0.12
 
 // Once the race is moving, a pack cruises for a moment, and then its leader sprints for this long.
-const cruise_frames = 16
-const sprint_frames = 80
+pub const cruise_frames = 16
+pub const sprint_frames = 80
 
 // The rat rides this far behind the ox's nose, in hundredths of a pixel.
 const rat_seat = 5_200
@@ -72,14 +72,18 @@ fn draw_field(round: Round, edit rng: Rng) -> List<Swimmer> {
 
   var field = List<Swimmer>()
   for animal in order {
-    pace = rng.between(slowest_pace, fastest_pace)
-    lunge = if leapers.has(animal) { u16(rng.between(120, 200)) } else { 0 }
+    pace = draw_pace(edit rng)
+    lunge = if leapers.has(animal) { draw_lunge(edit rng) } else { 0 }
     splashes = splashers.has(animal)
     field.push(Swimmer { animal, lane: lanes[Int(animal)], finish: 1, pace, lunge, splashes })
   }
 
   field
 }
+
+pub fn draw_pace(edit rng: Rng) -> Int { rng.between(slowest_pace, fastest_pace) }
+
+pub fn draw_lunge(edit rng: Rng) -> u16 { u16(rng.between(120, 200)) }
 
 // As in the legend, the rat and the ox come in together in the first pack. Either may be ahead.
 fn draw_order(pack_size: Int, edit rng: Rng) -> List<Animal> {
