@@ -16,6 +16,8 @@ pub fn Call.new() -> Call { Call {} }
 
 pub fn Call.has(self, animal: Animal) -> Bool { @entries.any(entry => entry.animal == animal) }
 
+pub fn Call.winner(self) -> Animal? { @entries.first()?.animal }
+
 // The animal's place within its pack, counted as the true places are: 1, 2, 2, 4.
 pub fn Call.place_of(self, animal: Animal) -> Int? {
   claim (result is not none) == @has(animal)

@@ -1,5 +1,6 @@
 // Simulated judges, who play whole sessions by the rules.
 import random { Rng }
+import ./animals { Animal }
 import ./lineup
 import ./race { Race }
 import ./session { Session }
@@ -35,4 +36,13 @@ fn call_pack(edit race: Race, edit rng: Rng, noise: F64, head_start: fn(Swimmer)
   }
 
   race.hand_in()
+}
+
+// Watches a heat to its end, picks this winner and hands it in.
+pub fn swim_heat(take race: Race, winner: Animal) -> Race {
+  race.start()
+  while race.stage == :swimming { race.refresh(16_667) }
+  race.change_call(:pick_winner(winner))
+  race.hand_in()
+  race
 }

@@ -13,7 +13,8 @@ const frames_after_finish = 3
 pub type Stage = ready | swimming | calling | spoiled | finished
 
 pub type Race {
-  // Which of a session's races it was drawn as, counting from 0.
+  // Which of a session's races it was drawn as, counting from 0. An inquiry's heat comes after
+  // them.
   pub readonly round: Size,
   pub readonly packs: List<Pack>,
   pub readonly stage: Stage = :ready,
@@ -162,7 +163,7 @@ fn is_at_finish(pack: Pack, frame: Frame) -> Bool {
   pack.first_touch() - frames_before_finish <= frame <= pack.last_touch() + frames_after_finish
 }
 
-pub type Change = pick(Animal) | toggle_tie(Animal) | move(Animal, Size)
+pub type Change = pick(Animal) | pick_winner(Animal) | toggle_tie(Animal) | move(Animal, Size)
 
 // Picking an animal that's already been called takes it back.
 pub fn Race.change_call(edit self, change: Change) {
@@ -172,13 +173,32 @@ pub fn Race.change_call(edit self, change: Change) {
     @call.entries == old @call.entries + if is_in_pack { [Entry { animal }] } else { [] }
   }
 
+  claim if change is :pick_winner(animal) and @stage == :calling {
+    if old @call.winner() == animal {
+      @call.winner() is none
+    } else if @pack().swimmers.any(it => it.animal == animal) {
+      @call.winner() == animal and @can_hand_in()
+    }
+  }
+
   if @stage != :calling { return }
   match change {
     :pick(animal) if @call.has(animal) => @call.remove(animal)
     :pick(animal) => if @pack().swimmers.any(it => it.animal == animal) { @call.add(animal) }
+    :pick_winner(animal) if @call.winner() == animal => @call = Call()
+    :pick_winner(animal) => if led_by(animal, @pack()) is some(call) { @call = call }
     :toggle_tie(animal) => @call.toggle_tie(animal)
     :move(animal, index) => @call.move(animal, index)
   }
+}
+
+// A heat has only two, so its winner is the whole call. Returns none if it isn't in the pack.
+fn led_by(winner: Animal, pack: Pack) -> Call? {
+  if not pack.swimmers.any(it => it.animal == winner) { return none }
+  var call = Call()
+  call.add(winner)
+  for swimmer in pack.swimmers { call.add(swimmer.animal) }
+  call
 }
 
 pub fn Race.called_count(self) -> Int { @calls.sum(call => call.entries.size) + @call.entries.size }

@@ -36,6 +36,18 @@ test "the race holds for each pack until all of it is called" {
   expect race.place_of(:ox) == 2 and race.place_of(:pig) == 3 and race.place_of(:dog) is none
 }
 
+test "one pick calls a pack of two, and can be changed or taken back" {
+  var race = started()
+  swim(edit race, 999)
+  race.change_call(:pick_winner(:rat))
+  expect race.place_of(:rat) == 1 and race.place_of(:ox) == 2 and race.can_hand_in()
+  race.change_call(:pick_winner(:ox))
+  race.change_call(:pick_winner(:pig))
+  expect race.place_of(:rat) == 2 and race.place_of(:ox) == 1 and race.can_hand_in()
+  race.change_call(:pick_winner(:ox))
+  expect race.call.winner() is none and not race.can_hand_in()
+}
+
 test "nobody can be called before landing" {
   var race = started()
   hand_in(edit race, [:rat, :ox])
