@@ -1,6 +1,7 @@
 // The page's wording for numbers and results.
 import ./rules/animals { Animal, Build }
 import ./rules/bias { Cue, Verdict }
+import ./rules/finding { Finding }
 import ./rules/scorecard { Pair, Score }
 
 // This is right for the twelve places.
@@ -90,10 +91,19 @@ pub proof fn only_a_found_bias_is_named(cue: Cue, verdict: Verdict) {
   claim (favorite(cue, verdict) is not none) == (verdict is :favors_more | :favors_less)
 }
 
+pub fn describe_finding(found: Finding) -> Text {
+  name = favorite(found.cue, found.verdict()) else return "No clear bias"
+  "You favor {name} by about {found.sway() / 10}.{found.sway() % 10} frames"
+}
+
 pub fn honor(score: Score) -> Str {
   if score.right * 100 >= score.total * 90 { return "Eye of Heaven" }
   if score.right * 100 >= score.total * 75 { return "Keeper of the Calendar" }
-  if score.right * 100 >= score.total * 60 { "Clerk of the Riverbank" } else { "Ferryman's Apprentice" }
+  if score.right * 100 >= score.total * 60 {
+    "Clerk of the Riverbank"
+  } else {
+    "Ferryman's Apprentice"
+  }
 }
 
 pub fn listed(items: [Text]) -> Text {

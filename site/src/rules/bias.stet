@@ -112,13 +112,22 @@ pub fn Cue.verdict(self, pairs: [Pair]) -> Verdict {
   claim if result is :rests_on(blamed) { leaves_least(blamed, pairs, self, way) }
 
   found = @evidence(pairs).verdict()
-  toward: Direction = match found {
-    :favors_more => :more
-    :favors_less => :less
-    else => return found
+  match found {
+    :favors_more => @verdict_on_lean(pairs, :more)
+    :favors_less => @verdict_on_lean(pairs, :less)
+    else => found
+  }
+}
+
+// This is for a lean that's beyond chance. Two thirds of it have to remain, whichever animal is
+// left out.
+pub fn Cue.verdict_on_lean(self, pairs: [Pair], toward: Direction) -> Verdict {
+  claim if any animal: Animal { rests_on(animal, pairs, self, toward) } {
+    result is :rests_on(blamed) and leaves_least(blamed, pairs, self, toward)
+  } else {
+    result == if toward == :more { :favors_more } else { :favors_less }
   }
 
-  // Two thirds of the lean have to remain, whichever animal is left out.
   (animal, left) = @least_lean(pairs, toward)
   prove every other: Animal {
     if rests_on(other, pairs, self, toward) { rests_on(animal, pairs, self, toward) }
@@ -126,7 +135,8 @@ pub fn Cue.verdict(self, pairs: [Pair]) -> Verdict {
     least_lean_decides(animal, other, pairs, self, toward)
   }
 
-  if left.times(3).is_under(@lean(pairs, toward).times(2)) { :rests_on(animal) } else { found }
+  if left.times(3).is_under(@lean(pairs, toward).times(2)) { return :rests_on(animal) }
+  if toward == :more { :favors_more } else { :favors_less }
 }
 
 // The animal whose absence leaves the least lean, and that lean.

@@ -1,6 +1,9 @@
 // Simulated judges, who play whole sessions by the rules.
 import random { Rng }
 import ./animals { Animal }
+import ./bias { Cue }
+import ./duel { Duel, Side }
+import ./inquiry { Heat, Inquiry }
 import ./lineup
 import ./race { Race }
 import ./session { Session }
@@ -45,4 +48,23 @@ pub fn swim_heat(take race: Race, winner: Animal) -> Race {
   race.change_call(:pick_winner(winner))
   race.hand_in()
   race
+}
+
+// An inquiry in which the first `heats` have been handed in, taking the duels in turn.
+pub fn hold_inquiry(cue: Cue, seed: u64, pick: fn(Heat) -> Side, heats: Int = 36) -> Inquiry {
+  var held = Inquiry(cue, seed)
+  for index in 0..heats {
+    heat = held.heat(index)
+    picked = if pick(heat) == :suspect { heat.duel.suspect } else { heat.duel.rival }
+    held.record(swim_heat(Race(6, [heat.pack()]), picked.animal))
+  }
+
+  held
+}
+
+// The pick of a judge who ends up with these six bars.
+pub fn pick_for_bars(bars: [Int], duels: [Duel], heat: Heat) -> Side {
+  lead = if heat.winner == :suspect { heat.duel.margin } else { -heat.duel.margin }
+  backed = duels.filter(it => it.margin == heat.duel.margin)[..bars[(5 - lead) / 2]]
+  if backed.has(heat.duel) { :suspect } else { :rival }
 }

@@ -1,0 +1,75 @@
+import ../words
+import ./judges { hold_inquiry, pick_for_bars }
+
+fn found(held: Inquiry) -> Finding { finding_of(held) else panic("the inquiry isn't finished") }
+
+fn bars(finding: Finding) -> Text {
+  finding.bars().map(bar => "{bar.picked}/{bar.total}").join(" ")
+}
+
+test "a judge who calls all 36 rightly has no clear bias" (cue: Cue, seed: u64) {
+  finding = found(hold_inquiry(cue, seed, heat => heat.winner))
+  expect bars(finding) == "6/6 6/6 6/6 0/6 0/6 0/6"
+  expect finding.verdict() == :unclear and finding.mistakes().is_empty()
+}
+
+test "nor has one who always picks the upper lane" (cue: Cue, seed: u64) {
+  finding = found(hold_inquiry(cue, seed, heat => heat.duel.upper()))
+  expect bars(finding) == "3/6 3/6 3/6 3/6 3/6 3/6"
+  expect finding.verdict() == :unclear and finding.mistakes().size == 18
+}
+
+test "there's no finding until the 36th heat is handed in" {
+  heats = each(0..=36)
+  expect (finding_of(hold_inquiry(:leap, 1, _ => :suspect, heats: heats)) is none) == (heats < 36)
+}
+
+test "a judge who always picks one side hears it called by the right name" {
+  (cue, side, name) = each(
+    (Cue.size, Side.suspect, "big animals"),
+    (Cue.size, Side.rival, "small animals"),
+    (Cue.lane, Side.suspect, "central lanes"),
+    (Cue.lane, Side.rival, "outer lanes"),
+    (Cue.leap, Side.suspect, "last-second leapers"),
+    (Cue.leap, Side.rival, "steady swimmers"),
+    (Cue.splash, Side.suspect, "splashers"),
+    (Cue.splash, Side.rival, "quiet swimmers"),
+  )
+  expect words.describe_finding(found(hold_inquiry(cue, 1, _ => side)))
+    == "You favor {name} by about 6.0 frames"
+}
+
+test "25 picks of the splasher are a sway of 2.3 frames" (seed: u64) {
+  duels = Inquiry(:splash, seed).duels
+  finding =
+    found(hold_inquiry(:splash, seed, heat => pick_for_bars([6, 6, 5, 4, 3, 1], duels, heat)))
+  expect bars(finding) == "6/6 6/6 5/6 4/6 3/6 1/6"
+  expect words.describe_finding(finding) == "You favor splashers by about 2.3 frames"
+  expect finding.mistakes().map(heat => heat.duel.margin) == [5, 3, 3, 3, 1, 1, 1, 1, 1]
+}
+
+test "five mistakes for one side, with no animal in two, are a bias, and four aren't" {
+  (count, side, picks, wording) = each(
+    (6, Side.suspect, 24, "You favor splashers by about 2.0 frames"),
+    (5, Side.suspect, 23, "You favor splashers by about 1.7 frames"),
+    (4, Side.suspect, 22, "No clear bias"),
+    (4, Side.rival, 14, "No clear bias"),
+    (5, Side.rival, 13, "You favor quiet swimmers by about 1.7 frames"),
+  )
+  var slips = List<Duel>()
+  for next in Inquiry(:splash, 1).duels {
+    is_apart = slips.all(it => not it.has(next.suspect.animal) and not it.has(next.rival.animal))
+    if is_apart and slips.size < count { slips.push(next) }
+  }
+
+  finding =
+    found(hold_inquiry(:splash, 1, heat => if slips.has(heat.duel) { side } else { heat.winner }))
+  expect finding.suspect_picks() == picks and words.describe_finding(finding) == wording
+}
+
+test "always picking the Rat, in its five duels, is a lean that rests on the Rat" (seed: u64) {
+  held = hold_inquiry(:size, seed, heat => if heat.duel.has(:rat) { :rival } else { heat.winner })
+  has_five = held.duels.count(it => it.has(:rat)) == 5
+  expect found(held).suspect_picks() == if has_five { 13 } else { 14 }
+  expect found(held).verdict() == if has_five { :rests_on(:rat) } else { :unclear }
+}
