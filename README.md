@@ -146,6 +146,20 @@ the next, which waits for "Start the heat".
 favors the suspect's kind and fewer the rival's, if the two-thirds rule holds over the 36 heats. The sway
 is the count's distance from 18, divided by 3. So large sways read low, and never above 6.0 frames.
 
+Over 1,000 simulated inquiries of each judge, shared among the four cues:
+
+| A judge | Is told of a bias | Median sway that's told |
+|-|-|-|
+| who only guesses | 6.1% | |
+| who is fair, and whose eye is good to 3 frames | 5.2% | |
+| with that eye, swayed by 1 frame | 12.8% | 2.0 |
+| swayed by 3 | 75.7% | 2.7 |
+| swayed by 5 | 98.8% | 3.7 |
+| swayed by 8 | 100% | 5.3 |
+
+A swayed judge counts only if told of the bias that they have. A small sway reads high when it's found,
+since none under 1.7 is named. The figures are for one inquiry, and each of the four is another chance.
+
 ## Limits
 
 - A reload keeps the races that were judged, but loses the calls of an unfinished one. Closing the tab

@@ -1,3 +1,4 @@
+import random
 import ../words
 import ./judges { hold_inquiry, pick_for_bars }
 
@@ -72,4 +73,60 @@ test "always picking the Rat, in its five duels, is a lean that rests on the Rat
   has_five = held.duels.count(it => it.has(:rat)) == 5
   expect found(held).suspect_picks() == if has_five { 13 } else { 14 }
   expect found(held).verdict() == if has_five { :rests_on(:rat) } else { :unclear }
+}
+
+// A slow model, from the picks alone. Every duel went once each way, so a lean is the picks that
+// are over half, as a share of the duels.
+fn model_verdict(held: Inquiry) -> Verdict {
+  picked = held.picks.count(pick => pick == Side.suspect)
+  if 14 <= picked <= 22 { return :unclear }
+
+  favored = if picked > 22 { Side.suspect } else { Side.rival }
+  var verdict = if picked > 22 { Verdict.favors_more } else { Verdict.favors_less }
+  var least = F64((picked - 18).abs()) / 18.0 * 2.0 / 3.0
+  for animal in Animal.all {
+    var duels = 0, picks = 0
+    for i, it in held.duels {
+      if it.suspect.animal == animal or it.rival.animal == animal { continue }
+      duels += 1
+      picks += held.picks[2 * i..2 * i + 2].count(pick => pick == favored)
+    }
+
+    left = F64(picks - duels) / F64(duels)
+    if left < least - 1e-12 { (verdict, least) = (:rests_on(animal), left) }
+  }
+
+  verdict
+}
+
+// There are 250 for each cue. As in a race, the judge sees each touch give or take `noise` frames,
+// and the suspect's `sway` frames early.
+fn hear_1000_inquiries(noise: F64, sway: Int) -> List<Finding> {
+  var eye = random.new(-1)
+  List.filled_by(1000, seed => {
+    held = hold_inquiry(Cue.all[seed % 4], u64(seed), heat => {
+      suspect = F64(heat.duel.swimmer(:suspect, heat.winner).finish - sway) + noise * eye.normal()
+      rival = F64(heat.duel.swimmer(:rival, heat.winner).finish) + noise * eye.normal()
+      if suspect < rival { :suspect } else { :rival }
+    })
+
+    expect found(held).verdict() == model_verdict(held)
+    found(held)
+  })
+}
+
+// README.md gives these figures, and those of the next test, so change it if they change.
+test "how many guessers and fair judges in 1,000 an inquiry tells of a bias" {
+  set_time_limit(3m)
+  (noise, told) = each((1000.0, 61), (3.0, 52))
+  findings = hear_1000_inquiries(noise, 0)
+  expect findings.count(it => it.verdict() is :favors_more | :favors_less) == told
+}
+
+test "how many swayed judges in 1,000 an inquiry catches, and the median sway that they're told" {
+  set_time_limit(3m)
+  (sway, told, reading) = each((1, 128, 20), (3, 757, 27), (5, 988, 37), (8, 1000, 53))
+  findings = hear_1000_inquiries(3.0, sway)
+  readings = findings.filter(it => it.verdict() == :favors_more).map(it => it.sway()).sorted()
+  expect (readings.size, readings[readings.size / 2]) == (told, reading)
 }
