@@ -1,29 +1,48 @@
-// The races that count. The score, the next round and the biases all come from this alone.
+// The races that count, and the inquiries that follow them. The score, the next round and the
+// Emperor's verdict all come from the races alone.
 import json { Json }
 import random
 import ./bias { Cue, Verdict }
+import ./inquiry { Inquiry }
 import ./lineup { Round, rounds }
 import ./pack { Pack }
 import ./race { Race, has_no_repeats, places_carry_on }
 import ./scorecard { Pair, Scorecard, is_record_of }
 
-pub type Session { pub readonly scorecards: List<Scorecard> = [] }
+pub type Session {
+  pub readonly scorecards: List<Scorecard> = [],
+  pub readonly inquiries: List<Inquiry> = [],
+}
   // It never gains a seventh race, which would make it unreadable once it was saved.
   claim every method { @scorecards.size <= max(old @scorecards.size, 6) }
   // Earlier races stay as they were.
   claim every method {
     every i, card in old @scorecards { @scorecards.get(i) == card }
   }
+  // Nothing about an inquiry changes the races.
+  claim every method except [record] { @scorecards == old @scorecards }
+  // An inquiry is never dropped or drawn again, and a pick that's been handed in stands.
+  claim every method {
+    every i, held in old @inquiries { i < @inquiries.size and carries_on(@inquiries[i], held) }
+  }
 
 pub Session is Json
+
+spec fn carries_on(now: Inquiry, before: Inquiry) -> Bool {
+  now.cue == before.cue
+    and now.duels == before.duels
+    and every i, pick in before.picks { pick is none or now.picks[i] == pick }
+}
 
 pub fn Session.new() -> Session { Session {} }
 
 // Returns none if the text isn't a session that could have been played.
 pub fn Session.from_saved(text: Str) -> Session? {
   saved = try json.try_decode<Session>(text)
-  is_possible =
-    saved.scorecards.size <= rounds.size and saved.scorecards.all(card => card.is_whole())
+  is_possible = saved.scorecards.size <= rounds.size
+    and saved.scorecards.all(card => card.is_whole())
+    and (saved.inquiries.is_empty() or saved.next_round() is none)
+    and Cue.all.all(cue => saved.inquiries.count(held => held.cue == cue) <= 1)
   if is_possible { saved } else { none }
 }
 
@@ -113,4 +132,35 @@ pub fn Session.verdict(self, cue: Cue) -> Verdict {
 
   found = cue.verdict(@pairs())
   if found == :untested or @next_round() is none { found } else { :pending }
+}
+
+pub proof fn inquiries_change_no_verdict(before: Session, after: Session, cue: Cue) {
+  require before.scorecards == after.scorecards
+  claim before.pairs() == after.pairs() and before.verdict(cue) == after.verdict(cue)
+}
+
+pub fn Session.inquiry(self, cue: Cue) -> read Inquiry? {
+  @inquiries.first_where(held => held.cue == cue)
+}
+
+// Each cue gets one inquiry, once the last race is recorded.
+pub fn Session.open_inquiry(edit self, cue: Cue, seed: u64) {
+  claim if @scorecards.size < 6 or any held in old @inquiries { held.cue == cue } {
+    identical(self, old self)
+  } else {
+    @inquiries == old @inquiries + [Inquiry(cue, seed)]
+  }
+
+  if @next_round() is none and @inquiry(cue) is none { @inquiries.push(Inquiry(cue, seed)) }
+}
+
+pub fn Session.record_heat(edit self, cue: Cue, race: Race) {
+  claim if race.stage != :finished { identical(self, old self) }
+
+  // A heat changes no other inquiry.
+  claim @inquiries.size == old @inquiries.size
+  claim every i, held in old @inquiries { held.cue == cue or @inquiries[i] == held }
+
+  index = @inquiries.find_where(held => held.cue == cue) else return
+  @inquiries[index].record(race)
 }

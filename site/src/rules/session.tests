@@ -1,4 +1,6 @@
 import ../samples { mixed_race }
+import ./animals { Animal }
+import ./duel { Duel, Side }
 import ./judges
 import ./race { Change }
 import ./scorecard { JudgedPack, Score, score_of }
@@ -118,4 +120,122 @@ test "no judge is accused or cleared before the sixth race" (seed: Int, cue: Cue
     verdict = Session { scorecards: cards[..count] }.verdict(cue)
     expect (verdict is :untested | :pending) == (count < 6)
   }
+}
+
+test "a cue gets one inquiry, and only once race 6 is recorded" {
+  races = each(0, 5, 6)
+  var session = Session { scorecards: List.filled(races, mixed_race) }
+  session.open_inquiry(:leap, 1)
+  session.open_inquiry(:leap, 2)
+  expect session.inquiries == List.filled(Int(races == 6), Inquiry(:leap, 1))
+}
+
+test "a heat changes only its own inquiry, and it's all read back" (heats: List<Cue>) {
+  var session = Session { scorecards: List.filled(6, mixed_race) }
+  for seed, cue in heats {
+    before = copy session
+    session.open_inquiry(cue, u64(seed))
+    race = session.inquiry(cue)?.line_up(u64(seed)) else continue
+    session.record_heat(cue, judges.swim_heat(race, race.pack().swimmers[0].animal))
+    expect session.inquiry(cue)?.handed_in() == heats[..seed + 1].count(it => it == cue)
+    expect session.scorecards == before.scorecards
+    expect Cue.all.all(other => other == cue or session.inquiry(other) == before.inquiry(other))
+  }
+
+  expect Session.from_saved(json.encode(session)) == session
+}
+
+// An inquiry as it's saved, but with none of its rules.
+data Forged { cue: Cue, duels: List<Duel>, picks: List<Side?> }
+Forged is Json
+
+fn forged(cue: Cue) -> Forged {
+  json.decode<Forged>(json.encode(judges.hold_inquiry(cue, 1, heat => heat.winner, heats: 3)))
+}
+
+fn saved_with(races: Size, inquiries: List<Forged>) -> Text {
+  cards = json.encode(List.filled(races, mixed_race))
+  "\{\"scorecards\":{cards},\"inquiries\":{json.encode(inquiries)}}"
+}
+
+test "a saved session has inquiries only after six races, and at most one for a cue" {
+  expect Session.from_saved(saved_with(6, Cue.all.map(forged)))?.inquiries.size == 4
+  expect Session.from_saved(saved_with(5, [forged(:size)])) is none
+  expect Session.from_saved(saved_with(6, [forged(:size), forged(:lane), forged(:size)])) is none
+}
+
+fn is_forgery(cue: Cue, damage: fn(edit Forged)) -> Bool {
+  var held = forged(cue)
+  damage(edit held)
+  Session.from_saved(saved_with(6, [held])) is none
+}
+
+test "a saved inquiry has 18 duels, and room for one pick in each of their heats" {
+  expect is_forgery(:leap, (edit it) => it.duels.truncate(17))
+  expect is_forgery(:leap, (edit it) => it.duels.push(it.duels[0]))
+  expect is_forgery(:leap, (edit it) => it.picks.truncate(3))
+  expect is_forgery(:leap, (edit it) => it.picks.push(none))
+
+  text = saved_with(6, [forged(:leap)])
+  for (sound, damaged) in [
+    (`["suspect"`, `["tie"`),
+    (`"margin":1`, `"margin":0`),
+    (`"leap"`, `"luck"`),
+  ] {
+    expect Session.from_saved(text.replace(sound, damaged)) is none
+  }
+}
+
+// In the first duel, the margin is 5 and the suspect has the upper lane.
+fn has_forged_lanes(cue: Cue, suspect: Int, rival: Int) -> Bool {
+  is_forgery(cue, (edit it) => {
+    it.duels[0].suspect.lane = suspect
+    it.duels[0].rival.lane = rival
+  })
+}
+
+fn has_forged_animals(cue: Cue, suspect: Animal, rival: Animal) -> Bool {
+  is_forgery(cue, (edit it) => {
+    it.duels[0].suspect.animal = suspect
+    it.duels[0].rival.animal = rival
+  })
+}
+
+test "a saved duel is between two animals that differ in its cue alone" {
+  expect not has_forged_lanes(:lane, 5, 11) and not has_forged_lanes(:size, 3, 10)
+  expect has_forged_lanes(:lane, 5, 10) and has_forged_lanes(:lane, 4, 11)
+  expect has_forged_lanes(:lane, 1, 5) and has_forged_lanes(:size, 4, 5)
+  expect is_forgery(:size, (edit it) => it.duels[3].rival.lane = it.duels[3].suspect.lane)
+
+  expect not has_forged_animals(:splash, :dog, :pig)
+  expect has_forged_animals(:splash, :dog, :dog) and has_forged_animals(:leap, :rat, :ox)
+  expect is_forgery(:size, (edit it) => it.duels[0].rival.animal = :dog)
+
+  for cue in Cue.all {
+    expect is_forgery(cue, (edit it) => {
+      it.duels[0].suspect.lunge = 150
+      it.duels[0].rival.lunge = 150
+    })
+
+    expect is_forgery(cue, (edit it) => {
+      it.duels[0].suspect.splashes = true
+      it.duels[0].rival.splashes = true
+    })
+  }
+}
+
+test "a saved inquiry shares out its margins, upper lanes and animals" {
+  expect is_forgery(:leap, (edit it) => it.duels[0].margin = 3)
+  expect has_forged_lanes(:size, 10, 3)
+
+  // The dog is in three duels already.
+  extra = each(2, 3)
+  is_refused_with_extra = is_forgery(:splash, (edit it) => {
+    for _ in 0..extra {
+      at = it.duels.find_where(other => other.rival.animal.build == :medium and not other.has(:dog))
+      it.duels[at else panic("no duel is left")].rival.animal = :dog
+    }
+  })
+
+  expect is_refused_with_extra == (extra == 3)
 }
