@@ -11,14 +11,22 @@ import ./views/finale { Finale }
 import ./views/progress { Progress }
 import ./views/result { Result }
 import ./views/review { Review }
+import ./views/terms { Terms }
 
 with Seeds = RandomSeeds {}
 with Stopwatch = BrowserStopwatch {}
 
-// Only a race that's been judged to its end changes the session, unless the judge asks to start
-// over.
-claim never uses Storage.set except [game.save_race, game.clear_session]
+// Only a race or a heat that's been judged to its end changes the session, unless the judge asks
+// for an inquiry or to start over.
+claim never uses Storage.set except [
+  game.save_race,
+  game.save_heat,
+  game.save_inquiry,
+  game.clear_session,
+]
+
 claim before game.save_race(race) { race.stage == :finished }
+claim before game.save_heat(_, heat) { heat.stage == :finished }
 claim before game.clear_session() { dialog.confirm returned true }
 
 // No view can get a verdict without waiting for the last race.
@@ -49,6 +57,9 @@ view Screen() {
   if game.reviewed is some(index) and game.judged.scorecards.get(index) is some(card) {
     <Review key={index} card={card}/>
     <Result number={index + 1} card={card}/>
+  } else if game.hearing is some(held) and not held.is_finished() {
+    <Course/>
+    <Terms cue={held.cue}/>
   } else if game.judged.next_round() is none {
     <Finale/>
   } else {

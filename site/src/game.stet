@@ -1,6 +1,8 @@
 // The page's state, and all that can change it.
 import storage
 import widgets/dialog
+import ./rules/bias { Cue }
+import ./rules/inquiry { Inquiry }
 import ./rules/playback { Microseconds }
 import ./rules/race { Change, Race }
 import ./rules/session { Session }
@@ -18,17 +20,28 @@ live saved = storage.slot(
 
 pub live judged = @saved.value
 
+// The inquiry that's showing, if any.
+var inquiry_cue: Cue? = none
+pub live hearing: Inquiry? = if @inquiry_cue is some(cue) { @judged.inquiry(cue) } else { none }
+
+// What's on the river, which during an inquiry is one of its heats.
 pub var current = next_race()
 
 // The race on the river is the one that the page announces.
 tested claim @judged.next_round() is none or @current.round == @judged.scorecards.size
 
+tested claim if @hearing is some(held) and not held.is_finished() {
+  any index in 0..36 { held.awaits(index, @current) }
+}
+
 // The judged race whose photos are showing, counting from 0.
 pub var reviewed: Size? = none
 
-// Once the session is over, the next race is the first of a new one.
+// Once the session is over, the next race is a heat if one is due, or else the first of a new
+// session.
 fn next_race() -> Race {
   seed = Seeds.next()
+  if @hearing?.line_up(seed) is some(heat) { return heat }
   @judged.line_up(seed) else Session().line_up(seed) else panic("a new session has a race")
 }
 
@@ -53,6 +66,14 @@ pub fn rerun() {
   so_far.rerun(edit @current, Seeds.next())
 }
 
+pub fn rerun_heat() {
+  claim never uses Storage
+
+  @reruns += 1
+  held = copy @hearing else return
+  held.rerun(edit @current, Seeds.next())
+}
+
 pub fn refresh(gap: Microseconds) { @current.refresh(gap) }
 
 pub fn time_paint(lag: Microseconds) { @current.time_paint(lag) }
@@ -61,11 +82,18 @@ pub fn change_call(change: Change) { @current.change_call(change) }
 
 fn save_race(finished: Race) -> Bool { @saved.change(it => it.record(finished)) }
 
+fn save_heat(cue: Cue, finished: Race) { @saved.change(it => it.record_heat(cue, finished)) }
+
 pub fn hand_in() {
   if not @current.can_hand_in() { return }
   @current.hand_in()
   if @current.stage == :finished {
-    if save_race(@current) { @reviewed = @current.round }
+    if @hearing?.cue is some(cue) {
+      save_heat(cue, @current)
+    } else if save_race(@current) {
+      @reviewed = @current.round
+    }
+
     @current = next_race()
   }
 }
@@ -74,17 +102,39 @@ pub fn hand_in() {
 pub live is_racing = @current.stage is :swimming | :calling
 
 pub fn open_review(index: Size) {
-  if not @is_racing { @reviewed = index }
+  if @is_racing { return }
+  @inquiry_cue = none
+  @reviewed = index
 }
 
 pub fn close_review() { @reviewed = none }
+
+fn save_inquiry(cue: Cue, seed: u64) { @saved.change(it => it.open_inquiry(cue, seed)) }
+
+// Shows the cue's inquiry, after drawing its duels if it's new.
+pub fn open_inquiry(cue: Cue) {
+  if @is_racing { return }
+  save_inquiry(cue, Seeds.next())
+  @inquiry_cue = cue
+  follow_session()
+}
+
+pub fn leave_inquiry() {
+  if not @is_racing { @inquiry_cue = none }
+}
 
 fn clear_session() { @saved.set(Session()) }
 
 pub action start_over() {
   skip if running
 
-  detail = "This session's races and photos will be cleared."
+  lost = if @judged.next_round() is none {
+    "races, photos and inquiries"
+  } else {
+    "races and photos"
+  }
+
+  detail = "This session's {lost} will be cleared."
   if await dialog.confirm("Start a new session?", detail: detail, accept: "New session") {
     clear_session()
     follow_session()

@@ -19,6 +19,13 @@ pub fn call_packs(tab: BrowserTab, count: Int) {
   }
 }
 
+// Starts the heat that's lined up, picks its upper lane, and hands that in.
+pub fn judge_heat(tab: BrowserTab, button: Str) {
+  tab.click("Start the heat")
+  call(tab, await_pack(tab)[..1])
+  tab.click(button)
+}
+
 pub fn prompt(tab: BrowserTab) -> Text { tab.texts(css(".prompt p")).join("") }
 
 // The page gets no frames for a moment.

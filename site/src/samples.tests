@@ -2,7 +2,9 @@
 import json
 import test_tabs { BrowserTab, open_blank_tab }
 import ./rules/animals { Animal }
+import ./rules/inquiry { Inquiry }
 import ./rules/scorecard { JudgedPack, Ruling, Scorecard }
+import ./rules/session { Session }
 import ./rules/swimmer { Swimmer }
 
 pub fn ruling(
@@ -72,4 +74,26 @@ pub fn open_after(scorecards: List<Scorecard>) -> BrowserTab {
   save_session(tab, scorecards)
   tab.visit("/")
   tab
+}
+
+pub fn session_text(
+  inquiries: List<Inquiry>,
+  scorecards: List<Scorecard> = List.filled(6, mixed_race),
+) -> Text {
+  "\{\"scorecards\":{json.encode(scorecards)},\"inquiries\":{json.encode(inquiries)}}"
+}
+
+// Opens the page after six races, with these inquiries saved.
+pub fn open_with(
+  inquiries: List<Inquiry>,
+  scorecards: List<Scorecard> = List.filled(6, mixed_race),
+) -> BrowserTab {
+  tab = open_blank_tab()
+  tab.store(:tab, "session", session_text(inquiries, scorecards: scorecards))
+  tab.visit("/")
+  tab
+}
+
+pub fn saved_session(tab: BrowserTab) -> Session {
+  Session.from_saved(tab.stored(:tab, "session") else "") else panic("nothing was saved")
 }

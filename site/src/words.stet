@@ -51,6 +51,13 @@ pub table cue_title(cue: Cue) -> Str {
   :splash => "Splashes"
 }
 
+pub table matchup(cue: Cue) -> Str {
+  :size   => "Big against small"
+  :lane   => "Central against outer"
+  :leap   => "Leaper against steady"
+  :splash => "Splasher against quiet"
+}
+
 // The two arrangements: the animal with more of the cue won, and the one with less did.
 pub table arrangements(cue: Cue) -> (Text, Text) {
   :size   => ("When the bigger one won", "When the smaller one won")

@@ -63,7 +63,9 @@ pub fn is_fair_draw(cue: Cue, duels: [Duel]) -> Bool {
     and Animal.all.all(animal => duels.count(duel => duel.has(animal)) <= most_duels_for_an_animal)
 }
 
-pub fn Duel.has(self, animal: Animal) -> Bool { @suspect.animal == animal or @rival.animal == animal }
+pub fn Duel.has(self, animal: Animal) -> Bool {
+  @suspect.animal == animal or @rival.animal == animal
+}
 
 fn Duel.tests_only(self, cue: Cue) -> Bool {
   (suspect, rival) = (@swimmer(:suspect, :suspect), @swimmer(:rival, :suspect))

@@ -26,7 +26,7 @@ view CueCard(cue: Cue) {
 
   <article class="panel cue" class.biased={@favorite is not none}>
     <div>
-      <p class="eyebrow">{words.cue_title(cue)}</p>
+      <p id="cue-{cue.name}" class="eyebrow">{words.cue_title(cue)}</p>
       <h3>
         if @favorite is some(favorite) {
           "You favor {favorite}"
@@ -45,6 +45,7 @@ view CueCard(cue: Cue) {
     <ScoreBar score={@evidence.won}>{words.arrangements(cue).0}</ScoreBar>
     <ScoreBar score={@evidence.lost}>{words.arrangements(cue).1}</ScoreBar>
     <Legend cue={cue}/>
+    if game.judged.next_round() is none { <InquiryOffer cue={cue}/> }
   </article>
 }
 
@@ -59,4 +60,18 @@ view Legend(cue: Cue) {
       <dd class="muted">{members}</dd>
     }
   </dl>
+}
+
+view InquiryOffer(cue: Cue) {
+  // The inquiry opens above the cards, and may be there already, so the focus has to lead to it.
+  fn open() {
+    game.open_inquiry(cue)
+    Window.focus("inquiry")
+  }
+
+  <div class="offer">
+    <button disabled={game.is_racing} aria-describedby="cue-{cue.name}" on.click={open()}>
+      if game.judged.inquiry(cue) is none { "Hold an inquiry" } else { "Resume inquiry" }
+    </button>
+  </div>
 }

@@ -28,6 +28,18 @@ canvas {
 
 canvas.waiting { object-position: 10% }
 
+/* This keeps to the sky, so that it covers no lane. */
+.heat-count {
+  position: absolute;
+  top: 1.6cqh;
+  left: 2cqh;
+  padding: 0.2em 0.7em;
+  border-radius: 1em;
+  background: var(--deep);
+  color: var(--cream);
+  font: 700 max(3.4cqh, 0.85rem) / 1.2 var(--font-heading);
+}
+
 .banner {
   position: absolute;
   top: 54%;

@@ -1,14 +1,20 @@
-// The river, and the controls for watching and calling a race on it.
+// The river, and the controls for watching and calling a race or a heat on it.
 import browser
 import icons { Icon }
 import ../art/canvas { density }
 import ../art/river { River }
 import ../art/scenery
 import ../game
+import ../rules/bias { Cue }
+import ../rules/inquiry { heat_count }
 import ../rules/lineup { rounds }
 import ../rules/swimmer { Swimmer }
 import ../stopwatch { Stopwatch, time_between }
 import ../words { frames, ordinal }
+
+// This is none unless it's an inquiry's heat that's on the river.
+live heat_number = game.hearing.map(held => held.handed_in() + 1)
+live is_heat = @heat_number is not none
 
 fn new_river(element: HTMLCanvasElement) -> River {
   River(element, if game.is_struggling { 1.0 } else { density() })
@@ -55,11 +61,16 @@ pub view Course() {
         key={game.is_struggling}
         class.waiting={game.current.stage == :ready}
         role="img"
-        aria-label="Twelve animals swim from left to right, toward a red and white line."
+        aria-label="{if @is_heat { "Two" } else { "Twelve" }} animals swim from left to right, toward a red and white line."
         on.mount={await animate(element)}
       ></canvas>
+      if @heat_number is some(number) { <p class="heat-count">"Heat {number} of {heat_count}"</p> }
       match game.current.stage {
-        :ready => <StartBanner/>
+        :ready => if game.hearing is some(held) {
+          <HeatBanner cue={held.cue}/>
+        } else {
+          <StartBanner/>
+        }
         :spoiled => <RerunBanner/>
         :calling => for i, swimmer in game.current.pack().swimmers {
           <LaneButton swimmer={swimmer} index={i}/>
@@ -85,12 +96,28 @@ view StartBanner() {
   </div>
 }
 
+view HeatBanner(cue: Cue) {
+  <div class="banner">
+    <p class="eyebrow">"Inquiry"</p>
+    <h2>{words.matchup(cue)}</h2>
+    <button id="inquiry" class="primary" autofocus on.click={game.start()}>"Start the heat"</button>
+  </div>
+}
+
 view RerunBanner() {
+  lost = if @is_heat { "heat" } else { "race" }
+
   <div class="banner" role="alert">
     <p class="eyebrow">"No penalty"</p>
     <h2>"A frame was dropped"</h2>
-    <p>"The picture stalled right at the finish, so this race doesn't count."</p>
-    <button class="primary" autofocus on.click={game.rerun()}>"Rerun the race"</button>
+    <p>"The picture stalled right at the finish, so this {lost} doesn't count."</p>
+    <button
+      class="primary"
+      autofocus
+      on.click={if @is_heat { game.rerun_heat() } else { game.rerun() }}
+    >
+      "Rerun the {lost}"
+    </button>
   </div>
 }
 
@@ -102,9 +129,11 @@ view LaneButton(swimmer: Swimmer, index: Int) {
     class="plain lane"
     style.top="{100.0 * scenery.lane_level(swimmer.lane) / scenery.height}%"
     aria-label="Call {swimmer.animal.label}"
-    aria-pressed={@place is not none}
+    aria-pressed={if @is_heat { @place == 1 } else { @place is not none }}
     autofocus={index == 0}
-    on.click={game.change_call(:pick(swimmer.animal))}
+    on.click={game.change_call(
+      if @is_heat { :pick_winner(swimmer.animal) } else { :pick(swimmer.animal) }
+    )}
   >
     <span class="name">{swimmer.animal.label}</span>
     <span class="place">
@@ -123,7 +152,9 @@ view Prompt() {
     <p role="status">
       match game.current.stage {
         :ready => "Watch the striped line. Only the nose counts."
+        :swimming if @heat_number is some(number) => "Here comes heat {number}. Eyes on the line!"
         :swimming => "Here comes pack {@pack_number} of {@pack_count}. Eyes on the line!"
+        :calling if @is_complete and @is_heat => "Happy with that winner?"
         :calling if @is_complete and @may_tie => "Happy with that order? Mark any tie on your card."
         :calling if @is_complete => "Happy with that order?"
         :calling => "Whose nose touched {ordinal(game.current.called_count() + 1)}? Pick it on the bank."
@@ -132,13 +163,18 @@ view Prompt() {
       }
     </p>
     if game.current.stage == :calling {
+      // The key gives it the focus again when a heat's pick is changed.
       <button
+        key={if @is_heat { game.current.call.winner() } else { none }}
         class="primary"
         disabled={not @is_complete}
         autofocus={@is_complete}
         on.click={game.hand_in()}
       >
-        if @pack_number < @pack_count { "Next pack" } else { "Develop the photo" }
+        match @heat_number {
+          some(number) => if number < heat_count { "Next heat" } else { "Hear the finding" }
+          none => if @pack_number < @pack_count { "Next pack" } else { "Develop the photo" }
+        }
         <Icon name={icons.arrow_right}/>
       </button>
     }

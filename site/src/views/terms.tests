@@ -1,0 +1,198 @@
+// Opens inquiries on the page, and judges their heats.
+import test_tabs { BrowserTab, css, in_row, wait }
+import ../playing { await_pack, call, call_packs, judge_heat, prompt, stall }
+import ../rules/inquiry { Inquiry }
+import ../rules/judges { hold_inquiry }
+import ../samples { mixed_race, open_after, open_with, saved_session, session_text }
+
+with test_tabs
+
+const hold = "Hold an inquiry"
+const resume = "Resume inquiry"
+
+fn offers(tab: BrowserTab) -> List<Text> { tab.texts(css(".cue button")) }
+
+fn count(tab: BrowserTab) -> Text { tab.texts(css(".heat-count")).join("") }
+
+fn handed_in(tab: BrowserTab) -> List<Int> {
+  saved_session(tab).inquiries.map(it => it.handed_in())
+}
+
+fn size_after(heats: Int, seed: u64 = 1) -> Inquiry {
+  hold_inquiry(:size, seed, heat => heat.winner, heats: heats)
+}
+
+test "no card offers an inquiry until race 6 is recorded, and then all four do" {
+  set_time_limit(3m)
+  tab = open_after(List.filled(5, mixed_race))
+  expect offers(tab).is_empty()
+  tab.click("Start the race")
+  call_packs(tab, 2)
+  expect offers(tab) == [hold, hold, hold, hold]
+
+  tab.click(in_row("Size", hold))
+  expect count(tab) == "Heat 1 of 36" and offers(tab) == [resume, hold, hold, hold]
+  tab.click("Start the heat")
+  two = await_pack(tab)
+  expect two.size == 2
+  expect two.any(name => name is "Ox" | "Tiger" | "Dragon" | "Horse")
+  expect two.any(name => name is "Rat" | "Rabbit" | "Snake" | "Rooster")
+}
+
+test "the judge picks just the winner, and may change that, by the keyboard alone" {
+  set_time_limit(120s)
+  tab = open_with([size_after(6)])
+  tab.press_in(resume, "enter")
+  tab.press("enter")
+  expect count(tab) == "Heat 7 of 36" and prompt(tab) == "Here comes heat 7. Eyes on the line!"
+  two = await_pack(tab)
+  expect prompt(tab) == "Whose nose touched 1st? Pick it on the bank."
+  expect tab.is_disabled("Next heat")
+
+  tab.press("enter")
+  expect tab.texts(css(".lane[aria-pressed=true]")) == ["{two[0]} 1"]
+  tab.press("shift+tab")
+  tab.press("enter")
+  expect tab.texts(css(".lane[aria-pressed=true]")) == ["{two[1]} 1"]
+  expect prompt(tab) == "Happy with that winner?" and tab.count(css(".tie")) == 0
+
+  tab.press("enter")
+  expect count(tab) == "Heat 8 of 36" and tab.is_focused("Start the heat")
+  held = saved_session(tab).inquiries[0]
+  index = 6 + (held.picks[6..].find_where(pick => pick is not none) else panic("no pick was saved"))
+  expect held.heat(index).pack().swimmers.map(it => "{it.animal.label}") == two
+  expect held.picks[index] != held.heat(index).duel.upper()
+}
+
+test "the judge can leave between heats, but not during one" {
+  set_time_limit(120s)
+  tab = open_with([size_after(0)])
+  tab.click(resume)
+  exits = ["Back to the verdict", "Review race 2", in_row("Lanes", hold), resume]
+  tab.click("Start the heat")
+  expect exits.all(exit => tab.is_disabled(exit))
+  call(tab, await_pack(tab)[..1])
+  expect exits.all(exit => tab.is_disabled(exit))
+  tab.double_click("Next heat")
+
+  tab.click("Review race 2")
+  expect tab.is_visible("Race 2: official result")
+  tab.click("Hear the verdict")
+  expect tab.is_visible("The Jade Emperor's verdict")
+  tab.click(resume)
+  expect count(tab) == "Heat 2 of 36"
+  tab.click(in_row("Lanes", hold))
+  expect count(tab) == "Heat 1 of 36" and tab.is_visible("Central against outer")
+  expect tab.is_focused("Start the heat")
+}
+
+test "two inquiries go on where they were after a reload, until the judge starts again" {
+  set_time_limit(4m)
+  tab = open_with([size_after(11), hold_inquiry(:lane, 1, _ => :rival, heats: 2)])
+  for title in ["Size", "Lanes"] {
+    tab.click(in_row(title, resume))
+    judge_heat(tab, "Next heat")
+    tab.click("Back to the verdict")
+  }
+
+  tab.reload()
+  expect offers(tab) == [resume, resume, hold, hold]
+  tab.click(in_row("Size", resume))
+  expect count(tab) == "Heat 13 of 36"
+  tab.click(in_row("Lanes", resume))
+  expect count(tab) == "Heat 4 of 36"
+  expect saved_session(tab).inquiries[0].duels == size_after(0).duels
+
+  tab.click("Back to the verdict")
+  tab.click("Judge again")
+  expect tab.is_visible("This session's races, photos and inquiries will be cleared.")
+  tab.click("New session")
+  expect saved_session(tab).inquiries.is_empty() and offers(tab).is_empty()
+  samples.save_session(tab, List.filled(5, mixed_race))
+  tab.reload()
+  tab.click("Start the race")
+  call_packs(tab, 2)
+  expect offers(tab) == [hold, hold, hold, hold]
+}
+
+test "a dropped frame loses only that heat" {
+  set_time_limit(120s)
+  tab = open_with([size_after(9)])
+  before = saved_session(tab)
+  tab.click(resume)
+  tab.click("Start the heat")
+  wait(1600ms)
+  stall(tab)
+  wait(2s)
+  expect tab.is_visible("A frame was dropped") and tab.count(css(".lane")) == 0
+  expect tab.has_text(css(".banner"), "so this heat doesn't count")
+
+  tab.click("Rerun the heat")
+  expect count(tab) == "Heat 10 of 36" and saved_session(tab) == before
+  call(tab, await_pack(tab)[..1])
+  tab.click("Next heat")
+  expect count(tab) == "Heat 11 of 36" and handed_in(tab) == [10]
+}
+
+test "a page that's come back to drops its heat, if the inquiry has moved on" {
+  set_time_limit(120s)
+  tab = open_with([size_after(0)])
+  tab.click(resume)
+  tab.click("Start the heat")
+  call(tab, await_pack(tab)[..1])
+  tab.visit("/?again")
+  tab.click(resume)
+  judge_heat(tab, "Next heat")
+  tab.back()
+  expect count(tab) == "Heat 2 of 36" and tab.count(css(".lane")) == 0 and handed_in(tab) == [1]
+}
+
+test "a page that missed its inquiry's end, or a new session, doesn't count its heat" {
+  set_time_limit(3m)
+  since = each(
+    session_text([size_after(36)]),
+    session_text([size_after(0, seed: 2)]),
+    session_text([]),
+    `{"scorecards":[]}`,
+  )
+  tab = open_with([size_after(0)])
+  tab.click(resume)
+  tab.click("Start the heat")
+  call(tab, await_pack(tab)[..1])
+  tab.store(:tab, "session", since, is_heard: false)
+  before = saved_session(tab)
+  tab.click("Next heat")
+  expect saved_session(tab) == before
+  expect tab.is_visible("Race 1 of 6") == before.scorecards.is_empty()
+}
+
+test "heats still count when the browser can't save them" {
+  set_time_limit(120s)
+  tab = open_with([])
+  tab.set_storage_full(true)
+  tab.click(in_row("Leaps", hold))
+  for _ in 0..2 { judge_heat(tab, "Next heat") }
+  expect count(tab) == "Heat 3 of 36"
+}
+
+test "a phone shows all twelve lanes, the count and the button that hands a heat in" {
+  set_time_limit(3m)
+  (width, height) = each((360, 700), (844, 390), (568, 320), (932, 430))
+  tab = open_with([size_after(35)])
+  tab.resize(width, height)
+  tab.click(resume)
+  start = tab.bounding_box("Start the heat")
+  tab.click("Start the heat")
+  river = tab.bounding_box(css("canvas"))
+  call(tab, await_pack(tab)[..1])
+  (button, label) = (tab.bounding_box("Hear the finding"), tab.bounding_box(css(".heat-count")))
+  expect tab.bounding_box(css("canvas")) == river and not button.overlaps(river)
+  for box in [start, river, button, label] {
+    expect box.y > -1.0 and box.y + box.height < F64(height + 1)
+    expect box.x > -1.0 and box.x + box.width < F64(width + 1)
+  }
+
+  // The count is in the sky, which is the top 76 of the picture's 640 pixels.
+  expect label.y + label.height <= river.y + river.height * 76.0 / 640.0
+  expect not tab.overflows_horizontally(css("html, .prompt, .prompt button"))
+}
