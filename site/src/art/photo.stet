@@ -96,7 +96,7 @@ fn draw_pack(pen: Pen, pack: Pack, pictures: Sprites, frame: Frame, x: F64, stre
   ox_row = pack.swimmers.find_where(swimmer => swimmer.animal == :ox)
   for row, swimmer in pack.swimmers {
     level = row_level(pack, row)
-    to_ox = (row_level(pack, ox_row else row) - level) / zoom(pack)
+    to_ox = ox_row.map(it => (row_level(pack, it) - level) / zoom(pack))
     pen.save()
     pen.translate(x, level)
     pen.scale(stretch, zoom(pack))

@@ -25,7 +25,7 @@ pub fn River.draw(self, packs: [Pack], frame: Frame, clock: F64) {
   ox = field.first_where(swimmer => swimmer.animal == :ox)
   for swimmer in field {
     level = lane_level(swimmer.lane)
-    to_ox = lane_level(ox?.lane else swimmer.lane) - level
+    to_ox = ox.map(it => lane_level(it.lane) - level)
     @pen.save()
     @pen.translate(finish_line, level)
     draw_swimmer(@pen, @sprites, swimmer, Instant { frame, clock, to_ox })

@@ -1,11 +1,12 @@
-// Steps through the last race on the page, and reads each nose off the river.
+// Steps through the last race and some heats on the page, and reads each nose off the river.
 import json
 import test_tabs { BrowserTab, TestColor, css, wait }
 import ../playing { await_pack, call }
 import ../rules/animals { Animal }
+import ../rules/inquiry { Inquiry }
 import ../rules/session { Session }
-import ../rules/swimmer { Swimmer }
-import ../samples { mixed_race, open_after }
+import ../rules/swimmer { Lane, Swimmer }
+import ../samples { mixed_race, open_after, open_with }
 import ../seeds { Seeds }
 
 const five_races = List.filled(5, mixed_race)
@@ -59,6 +60,19 @@ fn reach(seen: Columns, empty: Columns) -> Reach {
 }
 
 // Each nose has to touch the line on the very frame that's recorded for it.
+fn watch_finish(tab: BrowserTab, pack: Pack, from: Int, empty: Map<Lane, Columns>) {
+  var frame = from
+  for next in pack.first_touch() - 1..=pack.last_touch() + 1 {
+    wait(refresh_time * (next - frame))
+    frame = next
+    for swimmer in pack.swimmers.filter(it => (it.finish - frame).abs() <= 1) {
+      seen = reach(columns(tab, swimmer), empty.get(swimmer.lane) else panic("no such lane"))
+      due = Reach.all[frame - swimmer.finish + 1]
+      expect (swimmer.animal, seen) == (swimmer.animal, due)
+    }
+  }
+}
+
 fn check_noses(seed: u8) {
   tab = open_after(five_races)
   tab.set_frame_rate(refresh_rate)
@@ -70,16 +84,7 @@ fn check_noses(seed: u8) {
   tab.click("Start the race")
   var frame = 0
   for i, pack in packs {
-    for next in pack.first_touch() - 1..=pack.last_touch() + 1 {
-      wait(refresh_time * (next - frame))
-      frame = next
-      for swimmer in pack.swimmers.filter(it => (it.finish - frame).abs() <= 1) {
-        seen = reach(columns(tab, swimmer), empty.get(swimmer.lane) else panic("no such lane"))
-        due = Reach.all[frame - swimmer.finish + 1]
-        expect (swimmer.animal, seen) == (swimmer.animal, due)
-      }
-    }
-
+    watch_finish(tab, pack, frame, empty)
     call(tab, await_pack(tab))
     frame = pack.ashore()
     tab.click(if i == 0 { "Next pack" } else { "Develop the photo" })
@@ -102,4 +107,43 @@ test "the second draw's noses are on time" with test_tabs, Seeds = Seeded { seed
 test "the third draw's noses are on time" with test_tabs, Seeds = Seeded { seed: draws[2] } {
   set_time_limit(3m)
   check_noses(draws[2])
+}
+
+// An inquiry into leaps whose first heat has this animal leaping, or swimming, and that heat.
+fn first_heat_with(animal: Animal, leaps: Bool) -> (Inquiry, Pack) {
+  for seed in 0..500 {
+    held = Inquiry(:leap, u64(seed))
+    heat = held.line_up(0) else panic("no heat is due")
+    if heat.pack().swimmers.any(it => it.animal == animal and it.leaps() == leaps) {
+      return (held, heat.pack())
+    }
+  }
+
+  panic("no draw starts with that heat")
+}
+
+test "in a heat, the rat's and the ox's noses are on time whether they leap or swim"
+    with test_tabs, Seeds = Seeded { seed: 0 } {
+  set_time_limit(3m)
+  (held, pack) = first_heat_with(each(Animal.rat, Animal.ox), each(false, true))
+  tab = open_with([held])
+  tab.set_frame_rate(refresh_rate)
+  tab.click("Resume inquiry")
+  wait(100ms)
+  empty = Map.of(pack.swimmers, swimmer => (swimmer.lane, columns(tab, swimmer)))
+  tab.click("Start the heat")
+  watch_finish(tab, pack, 0, empty)
+}
+
+test "a rat with no ox to ride swims until it leaps" with test_tabs, Seeds = Seeded { seed: 0 } {
+  (held, pack) = first_heat_with(:rat, true)
+  rat = pack.swimmers.first_where(it => it.animal == :rat) else panic("no rat")
+  tab = open_with([held])
+  tab.click("Resume inquiry")
+  wait(100ms)
+
+  // The rat is gray, and the water has little red. A saddle would be 23 pixels up.
+  (head, level) = (760 - rat.distance_to_line(0) / 100 - 14, 56 + 46 * rat.lane)
+  expect column(tab, head, level - 4).any(color => color.r > 120)
+  expect column(tab, head, level - 27).all(color => color.r < 120)
 }

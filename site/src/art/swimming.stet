@@ -19,8 +19,8 @@ const saddle_height = 23.0
 const foam = "#e4f7f2"
 
 // `clock` counts in frames too, but it runs on while the race holds, so that they tread water.
-// `to_ox` is how far down the picture the ox's lane is from this one.
-pub data Instant { frame: Frame, clock: F64, to_ox: F64 }
+// `to_ox` is how far down the picture the ox's lane is from this one, if the ox is swimming.
+pub data Instant { frame: Frame, clock: F64, to_ox: F64? }
 
 // The pen's origin has to be on the finish line, in the swimmer's lane.
 pub fn draw_swimmer(pen: Pen, sprites: Sprites, swimmer: Swimmer, now: Instant) {
@@ -32,7 +32,7 @@ pub fn draw_swimmer(pen: Pen, sprites: Sprites, swimmer: Swimmer, now: Instant) 
   pen.save()
   pen.translate(nose, 0)
   length = figure_of(swimmer.animal).length
-  is_in_water = not is_resting and not is_clear_of_water(swimmer, now.frame)
+  is_in_water = not is_resting and not is_clear_of_water(swimmer, now)
   if is_resting { draw_shadow(pen, swimmer) }
   if swimmer.splashes { draw_spray(pen, swimmer, now) }
   if is_in_water {
@@ -58,9 +58,11 @@ fn leap_progress(swimmer: Swimmer, frame: Frame) -> F64 {
   (F64(elapsed) / F64(takeoff_frames + landing_frames)).clamp(0.0, 1.0)
 }
 
-fn is_clear_of_water(swimmer: Swimmer, frame: Frame) -> Bool {
-  progress = leap_progress(swimmer, frame)
-  swimmer.leaps() and progress < 1.0 and (progress > 0.0 or swimmer.animal == :rat)
+// A rat that's going to leap rides the ox until then. No heat has both a leaping rat and the ox.
+fn is_clear_of_water(swimmer: Swimmer, now: Instant) -> Bool {
+  progress = leap_progress(swimmer, now.frame)
+  rides = swimmer.animal == :rat and now.to_ox is not none
+  swimmer.leaps() and progress < 1.0 and (progress > 0.0 or rides)
 }
 
 fn draw_body(pen: Pen, sprites: Sprites, swimmer: Swimmer, now: Instant, stroke: F64) {
@@ -74,8 +76,8 @@ fn draw_body(pen: Pen, sprites: Sprites, swimmer: Swimmer, now: Instant, stroke:
 
 fn follow_leap(pen: Pen, swimmer: Swimmer, now: Instant) {
   progress = leap_progress(swimmer, now.frame)
-  if swimmer.animal == :rat {
-    pen.translate(0, (now.to_ox - saddle_height) * (1.0 - progress).powi(2))
+  if swimmer.animal == :rat and now.to_ox is some(to_ox) {
+    pen.translate(0, (to_ox - saddle_height) * (1.0 - progress).powi(2))
   }
 
   pen.translate(0, -leap_height * (pi * progress).sin())
