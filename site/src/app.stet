@@ -1,6 +1,7 @@
 import widgets/dialog
 import ./game
 import ./rules/bias { Cue, Evidence }
+import ./rules/finding { Finding, finding_of }
 import ./rules/session { Session }
 import ./seeds { RandomSeeds, Seeds }
 import ./stopwatch { BrowserStopwatch, Stopwatch }
@@ -9,6 +10,7 @@ import ./views/card { Card, Instructions }
 import ./views/course { Course }
 import ./views/finale { Finale }
 import ./views/progress { Progress }
+import ./views/report { Report }
 import ./views/result { Result }
 import ./views/review { Review }
 import ./views/terms { Terms }
@@ -29,9 +31,10 @@ claim before game.save_race(race) { race.stage == :finished }
 claim before game.save_heat(_, heat) { heat.stage == :finished }
 claim before game.clear_session() { dialog.confirm returned true }
 
-// No view can get a verdict without waiting for the last race.
+// No view can get a verdict without waiting for the last race, or for an inquiry's last heat.
 claim never uses Cue.verdict except [Session.verdict]
 claim never uses Evidence.verdict except [Session.verdict]
+claim never uses Cue.verdict_on_lean except [Session.verdict, Finding.verdict]
 
 view Page() {
   <main class="page">
@@ -57,9 +60,13 @@ view Screen() {
   if game.reviewed is some(index) and game.judged.scorecards.get(index) is some(card) {
     <Review key={index} card={card}/>
     <Result number={index + 1} card={card}/>
-  } else if game.hearing is some(held) and not held.is_finished() {
-    <Course/>
-    <Terms cue={held.cue}/>
+  } else if game.hearing is some(held) {
+    if finding_of(held) is some(found) {
+      <Report key={found.cue} found={found}/>
+    } else {
+      <Course/>
+      <Terms cue={held.cue}/>
+    }
   } else if game.judged.next_round() is none {
     <Finale/>
   } else {

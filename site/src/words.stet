@@ -58,6 +58,13 @@ pub table matchup(cue: Cue) -> Str {
   :splash => "Splasher against quiet"
 }
 
+pub table suspect(cue: Cue) -> Str {
+  :size   => "big one"
+  :lane   => "central one"
+  :leap   => "leaper"
+  :splash => "splasher"
+}
+
 // The two arrangements: the animal with more of the cue won, and the one with less did.
 pub table arrangements(cue: Cue) -> (Text, Text) {
   :size   => ("When the bigger one won", "When the smaller one won")
@@ -96,6 +103,10 @@ pub table favorite(cue: Cue, verdict: Verdict) -> Text? {
 
 pub proof fn only_a_found_bias_is_named(cue: Cue, verdict: Verdict) {
   claim (favorite(cue, verdict) is not none) == (verdict is :favors_more | :favors_less)
+}
+
+pub fn reason(verdict: Verdict) -> Text? {
+  if verdict is :rests_on(animal) { "Too much rests on the {animal.label}." } else { none }
 }
 
 pub fn describe_finding(found: Finding) -> Text {

@@ -9,6 +9,7 @@
 .legend dd { margin: 0 }
 
 .offer { display: grid; gap: 0.6rem; margin-top: auto }
+.finding { padding-top: 0.6rem; border-top: 1px dotted var(--border) }
 .offer button { min-height: 2.75rem }
 
 @media (max-width: 70rem) {

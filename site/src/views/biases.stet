@@ -1,6 +1,7 @@
 // The evidence for each bias, and its verdict once the session is over.
 import ../game
 import ../rules/bias { Cue, fewest_tests }
+import ../rules/finding { Finding, finding_of }
 import ../rules/lineup { rounds }
 import ../words
 import ./score_bar { ScoreBar }
@@ -38,9 +39,7 @@ view CueCard(cue: Cue) {
           "No clear bias"
         }
       </h3>
-      if @verdict is :rests_on(animal) {
-        <p class="muted reason">"Too much rests on the {animal.label}."</p>
-      }
+      if words.reason(@verdict) is some(reason) { <p class="muted reason">{reason}</p> }
     </div>
     <ScoreBar score={@evidence.won}>{words.arrangements(cue).0}</ScoreBar>
     <ScoreBar score={@evidence.lost}>{words.arrangements(cue).1}</ScoreBar>
@@ -63,6 +62,9 @@ view Legend(cue: Cue) {
 }
 
 view InquiryOffer(cue: Cue) {
+  live held = game.judged.inquiry(cue)
+  live found = if @held is some(held) { finding_of(held) } else { none }
+
   // The inquiry opens above the cards, and may be there already, so the focus has to lead to it.
   fn open() {
     game.open_inquiry(cue)
@@ -70,8 +72,22 @@ view InquiryOffer(cue: Cue) {
   }
 
   <div class="offer">
+    if @found is some(found) { <FindingLine found={found}/> }
     <button disabled={game.is_racing} aria-describedby="cue-{cue.name}" on.click={open()}>
-      if game.judged.inquiry(cue) is none { "Hold an inquiry" } else { "Resume inquiry" }
+      if @held is none {
+        "Hold an inquiry"
+      } else if @found is none {
+        "Resume inquiry"
+      } else {
+        "See the finding"
+      }
     </button>
+  </div>
+}
+
+view FindingLine(found: Finding) {
+  <div class="finding">
+    <p><span class="eyebrow">"Inquiry"</span>" "<b>{words.describe_finding(found)}</b></p>
+    if words.reason(found.verdict()) is some(reason) { <p class="muted">{reason}</p> }
   </div>
 }

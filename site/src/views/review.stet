@@ -1,6 +1,6 @@
 // The photo finishes of a race that's been judged.
 import widgets/tabs
-import ../rules/scorecard { JudgedPack, Scorecard, score_of }
+import ../rules/scorecard { JudgedPack, Pair, Scorecard, score_of }
 import ../words
 import ./darkroom { Darkroom }
 
@@ -48,8 +48,12 @@ view Mistakes(pack: JudgedPack) {
       <li>
         <span class="wrong">"✗"</span>
         " {words.describe_mistake(pair)}"
-        for lure in words.lures(pair) { " " <span class="lure">{lure}</span> }
+        <Lures pair={pair}/>
       </li>
     }
   </ul>
+}
+
+pub view Lures(pair: Pair) {
+  for lure in words.lures(pair) { " " <span class="lure">{lure}</span> }
 }

@@ -1,2 +1,2 @@
 .terms { display: flex; flex-direction: column; align-self: stretch; gap: 0.7rem }
-.terms button { min-height: 2.75rem; margin-top: auto }
+.leave { min-height: 2.75rem; margin-top: auto }

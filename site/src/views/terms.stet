@@ -19,8 +19,12 @@ pub view Terms(cue: Cue) {
     <p class="muted">
       "You'll hear how you did once all {heat_count} are handed in. Between heats, you can leave and come back."
     </p>
-    <button disabled={game.is_racing} on.click={game.leave_inquiry()}>
-      <Icon name={icons.arrow_left}/>"Back to the verdict"
-    </button>
+    <LeaveButton/>
   </section>
+}
+
+pub view LeaveButton() {
+  <button class="leave" disabled={game.is_racing} on.click={game.leave_inquiry()}>
+    <Icon name={icons.arrow_left}/>"Back to the verdict"
+  </button>
 }
