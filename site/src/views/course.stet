@@ -59,7 +59,7 @@ pub view Course() {
     <div id="river" class="river">
       <canvas
         key={game.is_struggling}
-        class.waiting={game.current.stage == :ready}
+        class.waiting={game.current.stage == :ready and not @is_heat}
         role="img"
         aria-label="{if @is_heat { "Two" } else { "Twelve" }} animals swim from left to right, toward a red and white line."
         on.mount={await animate(element)}
@@ -97,8 +97,10 @@ view StartBanner() {
 }
 
 view HeatBanner(cue: Cue) {
+  number = @heat_number else return
+
   <div class="banner">
-    <p class="eyebrow">"Inquiry"</p>
+    <p class="eyebrow">"Heat {number} of {heat_count}"</p>
     <h2>{words.matchup(cue)}</h2>
     <button id="inquiry" class="primary" autofocus on.click={game.start()}>"Start the heat"</button>
   </div>

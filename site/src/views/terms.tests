@@ -181,7 +181,8 @@ test "a phone shows all twelve lanes, the count and the button that hands a heat
   tab = open_with([size_after(35)])
   tab.resize(width, height)
   tab.click(resume)
-  start = tab.bounding_box("Start the heat")
+  expect tab.texts(css(".banner p")) == ["Heat 36 of 36"] and tab.count(css(".waiting")) == 0
+  start = tab.bounding_box(css(".banner"))
   tab.click("Start the heat")
   river = tab.bounding_box(css("canvas"))
   call(tab, await_pack(tab)[..1])
