@@ -67,7 +67,7 @@ pub fn Duel.has(self, animal: Animal) -> Bool {
   @suspect.animal == animal or @rival.animal == animal
 }
 
-fn Duel.tests_only(self, cue: Cue) -> Bool {
+pub fn Duel.tests_only(self, cue: Cue) -> Bool {
   (suspect, rival) = (@swimmer(:suspect, :suspect), @swimmer(:rival, :suspect))
 
   // A medium animal, or a lane of the middle band, is neither a suspect nor a rival.

@@ -33,6 +33,8 @@ fn JudgedHeat.ruling(self, side: Side) -> Ruling {
 // Only `finding_of` makes one, so nothing below can be asked about an unfinished inquiry.
 pub type Finding { pub readonly cue: Cue, pub readonly heats: List<JudgedHeat> }
   claim @heats.size == 36
+  claim @heats.count(heat => heat.winner == :suspect) == 18
+  claim every heat in @heats { heat.duel.tests_only(@cue) }
 
 pub fn finding_of(held: Inquiry) -> Finding? {
   claim (result is not none) == (held.handed_in() == 36)
@@ -53,6 +55,8 @@ pub fn finding_of(held: Inquiry) -> Finding? {
 
   var heats = List<JudgedHeat>()
   for index, pick in held.picks {
+    invariant heats.count(heat => heat.winner == :suspect) == (index + 1) / 2
+
     heat = held.heat(index)
     heats.push(JudgedHeat { duel: heat.duel, winner: heat.winner, pick: try pick })
   }

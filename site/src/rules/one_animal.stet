@@ -70,7 +70,7 @@ proof fn no_bias_in_pairs(animal: Animal, pairs: [Pair], cue: Cue) {
   prove if lean_in(pairs, cue, :less).over > 0 { rests_on(animal, pairs, cue, :less) }
 }
 
-proof fn no_lean_without_mistakes(pairs: [Pair], cue: Cue, toward: Direction) {
+pub proof fn no_lean_without_mistakes(pairs: [Pair], cue: Cue, toward: Direction) {
   require every pair in pairs { pair.is_right() }
   claim lean_in(pairs, cue, toward).over == 0
 }
@@ -140,6 +140,6 @@ spec fn is_won_with(amount: Direction, cue: Cue, pair: Pair) -> Bool {
   if amount == :more { has_more(cue, winner, loser) } else { has_more(cue, loser, winner) }
 }
 
-spec fn is_in(animal: Animal, pair: Pair) -> Bool {
+pub spec fn is_in(animal: Animal, pair: Pair) -> Bool {
   pair.earlier.swimmer.animal == animal or pair.later.swimmer.animal == animal
 }
