@@ -128,6 +128,7 @@ pub fn Cue.verdict_on_lean(self, pairs: [Pair], toward: Direction) -> Verdict {
     result == if toward == :more { :favors_more } else { :favors_less }
   }
 
+  // It's enough to try the animal that leaves the least.
   (animal, left) = @least_lean(pairs, toward)
   prove every other: Animal {
     if rests_on(other, pairs, self, toward) { rests_on(animal, pairs, self, toward) }
