@@ -56,7 +56,8 @@ screen is allowed up to twice that.
   that's 17 ms late is always a drop, and one that's within 8.3 ms never is.
 - Proved: a spoiled race stays spoiled. Its rerun is a draw of the round that's due, from the first
   frame, with nothing called. The page's `rerun` makes that rerun, and doesn't touch what's saved.
-  The page saves only when a race is finished, or when the judge has agreed to start over.
+  The page saves only when a race or a heat is finished, when an inquiry is opened, or when the judge
+  has agreed to start over.
 - Only tested: measuring the gaps, painting each frame, that the button calls `rerun` with the page's
   own session and a new seed, and that what's saved is the session with that race recorded. Tests
   make a paint late with a fake stopwatch, and the real one was only tried by hand. A frame that the
@@ -66,7 +67,8 @@ screen is allowed up to twice that.
 those are "the bigger one won" and "the smaller one won". A true tie is neither. A cue's card says
 "Too few pairs to say" until each has five pairs, and then "Verdict after race 6" until that's recorded.
 - Proved: until six races are recorded, the judge is neither accused nor cleared, and after that no
-  verdict is held back. The page can't get a verdict except through that rule.
+  verdict is held back. The page can't get a verdict except through that rule, or from a finished
+  inquiry, which has its own rules below.
 - Proved: any two animals of a pack make exactly one pair, and there are no others. A cue has too few
   pairs just when the session's races have under five in one arrangement, and only a verdict that
   finds a bias has a name. Nobody is found to favor a kind of animal unless they were wrong more often
@@ -113,6 +115,7 @@ lanes in the window, though scrolling away after that isn't noticed. While the b
 graphics, the race waits, or is rerun if it's at a finish, and then the canvas is painted afresh.
 On a sideways phone, "Next pack" is in view with all twelve lanes, and covers none, though marking a tie
 on the card may take a scroll. The photo's captions and ruler numbers are never under 11 pixels.
+A fully developed photo hints, at the foot of its replay, that winding back shows the swimmers.
 
 **A race counts only as the round that it was drawn for.** The Back button can revive an earlier visit
 after the tab's session has moved on. That page then drops its race, and lines up the one that's due.
@@ -130,21 +133,39 @@ each cue, whose duels have to keep the rules below. Otherwise the page starts af
 or splashing) against a rival (small, outer, steady or quiet). Nobody leaps or splashes unless that's
 the cue, and nobody rides. Six have a margin of 1 frame, six of 3 and six of 5, and at each margin the
 suspect has the upper lane in three. No animal is in more than five.
+- That's checked each time that an inquiry is drawn or read. The draw and the check are only tested, and
+  so is the picture, in which tests read the Rat's and the Ox's noses as they leap and as they swim.
 
 **A finished inquiry counts each duel exactly once each way, and no finding comes sooner.** A duel's two
 heats differ only in who wins. Each heat is drawn at random from those still to swim. One that drops a
 frame, or is cut short by a reload, goes back among them. Until the 36th is handed in, nothing shows
 which calls were right.
+- Proved: a duel's two heats are the same but for swapped finishing frames, which are its margin apart.
+  The heat that's lined up or rerun is one that's still to swim. An inquiry takes a heat just when it was
+  judged to its end, is one of its own and has no pick yet. Only that heat then gains a pick, which is the
+  judge's. Neither a pick nor a duel changes after that, short of a new session.
+- Proved: there's a finding just when all 36 are handed in, and it has each duel once each way, with those
+  picks. A heat is a race of one pack, so the proofs about which frames spoil a race cover it too.
+- Only tested: that the order is random, that the page hands each heat to its inquiry and saves it, what a
+  reload or the Back button does, and that the page shows nothing sooner.
 
 **An inquiry never changes the six races, the Emperor's verdict or another inquiry.** Each cue gets one
 a session, once race 6 is recorded. "Judge again" clears them with the races.
+- Proved: opening an inquiry or recording a heat leaves the races and every other inquiry as they were,
+  and two sessions with the same races have the same pairs and verdicts. Opening one does nothing before
+  race 6 is recorded, or if the cue has one.
+- Only tested: what the cards and the Emperor then show, and clearing.
 
 **The judge can leave between heats, but not during one.** So "Next heat" hands a pick in and lines up
-the next, which waits for "Start the heat".
+the next, which waits for "Start the heat". That's only tested.
 
 **The finding goes by how often the suspect was picked.** From 14 to 22 times is "No clear bias". More
 favors the suspect's kind and fewer the rival's, if the two-thirds rule holds over the 36 heats. The sway
 is the count's distance from 18, divided by 3. So large sways read low, and never above 6.0 frames.
+- Proved: the verdict and the sway follow those rules. Nobody is found to favor a side without five more
+  mistakes for it than against it, nor if their mistakes all involve one animal, nor if they always pick
+  the upper lane.
+- Only tested: the wording, the six bars, and the list of mistakes with its photos.
 
 Over 1,000 simulated inquiries of each judge, shared among the four cues:
 
@@ -164,6 +185,8 @@ since none under 1.7 is named. The figures are for one inquiry, and each of the 
 
 - A reload keeps the races that were judged, but loses the calls of an unfinished one. Closing the tab
   loses the session. A rerun discards the packs of that race that were already called.
+- A reload during an inquiry opens on the verdict, where the cue's card resumes it. A pick that wasn't
+  handed in is lost, so a judge who reloads gets a second look at that heat.
 - A race is a quarter faster on a 75 Hz screen, and half as fast at 30 Hz, for the same score.
 - A saved race isn't checked against its round's pack size and gaps. The page doesn't save one that
   differs, and refusing it would clear the whole session.

@@ -1,6 +1,7 @@
-import test_tabs { BrowserTab, TestColor, css, wait }
-import ./playing { await_pack, call }
-import ./samples { mixed_race, open_after }
+import test_tabs { BrowserTab, TestColor, css, in_row, wait }
+import ./playing { await_pack, call, judge_heat, stall }
+import ./rules/judges { hold_inquiry }
+import ./samples { mixed_race, open_after, open_with }
 import ./words
 
 with test_tabs
@@ -159,4 +160,36 @@ test "clicking about at random breaks nothing" {
   tab = open_after([mixed_race])
   tab.set_frame_rate(10)
   tab.run_random_steps(40)
+}
+
+test "nor does it among inquiries" {
+  set_time_limit(3m)
+  tab = open_with([
+    hold_inquiry(:size, 1, _ => :rival),
+    hold_inquiry(:leap, 1, _ => :rival, heats: 35),
+  ])
+  tab.set_frame_rate(25)
+  tab.run_random_steps(40)
+}
+
+test "a whole inquiry counts each duel once each way, through a stall, a reload and a trip back" {
+  set_time_limit(8m)
+  tab = open_with([])
+  tab.click(in_row("Lanes", "Hold an inquiry"))
+  for number in 1..=36 {
+    if number is 10 | 20 | 30 {
+      tab.click("Start the heat")
+      wait(1600ms)
+      if number == 10 { stall(tab) } else { call(tab, await_pack(tab)[1..]) }
+      if number == 20 { tab.reload() }
+      if number == 30 { tab.visit("/?again") }
+      tab.click("Resume inquiry")
+    }
+
+    expect tab.texts(css(".heat-count")) == ["Heat {number} of 36"]
+    judge_heat(tab, if number < 36 { "Next heat" } else { "Hear the finding" })
+    if number == 30 { tab.back() }
+  }
+
+  expect tab.texts(css(".bar b")) == List.filled(6, "3/6") and tab.count(css(".mistake")) == 18
 }
