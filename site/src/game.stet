@@ -30,6 +30,7 @@ pub var current = next_race()
 // The race on the river is the one that the page announces.
 tested claim @judged.next_round() is none or @current.round == @judged.scorecards.size
 
+// A heat on the river is one that its inquiry is still waiting for.
 tested claim if @hearing is some(held) and not held.is_finished() {
   any index in 0..36 { held.awaits(index, @current) }
 }

@@ -35,6 +35,15 @@ pub fn Duel.swimmer(self, side: Side, winner: Side) -> Swimmer {
 }
 
 pub fn Duel.heat(self, winner: Side) -> Pack {
+  // That side's animal really does touch before the other's.
+  spec ahead = if winner == :suspect { @suspect.animal } else { @rival.animal }
+  spec behind = if winner == :suspect { @rival.animal } else { @suspect.animal }
+  claim any a in result.swimmers {
+    any b in result.swimmers {
+      a.animal == ahead and b.animal == behind and a.finish < b.finish
+    }
+  }
+
   (suspect, rival) = (@swimmer(:suspect, winner), @swimmer(:rival, winner))
   Pack { swimmers: if @upper() == :suspect { [suspect, rival] } else { [rival, suspect] } }
 }

@@ -86,6 +86,9 @@ spec fn is_fresh_heat(race: Race, inquiry: Inquiry) -> Bool {
 
 // Whether the race is this heat, and it's still to swim.
 pub fn Inquiry.awaits(self, index: Size, race: Race) -> Bool {
+  spec winner = if index % 2 == 0 { Side.suspect } else { Side.rival }
+  claim result == (@picks[index] is none and race.packs == [@duels[index / 2].heat(winner)])
+
   @picks[index] is none and race.packs == [@heat(index).pack()]
 }
 
