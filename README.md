@@ -13,7 +13,8 @@ It's written in Stet, whose pages are experimental. It has been tried only in Ch
 
 ## How to play
 
-1. **Watch the striped line.** The twelve arrive in packs of three, then four, and at last six.
+1. **Watch the striped line.** The twelve arrive in packs of three, then four, and at last six. If
+   you're interrupted, press "Pause" or the P key.
 2. **Call each pack** while the race waits, by picking its animals on the bank, first to last. Tab
    and Enter work too. Pick one again to take it back. On your card, drag a name or mark a tie.
 3. **Face the photo.** It's made as a real one is, from one thin slice of the line for each frame.
@@ -127,6 +128,17 @@ most six races. Each needs all twelve animals in lanes of their own, in packs th
 places that a judge could have given. It can have an inquiry only after six races, and only one for
 each cue, whose duels have to keep the rules below. Otherwise the page starts afresh.
 
+## Pausing
+
+**A pause changes no finishing frame and nothing that's recorded, and carrying on skips no frame.** The
+judge can pause whenever a pack or a heat is swimming, as often and as long as they like. The picture
+stands still, nobody can be picked, and whatever a race rules out stays ruled out. Carrying on brings all
+twelve lanes back into the window. The second click of a double click on another button doesn't pause.
+
+**A pause during a finish has its race or heat rerun, without penalty.** A frame is timed through a pause,
+so one of a finish is dropped like any other that stays up. Otherwise the judge could step through a finish
+and read off its order. The swimmers stop as usual, but "Carry on" then offers the rerun, and says why.
+
 ## Inquiries
 
 **An inquiry has 18 duels, which differ in its cue alone.** Each sets a suspect (big, central, leaping
@@ -159,6 +171,8 @@ a session, once race 6 is recorded. "Judge again" clears them with the races.
 **The judge can leave between heats, but not during one.** So "Next heat" hands a pick in and lines up
 the next, which waits for "Start the heat". That's only tested.
 
+**Opening an inquiry or a finding from its card shows the whole river, or the top of the finding.**
+
 **The finding goes by how often the suspect was picked.** From 14 to 22 times is "No clear bias". More
 favors the suspect's kind and fewer the rival's, if the two-thirds rule holds over the 36 heats. The sway
 is the count's distance from 18, divided by 3. So large sways read low, and never above 6.0 frames.
@@ -183,8 +197,8 @@ since none under 1.7 is named. The figures are for one inquiry, and each of the 
 
 ## Limits
 
-- A reload keeps the races that were judged, but loses the calls of an unfinished one. Closing the tab
-  loses the session. A rerun discards the packs of that race that were already called.
+- A reload keeps the races that were judged, but loses the calls of an unfinished one, paused or not.
+  Closing the tab loses the session. A rerun discards the packs of that race that were already called.
 - A reload during an inquiry opens on the verdict, where the cue's card resumes it. A pick that wasn't
   handed in is lost, so a judge who reloads gets a second look at that heat.
 - A race is a quarter faster on a 75 Hz screen, and half as fast at 30 Hz, for the same score.
