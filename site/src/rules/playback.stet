@@ -44,10 +44,7 @@ pub fn Playback.refresh(edit self, gap: Microseconds) {
   spec all_gaps = old @gaps + [gap]
   claim @gaps == all_gaps[max(all_gaps.size - 40, 0)..]
 
-  @gaps.push(gap)
-  if @gaps.size > remembered_gaps { _ = @gaps.remove(0) }
-
-  @shown_for += gap
+  @hold(gap)
   @owed += min(gap, frame_time)
   is_due = @owed >= frame_time - slack
   if is_due or @shown_for + gap >= overdue_time {
@@ -55,6 +52,17 @@ pub fn Playback.refresh(edit self, gap: Microseconds) {
     @frame += 1
     @shown_for = 0
   }
+}
+
+// Times a refresh without moving the picture on. Nothing is owed for it, so no hurry follows.
+pub fn Playback.hold(edit self, gap: Microseconds) {
+  claim @frame == old @frame and @owed == old @owed
+  claim @shown_for == old @shown_for + gap
+
+  @gaps.push(gap)
+  if @gaps.size > remembered_gaps { _ = @gaps.remove(0) }
+
+  @shown_for += gap
 }
 
 // Whether a frame that stays up this long was dropped, as of a refresh that comes after `gap`. It

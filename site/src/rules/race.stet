@@ -10,7 +10,7 @@ const frames_before_finish = 10
 const frames_after_finish = 3
 
 // A race is spoiled by a dropped frame at a finish.
-pub type Stage = ready | swimming | calling | spoiled | finished
+pub type Stage = ready | swimming | paused | calling | spoiled | finished
 
 pub type Race {
   // Which of a session's races it was drawn as, counting from 0. An inquiry's heat comes after
@@ -43,7 +43,7 @@ pub type Race {
   claim if @stage == :calling {
     every swimmer in @packs[@calls.size].swimmers { @playback.frame > swimmer.finish + 3 }
   }
-  // Nothing that the judge does can spoil a race.
+  // Only the timing of its frames can spoil a race.
   claim every method except [refresh, time_paint] {
     (@stage == :spoiled) == (old @stage == :spoiled)
   }
@@ -58,6 +58,13 @@ pub type Race {
     @playback == old @playback and @longest_stay == old @longest_stay
   }
   claim every method except [time_paint] { @paint_lag == old @paint_lag }
+  // During a pause, nobody moves and nobody is picked. Only the judge starts or ends one.
+  claim every method {
+    if old @stage == :paused {
+      @playback.frame == old @playback.frame and @call == old @call
+    }
+  }
+  claim every method except [toggle_pause] { (@stage == :paused) == (old @stage == :paused) }
 
 fn places_everyone(call: Call, pack: Pack) -> Bool {
   pack.swimmers.all(swimmer => call.has(swimmer.animal))
@@ -84,12 +91,34 @@ pub fn Race.start(edit self) {
   if @stage == :ready { @stage = :swimming }
 }
 
+pub fn Race.can_toggle_pause(self) -> Bool { @stage is :swimming | :paused }
+
+// Pauses a pack that's swimming, or carries on with one that's paused.
+pub fn Race.toggle_pause(edit self) {
+  claim identical(self, Race { ..old self, stage: @stage })
+  claim @stage == match old @stage {
+    :swimming => :paused
+    :paused => :swimming
+    else => old @stage
+  }
+
+  if not @can_toggle_pause() { return }
+  @stage = if @stage == :paused { :swimming } else { :paused }
+}
+
 // Call this at each refresh of the screen, with the time since the one before.
 pub fn Race.refresh(edit self, gap: Microseconds) {
   spec was_swimming = old @stage == :swimming
   spec was_finishing = old is_at_finish(@pack(), @playback.frame)
   spec longest = old max(@longest_stay, @playback.shown_for + gap)
-  claim if not was_swimming { identical(self, old self) }
+  claim if old @stage is not :swimming | :paused { identical(self, old self) }
+
+  // A frame is timed through a pause, so a finish can't be stepped through unnoticed.
+  claim if old @stage == :paused {
+    identical(self, Race { ..old self, playback: @playback })
+      and @playback.shown_for == old @playback.shown_for + gap
+  }
+
   claim if was_swimming {
     @longest_stay == if was_finishing { longest } else { 0 }
   }
@@ -116,6 +145,7 @@ pub fn Race.refresh(edit self, gap: Microseconds) {
     every recent in old @playback.gaps + [gap] { 2 * longest < 3 * recent }
   }
 
+  if @stage == :paused { @playback.hold(gap) }
   if @stage != :swimming { return }
   is_finishing = is_at_finish(@pack(), @playback.frame)
   @longest_stay = if is_finishing { max(@longest_stay, @playback.shown_for + gap) } else { 0 }

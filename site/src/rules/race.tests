@@ -152,3 +152,69 @@ test "no steady screen from 21 to 360 a second has its race spoiled" {
     expect race.stage == :calling
   }
 }
+
+fn pause_for(edit race: Race, gaps: [Int]) {
+  race.toggle_pause()
+  for gap in gaps { race.refresh(gap) }
+  race.toggle_pause()
+}
+
+test "only a pack that's swimming can be paused, and nobody can be picked until it lands" {
+  var race = Race(0, started().packs)
+  race.toggle_pause()
+  expect race.stage == :ready
+
+  race.start()
+  swim(edit race, 164)
+  race.toggle_pause()
+  swim(edit race, 999)
+  hand_in(edit race, [:rat, :ox])
+  expect race.stage == :paused and race.playback.frame == 164 and race.called_count() == 0
+
+  race.toggle_pause()
+  swim(edit race, 1)
+  race.toggle_pause()
+  expect race.stage == :calling
+}
+
+// A tab that's hidden for a day gets it as one gap.
+test "carrying on shows the next frame, unless a frame of the finish has stood still" {
+  away = each([smooth], List.filled(3600, smooth), [86_400_000_000])
+  for frame in 0..164 {
+    var race = started()
+    swim(edit race, frame)
+    pause_for(edit race, away)
+    expect race.stage == :swimming and race.playback.frame == frame
+    swim(edit race, 1)
+    expect (race.stage, race.playback.frame)
+      == if 90 <= frame <= 108 { (Stage.spoiled, frame) } else { (Stage.swimming, frame + 1) }
+  }
+}
+
+test "a race carries on at the usual speed" {
+  rate = each(60, 120, 144, 240)
+  gap = 1_000_000 / rate
+  var race = started()
+  play_to(edit race, 20, [gap])
+  pause_for(edit race, List.filled(60 * rate, gap))
+  for _ in 0..rate { race.refresh(gap) }
+  expect race.playback.frame == 80
+}
+
+test "a screen that slows down during a pause isn't taken for one that stutters" {
+  var race = started()
+  swim(edit race, 89)
+  pause_for(edit race, List.filled(60, stutter))
+  play_to(edit race, 165, [stutter])
+  expect race.stage == :calling
+}
+
+test "a race can be paused on every frame of open water" {
+  var race = started()
+  while race.stage == :swimming {
+    if race.playback.frame is not 90..=108 { pause_for(edit race, [smooth, 1_000_000]) }
+    swim(edit race, 1)
+  }
+
+  expect race.stage == :calling and race.playback.frame == 165 and race.packs == started().packs
+}

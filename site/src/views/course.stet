@@ -75,7 +75,7 @@ pub view Course() {
         :calling => for i, swimmer in game.current.pack().swimmers {
           <LaneButton swimmer={swimmer} index={i}/>
         }
-        :swimming | :finished => {}
+        :swimming | :paused | :finished => {}
       }
     </div>
     <Prompt/>
@@ -156,6 +156,7 @@ view Prompt() {
         :ready => "Watch the striped line. Only the nose counts."
         :swimming if @heat_number is some(number) => "Here comes heat {number}. Eyes on the line!"
         :swimming => "Here comes pack {@pack_number} of {@pack_count}. Eyes on the line!"
+        :paused => "Paused"
         :calling if @is_complete and @is_heat => "Happy with that winner?"
         :calling if @is_complete and @may_tie => "Happy with that order? Mark any tie on your card."
         :calling if @is_complete => "Happy with that order?"
