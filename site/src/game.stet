@@ -53,6 +53,8 @@ fn follow_session() {
 
 pub fn start() { @current.start() }
 
+pub fn toggle_pause() { @current.toggle_pause() }
+
 // A device that keeps dropping frames is given a lighter picture to draw.
 var reruns = 0
 pub live is_struggling = @reruns >= 2
@@ -100,7 +102,7 @@ pub fn hand_in() {
 }
 
 // A race that's under way can't be left, since its finish might then be cut in two unnoticed.
-pub live is_racing = @current.stage is :swimming | :calling
+pub live is_racing = @current.stage is :swimming | :paused | :calling
 
 pub fn open_review(index: Size) {
   if @is_racing { return }

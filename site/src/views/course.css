@@ -102,15 +102,23 @@ canvas.waiting { object-position: 10% }
 .prompt {
   display: flex;
   align-items: center;
-  justify-content: space-between;
   gap: 1rem;
   min-height: 4rem;
   padding: 0.5rem 0.75rem 0.5rem 1.1rem;
   color: var(--cream);
 }
 
-.prompt p { font: 1.15rem / 1.25 var(--font-heading) }
+.prompt p { flex: 1; font: 1.15rem / 1.25 var(--font-heading) }
 .prompt button { flex: none }
+
+/* It's wide enough for either label, so that it stays under the pointer. */
+.pause {
+  min-width: 7.5rem;
+  min-height: 2.75rem;
+  background: var(--cream);
+  color: var(--ink);
+  touch-action: manipulation;
+}
 
 @media (max-width: 40rem) {
   .river { aspect-ratio: 3 / 4 }

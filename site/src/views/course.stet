@@ -15,15 +15,16 @@ import ../words { frames, ordinal }
 // This is none unless it's an inquiry's heat that's on the river.
 live heat_number = game.hearing.map(held => held.handed_in() + 1)
 live is_heat = @heat_number is not none
+live is_paused = game.current.stage == :paused
 
 fn new_river(element: HTMLCanvasElement) -> River {
   River(element, if game.is_struggling { 1.0 } else { density() })
 }
 
 // The race moves only here, just before it's painted, so every frame that passes is shown.
-fn show_refresh(picture: River, previous: F64, now: F64) {
-  if game.current.stage == :swimming { game.refresh(time_between(previous, now)) }
-  picture.draw(game.current.packs, game.current.playback.frame, now * 60.0 / 1000.0)
+fn show_refresh(picture: River, previous: F64, now: F64, water_time: F64) {
+  if game.current.stage is :swimming | :paused { game.refresh(time_between(previous, now)) }
+  picture.draw(game.current.packs, game.current.playback.frame, water_time * 60.0 / 1000.0)
   if game.current.stage == :swimming { game.time_paint(Stopwatch.since(now)) }
 }
 
@@ -36,11 +37,13 @@ pub view Course() {
     element.on_contextlost(_ => @picture = none)
     element.on_contextrestored(_ => @picture = new_river(element))
 
-    var previous: F64? = none
+    // The waves and the strokes go by their own time, which stops only for a pause.
+    var previous: F64? = none, water_time = 0.0
     loop {
       now = await Window.next_frame()
       if @picture is some(picture) {
-        show_refresh(picture, previous else now, now)
+        if not @is_paused { water_time += now - (previous else now) }
+        show_refresh(picture, previous else now, now, water_time)
         previous = now
       }
     }
@@ -53,6 +56,16 @@ pub view Course() {
     // If there isn't room for the prompt too, the river comes first.
     Window.scroll_into_view("course")
     Window.scroll_into_view("river")
+  }
+
+  // A phone pans to the finish as a race starts, which would leave paused swimmers behind.
+  task hold_pan {
+    restart on @is_paused
+
+    canvas = document.query_selector("#river canvas") else return
+    for pan in canvas.get_animations() {
+      if @is_paused { pan.pause() } else { pan.play() }
+    }
   }
 
   <section id="course" class="course" aria-label="The race">
@@ -151,6 +164,8 @@ view Prompt() {
   live may_tie = game.judged.next_round()?.has_ties == true
 
   <div class="prompt">
+    // This is at the other end from "Next pack", out of the way of a double click.
+    if game.current.can_toggle_pause() { <PauseButton/> }
     <p role="status">
       match game.current.stage {
         :ready => "Watch the striped line. Only the nose counts."
@@ -182,4 +197,10 @@ view Prompt() {
       </button>
     }
   </div>
+}
+
+view PauseButton() {
+  <button class="pause" on.click={game.toggle_pause()}>
+    if @is_paused { <Icon name={icons.play}/>"Carry on" } else { <Icon name={icons.pause}/>"Pause" }
+  </button>
 }

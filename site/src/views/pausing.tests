@@ -1,0 +1,149 @@
+// Pauses races and heats on the page.
+import test_tabs { BrowserTab, TestColor, css, in_row, open_tab, wait }
+import ../playing { await_pack, call, call_packs, prompt }
+import ../rules/judges { hold_inquiry }
+import ../samples { mixed_race, open_after, open_with, saved_session }
+
+with test_tabs
+
+fn start_race(tab: BrowserTab) {
+  tab.click("Start the race")
+  wait(500ms)
+}
+
+// A slice across all twelve lanes, where the first pack is half a second into a race.
+fn slice_of_river(tab: BrowserTab) -> List<TestColor> {
+  scale = tab.bounding_box(css("canvas")).width / 960.0
+  List.filled_by(138, i => tab.color_at(css("canvas"), 470.0 * scale, F64(76 + 4 * i) * scale))
+}
+
+test "a race stands still for a minute, and then swims in and is scored as usual" {
+  set_time_limit(4m)
+  tab = open_tab("/")
+  start_race(tab)
+  tab.click("Pause")
+  stopped = slice_of_river(tab)
+  tab.set_frame_rate(5)
+  wait(1m)
+  tab.set_frame_rate(60)
+  wait(300ms)
+  expect slice_of_river(tab) == stopped
+  expect prompt(tab) == "Paused" and tab.count(css(".lane")) == 0
+
+  tab.click("Carry on")
+  wait(300ms)
+  expect slice_of_river(tab) != stopped
+  expect prompt(tab) == "Here comes pack 1 of 4. Eyes on the line!" and tab.is_visible("Pause")
+  call_packs(tab, 4)
+  names = tab.texts(css(".result .animal"))
+  expect tab.texts(css(".result tbody tr"))[0].starts_with("1 {names[0]} 96 ")
+  expect tab.has_text(css(".result h2"), " of 12 close pairs right")
+}
+
+// At 50 refreshes a second, each one shows the next frame. The first pack is ashore on frame 180.
+test "a pack has all of its frames left after an hour in another tab" {
+  set_time_limit(120s)
+  tab = open_tab("/")
+  tab.set_frame_rate(50)
+  wait(100ms)
+  start_race(tab)
+  tab.click("Pause")
+  tab.hide()
+  wait(1h)
+  tab.show()
+  wait(100ms)
+
+  // It stopped on frame 25, and a click ends with a refresh, which shows the next.
+  tab.click("Carry on")
+  wait(20ms * (179 - 26))
+  expect tab.is_visible("Pause")
+  wait(20ms)
+  expect tab.count(css(".lane")) == 3
+}
+
+fn pause_fifth_heat() -> BrowserTab {
+  tab = open_with([hold_inquiry(:size, 1, heat => heat.winner, heats: 4)])
+  tab.click("Resume inquiry")
+  tab.click("Start the heat")
+  wait(500ms)
+  tab.click("Pause")
+  tab
+}
+
+test "a paused heat can't be left, and counts once it's carried on" {
+  set_time_limit(120s)
+  tab = pause_fifth_heat()
+  expect tab.texts(css(".heat-count")) == ["Heat 5 of 36"] and prompt(tab) == "Paused"
+  exits = ["Back to the verdict", "Review race 2", in_row("Lanes", "Hold an inquiry")]
+  expect exits.all(exit => tab.is_disabled(exit))
+
+  tab.click("Carry on")
+  call(tab, await_pack(tab)[..1])
+  tab.click("Next heat")
+  wait(4s)
+  expect tab.texts(css(".heat-count")) == ["Heat 6 of 36"] and tab.is_visible("Start the heat")
+  expect saved_session(tab).inquiries[0].handed_in() == 5
+}
+
+test "a reload loses a paused heat, and keeps the earlier picks" {
+  set_time_limit(120s)
+  tab = pause_fifth_heat()
+  tab.reload()
+  tab.click("Resume inquiry")
+  expect tab.texts(css(".heat-count")) == ["Heat 5 of 36"]
+  tab.click("Start the heat")
+  expect prompt(tab) == "Here comes heat 5. Eyes on the line!" and await_pack(tab).size == 2
+  expect saved_session(tab).inquiries == [hold_inquiry(:size, 1, heat => heat.winner, heats: 4)]
+}
+
+test "a double click on Next pack doesn't pause the pack that follows" {
+  set_time_limit(120s)
+  tab = open_tab("/")
+  start_race(tab)
+  call(tab, await_pack(tab))
+  next = tab.bounding_box("Next pack")
+  tab.double_click("Next pack")
+  expect prompt(tab) == "Here comes pack 2 of 4. Eyes on the line!"
+  expect not tab.bounding_box("Pause").overlaps(next) and await_pack(tab).size == 3
+}
+
+test "nor does one whose first click scrolls Pause under the pointer" {
+  set_time_limit(120s)
+  tab = open_tab("/")
+  tab.resize(844, 390)
+  start_race(tab)
+  pause = tab.bounding_box("Pause")
+  call(tab, await_pack(tab))
+  tab.scroll_by(css(".prompt"), 0.0, tab.bounding_box("Next pack").y - pause.y)
+  expect tab.bounding_box("Next pack").overlaps(pause)
+  tab.double_click("Next pack")
+  expect tab.bounding_box("Pause") == pause and await_pack(tab).size == 3
+}
+
+test "two quick clicks on the button itself pause and carry on" {
+  tab = open_tab("/")
+  start_race(tab)
+  tab.double_click("Pause")
+  expect await_pack(tab).size == 3
+}
+
+test "a phone shows the button with all twelve lanes, and pressing it doesn't move the river" {
+  set_time_limit(3m)
+  (width, height) = each((390, 800), (844, 390), (320, 568), (568, 320), (932, 430))
+  tab = open_after([mixed_race])
+  tab.resize(width, height)
+  start_race(tab)
+  (river, button) = (tab.bounding_box(css("canvas")), tab.bounding_box("Pause"))
+  expect not button.overlaps(river)
+  for box in [river, button] {
+    expect box.y > -1.0 and box.y + box.height < F64(height + 1)
+    expect box.x > -1.0 and box.x + box.width < F64(width + 1)
+  }
+
+  for label in ["Pause", "Carry on", "Pause"] {
+    tab.click(label)
+    expect tab.bounding_box(css("canvas")) == river
+    expect tab.bounding_box(css(".pause")).overlaps(button)
+    expect not tab.overflows_horizontally(css("html, .prompt, .prompt button"))
+  }
+}
