@@ -210,7 +210,8 @@ since none under 1.7 is named. The figures are for one inquiry, and each of the 
 In site/src, rules/ has the rules and their claims, art/ paints the canvases, game.stet has the
 state, and views/ has the markup.
 
-It uses Stet's look, icons, tabs, dialog, extra/sortable and extra/data_table. These were left out:
+It uses Stet's look, icons, tabs, dialog, shortcuts, extra/sortable and extra/data_table. These were
+left out:
 - extra/zoomable, since the photo is already enlarged, and what it needs is winding through time.
 - toasts, since the notice of a rerun has to stay over the river until the judge is ready.
-- shortcuts and tooltips, since every control is labeled, and is reached by Tab.
+- tooltips, since every control is labeled, and is reached by Tab.

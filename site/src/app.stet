@@ -1,4 +1,5 @@
 import widgets/dialog
+import widgets/shortcuts
 import ./game
 import ./rules/bias { Cue, Evidence }
 import ./rules/finding { Finding, finding_of }
@@ -36,8 +37,23 @@ claim never uses Cue.verdict except [Session.verdict]
 claim never uses Evidence.verdict except [Session.verdict]
 claim never uses Cue.verdict_on_lean except [Session.verdict, Finding.verdict]
 
+type Shortcut = toggle_pause
+
+const pause_keys = [
+  shortcuts.Command { id: Shortcut.toggle_pause, label: "Pause", keys: "p" },
+  shortcuts.Command { id: Shortcut.toggle_pause, label: "Pause", keys: "shift+p" },
+]
+
 view Page() {
-  <main class="page">
+  var listener = shortcuts.Listener()
+
+  fn press(key: KeyEvent) {
+    // A key that's held down would otherwise stop and start the swimmers over and over.
+    if key.repeat or not game.current.can_toggle_pause() { return }
+    if @listener.press(key, pause_keys) is not none { game.toggle_pause() }
+  }
+
+  <main class="page" on.keydown={press(event)}>
     <header class="masthead">
       <div>
         <h1>"Judge at the Riverbank"</h1>

@@ -200,7 +200,7 @@ view Prompt() {
 }
 
 view PauseButton() {
-  <button class="pause" on.click={game.toggle_pause()}>
+  <button class="pause" aria-keyshortcuts="P" on.click={game.toggle_pause()}>
     if @is_paused { <Icon name={icons.play}/>"Carry on" } else { <Icon name={icons.pause}/>"Pause" }
   </button>
 }

@@ -147,3 +147,76 @@ test "a phone shows the button with all twelve lanes, and pressing it doesn't mo
     expect not tab.overflows_horizontally(css("html, .prompt, .prompt button"))
   }
 }
+
+fn expect_no_pausing(tab: BrowserTab) {
+  before = tab.screen()
+  tab.press("p")
+  expect tab.count(css(".pause")) == 0 and tab.screen() == before
+}
+
+test "there's no button, and P does nothing, before a race, during a call or on the photos" {
+  set_time_limit(120s)
+  tab = open_after([mixed_race])
+  tab.click("Review race 1")
+  expect_no_pausing(tab)
+  tab.click("Next race")
+  expect_no_pausing(tab)
+  start_race(tab)
+  expect tab.texts(css(".pause")) == ["Pause"]
+
+  pack = await_pack(tab)
+  expect_no_pausing(tab)
+  call(tab, pack)
+  tab.click("Next pack")
+  expect tab.texts(css(".pause")) == ["Pause"]
+}
+
+test "P pauses a later pack twice, and the race is recorded once with its earlier calls" {
+  set_time_limit(3m)
+  tab = open_after([mixed_race])
+  start_race(tab)
+  called = await_pack(tab).reversed()
+  call(tab, called)
+  tab.click("Next pack")
+  for swim in [500ms, 250ms] {
+    wait(swim)
+    tab.press("p")
+    wait(1s)
+    expect prompt(tab) == "Paused" and tab.texts(css(".handed-in .name")) == called
+    expect tab.is_disabled("Review race 1") and tab.is_disabled("Start over")
+    tab.press("p")
+    expect prompt(tab) == "Here comes pack 2 of 4. Eyes on the line!"
+  }
+
+  call_packs(tab, 3)
+  [first, second] = saved_session(tab).scorecards else panic("there should be two races")
+  expect first == mixed_race
+  expect second.rulings().sorted_by(it => it.called)[..3].map(it => "{it.swimmer.animal.label}")
+    == called
+}
+
+test "P counts once however long it's held, as a capital too, and not with Ctrl" {
+  tab = open_tab("/")
+  start_race(tab)
+  tab.press("ctrl+p")
+  expect tab.is_visible("Pause")
+  tab.key_down("p")
+  tab.key_repeat("p")
+  tab.key_up("p")
+  expect tab.is_visible("Carry on")
+  tab.press("P")
+  expect tab.is_visible("Pause")
+  tab.press("shift+p")
+  expect tab.is_visible("Carry on")
+}
+
+test "carrying on brings the lanes back, if the judge scrolled away during the pause" {
+  tab = open_tab("/")
+  tab.resize(390, 800)
+  start_race(tab)
+  tab.press("p")
+  tab.scroll_by(css(".prompt"), 0.0, 600.0)
+  expect tab.bounding_box(css("canvas")).y < -400.0
+  tab.press("p")
+  expect tab.bounding_box(css("canvas")).y > -1.0
+}
