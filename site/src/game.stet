@@ -59,12 +59,16 @@ pub fn toggle_pause() { @current.toggle_pause() }
 var reruns = 0
 pub live is_struggling = @reruns >= 2
 
+fn count_rerun() {
+  if not @current.is_spoiled_by_pause() { @reruns += 1 }
+}
+
 pub fn rerun() {
   // The session is only changed through its storage, so this can't cost the judge anything.
   claim never uses Storage
   claim Session.rerun.calls.size == 1
 
-  @reruns += 1
+  count_rerun()
   so_far = copy @judged
   so_far.rerun(edit @current, Seeds.next())
 }
@@ -72,7 +76,7 @@ pub fn rerun() {
 pub fn rerun_heat() {
   claim never uses Storage
 
-  @reruns += 1
+  count_rerun()
   held = copy @hearing else return
   held.rerun(edit @current, Seeds.next())
 }

@@ -23,6 +23,8 @@ pub type Race {
   pub readonly longest_stay: Microseconds = 0,
   // How long after its refresh the frame that's showing was first painted.
   pub readonly paint_lag: Microseconds = 0,
+  // The frame of the latest pause.
+  paused_on: Frame? = none,
   // The calls that have been handed in, and then the one that's being made.
   pub readonly calls: List<Call> = [],
   pub readonly call: Call = Call(),
@@ -95,7 +97,7 @@ pub fn Race.can_toggle_pause(self) -> Bool { @stage is :swimming | :paused }
 
 // Pauses a pack that's swimming, or carries on with one that's paused.
 pub fn Race.toggle_pause(edit self) {
-  claim identical(self, Race { ..old self, stage: @stage })
+  claim identical(self, Race { ..old self, stage: @stage, paused_on: @paused_on })
   claim @stage == match old @stage {
     :swimming => :paused
     :paused => :swimming
@@ -104,6 +106,12 @@ pub fn Race.toggle_pause(edit self) {
 
   if not @can_toggle_pause() { return }
   @stage = if @stage == :paused { :swimming } else { :paused }
+  @paused_on = @playback.frame
+}
+
+// Whether the frame that was dropped is one that the judge paused on, so the device isn't at fault.
+pub fn Race.is_spoiled_by_pause(self) -> Bool {
+  @stage == :spoiled and @paused_on == @playback.frame
 }
 
 // Call this at each refresh of the screen, with the time since the one before.

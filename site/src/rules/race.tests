@@ -218,3 +218,14 @@ test "a race can be paused on every frame of open water" {
 
   expect race.stage == :calling and race.playback.frame == 165 and race.packs == started().packs
 }
+
+test "a pause is blamed only for the frame that it held" {
+  frame = each(89, 90)
+  var race = started()
+  swim(edit race, frame)
+  pause_for(edit race, [smooth])
+  expect not race.is_spoiled_by_pause()
+  swim(edit race, 1)
+  race.refresh(stutter)
+  expect race.stage == :spoiled and race.is_spoiled_by_pause() == (frame == 90)
+}

@@ -124,8 +124,13 @@ view RerunBanner() {
 
   <div class="banner" role="alert">
     <p class="eyebrow">"No penalty"</p>
-    <h2>"A frame was dropped"</h2>
-    <p>"The picture stalled right at the finish, so this {lost} doesn't count."</p>
+    if game.current.is_spoiled_by_pause() {
+      <h2>"The finish was cut in two"</h2>
+      <p>"You paused right at the finish, so this {lost} doesn't count."</p>
+    } else {
+      <h2>"A frame was dropped"</h2>
+      <p>"The picture stalled right at the finish, so this {lost} doesn't count."</p>
+    }
     <button
       class="primary"
       autofocus
@@ -176,6 +181,7 @@ view Prompt() {
         :calling if @is_complete and @may_tie => "Happy with that order? Mark any tie on your card."
         :calling if @is_complete => "Happy with that order?"
         :calling => "Whose nose touched {ordinal(game.current.called_count() + 1)}? Pick it on the bank."
+        :spoiled if game.current.is_spoiled_by_pause() => "You can pause before a finish or after it, and lose nothing."
         :spoiled => "If this keeps happening, try closing other tabs or programs."
         :finished => {}
       }

@@ -1,5 +1,5 @@
 // Pauses races and heats on the page.
-import test_tabs { BrowserTab, TestColor, css, in_row, open_tab, wait }
+import test_tabs { BrowserTab, TestColor, css, in_row, open_blank_tab, open_tab, wait }
 import ../playing { await_pack, call, call_packs, prompt }
 import ../rules/judges { hold_inquiry }
 import ../samples { mixed_race, open_after, open_with, saved_session }
@@ -219,4 +219,51 @@ test "carrying on brings the lanes back, if the judge scrolled away during the p
   expect tab.bounding_box(css("canvas")).y < -400.0
   tab.press("p")
   expect tab.bounding_box(css("canvas")).y > -1.0
+}
+
+// The first finish runs from frame 86 to 123.
+test "carrying on offers a rerun just when the pause came during the finish" {
+  set_time_limit(3m)
+  frame = each(85, 86, 123, 124)
+  tab = open_tab("/")
+  tab.set_frame_rate(50)
+  wait(100ms)
+  tab.click("Start the race")
+  wait(20ms * frame)
+  tab.press("p")
+  wait(200ms)
+  expect prompt(tab) == "Paused" and tab.count(css(".banner")) == 0
+
+  tab.press("p")
+  wait(2s)
+  is_at_finish = 86 <= frame <= 123
+  expect tab.is_visible("Rerun the race") == is_at_finish
+  expect tab.count(css(".lane")) == if is_at_finish { 0 } else { 3 }
+}
+
+test "a heat that's paused at its finish is rerun at no cost, and the device isn't blamed" {
+  set_time_limit(3m)
+  before = [hold_inquiry(:size, 1, heat => heat.winner, heats: 4)]
+  tab = open_blank_tab()
+  tab.resize(800, 700, pixel_ratio: 1.5)
+  tab.store(:tab, "session", samples.session_text(before))
+  tab.visit("/")
+  tab.click("Resume inquiry")
+  tab.click("Start the heat")
+  for _ in 0..2 {
+    wait(1600ms)
+    tab.click("Pause")
+    wait(200ms)
+    tab.click("Carry on")
+    expect tab.texts(css(".banner h2, .banner p")) == [
+      "No penalty",
+      "The finish was cut in two",
+      "You paused right at the finish, so this heat doesn't count.",
+    ]
+    expect prompt(tab) == "You can pause before a finish or after it, and lose nothing."
+    tab.click("Rerun the heat")
+  }
+
+  expect await_pack(tab).size == 2 and tab.texts(css(".heat-count")) == ["Heat 5 of 36"]
+  expect saved_session(tab).inquiries == before and tab.attribute(css("canvas"), "width") == "1440"
 }
