@@ -63,7 +63,7 @@ view Page() {
       </div>
       <Progress/>
     </header>
-    <div class="desk"><Screen/></div>
+    <div id="desk" class="desk"><Screen/></div>
     <Biases/>
     if not game.judged.scorecards.is_empty() and game.judged.next_round() is not none {
       <p><button disabled={game.is_racing} on.click={game.start_over()}>"Start over"</button></p>

@@ -66,9 +66,11 @@ view InquiryOffer(cue: Cue) {
   live found = if @held is some(held) { finding_of(held) } else { none }
 
   // The inquiry opens above the cards, and may be there already, so the focus has to lead to it.
+  // That alone would show only what's focused.
   fn open() {
     game.open_inquiry(cue)
     Window.focus("inquiry")
+    Window.scroll_to("desk")
   }
 
   <div class="offer">

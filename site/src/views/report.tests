@@ -145,3 +145,29 @@ test "a finding with 36 mistakes fits a phone, and so does a photo" {
     expect box.y >= 0.0 and box.y + box.height <= F64(height)
   }
 }
+
+fn is_in_window(tab: BrowserTab, target: Str, height: Int) -> Bool {
+  box = tab.bounding_box(target)
+  box.y > -1.0 and box.y + box.height < F64(height + 1)
+}
+
+// With 18 mistakes, the finding is taller than the window.
+test "a card brings the top of its finding into view, or the whole river" {
+  set_time_limit(3m)
+  (width, height) = each((1366, 768), (390, 800), (844, 390))
+  tab = open_with([hold_inquiry(:splash, 1, _ => :rival)])
+  tab.resize(width, height)
+  for _ in 0..2 {
+    tab.scroll_by(css(".masthead"), 0.0, 9000.0)
+    tab.click(in_row("Splashes", "See the finding"))
+    expect tab.bounding_box(css(".report")).y > -1.0
+      and is_in_window(tab, css(".report h2"), height)
+  }
+
+  for label in ["Hold an inquiry", "Resume inquiry"] {
+    tab.scroll_by(css(".masthead"), 0.0, 9000.0)
+    tab.click(in_row("Leaps", label))
+    expect is_in_window(tab, css("canvas"), height) and is_in_window(tab, "Start the heat", height)
+    expect tab.is_focused("Start the heat")
+  }
+}
