@@ -188,6 +188,32 @@ pub fn Race.time_paint(edit self, lag: Microseconds) {
   if is_at_finish(@pack(), @playback.frame) and @playback.is_late(delay) { @stage = :spoiled }
 }
 
+// The judge pauses, is away for a while, and carries on. Then the screen refreshes. This is here
+// for its claims.
+pub fn after_pause(race: Race, away: Microseconds, gap: Microseconds) -> Race {
+  require race.stage == :swimming
+  spec frame = race.playback.frame
+
+  // The judge misses no frame, and loses no call.
+  claim frame <= result.playback.frame <= frame + 1
+  claim result.packs == race.packs and result.calls == race.calls
+
+  // A pause in open water never costs them the race.
+  spec is_before = every swimmer in race.pack().swimmers { frame < swimmer.finish - 10 }
+  spec is_after = every swimmer in race.pack().swimmers { frame > swimmer.finish + 3 }
+  claim if is_before or is_after { result.stage is :swimming | :calling }
+
+  // Nobody is marked on a finish that they stopped to look at.
+  claim if away >= 50_000 and not is_before and not is_after { result.is_spoiled_by_pause() }
+
+  var later = race
+  later.toggle_pause()
+  later.refresh(away)
+  later.toggle_pause()
+  later.refresh(gap)
+  later
+}
+
 fn is_at_finish(pack: Pack, frame: Frame) -> Bool {
   // Every touch is covered, along with the frames on each side of it.
   claim every swimmer in pack.swimmers {

@@ -181,7 +181,8 @@ view Prompt() {
         :calling if @is_complete and @may_tie => "Happy with that order? Mark any tie on your card."
         :calling if @is_complete => "Happy with that order?"
         :calling => "Whose nose touched {ordinal(game.current.called_count() + 1)}? Pick it on the bank."
-        :spoiled if game.current.is_spoiled_by_pause() => "You can pause before a finish or after it, and lose nothing."
+        :spoiled
+          if game.current.is_spoiled_by_pause() => "You can pause before a finish or after it, and lose nothing."
         :spoiled => "If this keeps happening, try closing other tabs or programs."
         :finished => {}
       }
