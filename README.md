@@ -134,10 +134,19 @@ each cue, whose duels have to keep the rules below. Otherwise the page starts af
 judge can pause whenever a pack or a heat is swimming, as often and as long as they like. The picture
 stands still, nobody can be picked, and whatever a race rules out stays ruled out. Carrying on brings all
 twelve lanes back into the window. The second click of a double click on another button doesn't pause.
+- Proved: only a pack that's swimming can be paused, and only the judge's switch starts or ends a pause.
+  Meanwhile the frame, the finishing frames and the calls stay as they were. However long it lasts, the
+  next refresh moves the race on by a frame at most. Only a finished race or heat is ever saved.
+- Only tested: the button and where it is, the P key, the still picture, what's disabled, the speed
+  afterward, and reloads. A phone's opening pan waits for a pause too, which was only tried by hand.
 
 **A pause during a finish has its race or heat rerun, without penalty.** A frame is timed through a pause,
 so one of a finish is dropped like any other that stays up. Otherwise the judge could step through a finish
 and read off its order. The swimmers stop as usual, but "Carry on" then offers the rerun, and says why.
+- Proved: if a frame of a finish is paused for a gap of 50 ms or more, the first refresh after carrying
+  on spoils the race. On any other frame, that refresh never does.
+- Only tested: pauses of many short gaps, that the page goes on timing during one, the notice, and that
+  such a rerun doesn't count toward the lighter picture that a struggling device gets.
 
 ## Inquiries
 
@@ -171,7 +180,8 @@ a session, once race 6 is recorded. "Judge again" clears them with the races.
 **The judge can leave between heats, but not during one.** So "Next heat" hands a pick in and lines up
 the next, which waits for "Start the heat". That's only tested.
 
-**Opening an inquiry or a finding from its card shows the whole river, or the top of the finding.**
+**Opening an inquiry or a finding from its card shows the whole river, or the top of the finding.** That's
+only tested.
 
 **The finding goes by how often the suspect was picked.** From 14 to 22 times is "No clear bias". More
 favors the suspect's kind and fewer the rival's, if the two-thirds rule holds over the 36 heats. The sway
@@ -201,6 +211,7 @@ since none under 1.7 is named. The figures are for one inquiry, and each of the 
   Closing the tab loses the session. A rerun discards the packs of that race that were already called.
 - A reload during an inquiry opens on the verdict, where the cue's card resumes it. A pick that wasn't
   handed in is lost, so a judge who reloads gets a second look at that heat.
+- A pause just before a finish or just after it is free, and its still picture can hint at the order.
 - A race is a quarter faster on a 75 Hz screen, and half as fast at 30 Hz, for the same score.
 - A saved race isn't checked against its round's pack size and gaps. The page doesn't save one that
   differs, and refusing it would clear the whole session.
