@@ -26,43 +26,43 @@ It's written in Stet, whose pages are experimental. It has been tried only in Ch
 
 ## The rules that it keeps
 
+The proofs are about the game's rules. That the page passes on your presses, times its frames, and shows
+and saves what the rules give it is only tested, except where a line below says more. No proof covers a
+sum that overflows, which takes a frame near 10^16.
+
 **Finishing order comes from whole frame numbers, and animals on the same frame are tied.**
 - Proved: an animal places ahead of another just when its frame is earlier, and they share a place
   just when it's the same. A pair is marked right just when the judge put the earlier animal ahead,
   or tied two that were on the same frame. So a backward call is always wrong.
-- Proved: a race's frames never change once it's drawn, and nor does a call once it's handed in. Its
-  record has those frames and the judge's places, and recording it leaves earlier races as they
-  were. Provided that no animal was drawn twice, those places are the numbers worked out for the card.
-- Proved: the position that's worked out for a nose is short of the line before its frame, on the
-  line at that frame, and past it afterward. It reaches the camera's slit on that frame too.
+- Proved: a race's frames never change once it's drawn, and nor does a call once it's handed in. The
+  race is recorded with those frames and the judge's places, and earlier races stay as they were. The
+  recorded places match the judge's card, provided that no animal was drawn twice.
+- Proved: a nose's position is short of the line before its frame, on the line at that frame, and past
+  it afterward. It reaches the camera's slit on that frame too.
 - Only tested: that no animal is drawn twice, and that the river and the photo are painted at those
   positions. Tests read the pixels of all twelve noses in a photo. On the river, they read each nose
   on its frame, the one before and the one after, in three draws of the last race. Between them,
   those have every animal both leap and swim, except that the rat always leaps and the ox never does.
 
 **A race with a dropped frame at the finish is rerun without penalty.** A finish runs from 10 frames
-before a pack's first touch to 3 after its last. At 60 Hz or faster, a frame is dropped if it stays
-up for 25 ms, however many refreshes that takes. A slower screen is allowed half as long again as
-the quickest of its last 41 refreshes, and never 50 ms. So a steady 30 Hz screen shows every frame,
-at half speed, but one that stutters between 30 and 60 Hz in a finish has its race rerun. A screen of
-up to 83 Hz shows a new frame at each refresh, so at 75 Hz a race is a quarter faster. To keep to 60
-frames a second there, some would have to stay up for 27 ms. A frame is also dropped if a busy page
-paints it late, by taking 8.3 ms longer after its refresh than it took for the frame before. A slow
-screen is allowed up to twice that.
-- Proved: a race never skips a frame, and times each one from the refresh that first shows it. It's
-  spoiled just when a frame of a finish is dropped, and a pack isn't called until its finish is over.
-  A stay of 50 ms is always a drop, and one under 25 ms never is. In between, it's a drop at 1.5
-  times any recent gap between refreshes, and up to 49 ms it isn't if it's within 1.4 times them all.
-  Playback never keeps a frame for a refresh that would, on time, bring it to 25 ms. A paint
-  that's 17 ms late is always a drop, and one that's within 8.3 ms never is.
-- Proved: a spoiled race stays spoiled. Its rerun is a draw of the round that's due, from the first
-  frame, with nothing called. The page's `rerun` makes that rerun, and doesn't touch what's saved.
-  The page saves only when a race or a heat is finished, when an inquiry is opened, or when the judge
-  has agreed to start over.
-- Only tested: measuring the gaps, painting each frame, that the button calls `rerun` with the page's
-  own session and a new seed, and that what's saved is the session with that race recorded. Tests
-  make a paint late with a fake stopwatch, and the real one was only tried by hand. A frame that the
-  browser or the screen loses after the page has painted it isn't noticed.
+before a pack's first touch to 3 after its last. The rerun is a new draw, so every pack is called again.
+
+At 60 Hz or faster, a frame is dropped if it stays up for 25 ms. A slower screen's limit is 1.5 times the
+shortest of its last 41 gaps between refreshes, and 50 ms at most. So a steady 30 Hz screen drops nothing,
+but one that stutters between 30 and 60 Hz does. A frame is also dropped if a busy page paints it late,
+by taking over 8.3 ms longer than for the frame before. A slow screen is allowed up to twice that.
+- Proved: a race never skips a frame, and a pack isn't called until its finish is over. A race is spoiled
+  just when a frame of a finish is dropped.
+- Proved: a frame that stays up for 50 ms is always dropped, and one under 25 ms never is. In between, it's
+  dropped at 1.5 times the shortest recent gap, and not at 1.4 times or less (up to 49 ms). A paint that's
+  17 ms late is always a drop, and one within 8.3 ms never is. On a steady screen, the race never repeats
+  a frame if that would keep it up for 25 ms.
+- Proved: a spoiled race stays spoiled. Its rerun is the same round from the first frame, with nothing
+  called, and changes nothing that's saved. The page saves only when a race or a heat is finished, when an
+  inquiry is opened, or when the judge has agreed to start over.
+- Only tested: that every frame is painted, and that a rerun is a new draw. Tests make a paint late with a
+  fake stopwatch, and the real one was only tried by hand. A frame that the browser or the screen loses
+  after the page has painted it isn't noticed.
 
 **A bias is named only after the sixth race, and after both arrangements have been tested.** For size,
 those are "the bigger one won" and "the smaller one won". A true tie is neither. A cue's card says
@@ -75,8 +75,7 @@ those are "the bigger one won" and "the smaller one won". A true tie is neither.
   finds a bias has a name. Nobody is found to favor a kind of animal unless they were wrong more often
   when that kind lost than when it won. The lanes fall into three bands, by distance from the edge.
 - Only tested: which animals count as bigger, leaping or splashing, which name goes with which bias,
-  that the page shows those verdicts, and the statistics that tell a bias from chance. No claim says
-  that a bias is ever found.
+  and the statistics that tell a bias from chance. So it isn't proved that a biased judge is ever caught.
 
 **A bias can't rest on one animal.** A judge's lean toward a kind of animal is the share of pairs that
 they got wrong when that kind lost, less the share when it won. It's 0 if either arrangement has no
@@ -87,9 +86,8 @@ animal whose absence leaves the least lean, and of equals the first in the zodia
 count every animal's pairs.
 - Proved: a lean that's beyond chance is a bias just when two thirds of it, in exact fractions, remain
   without each of the twelve. Otherwise the animal that's blamed is the one described above.
-- Proved: a judge who called every two animals of a pack rightly, except where one of them was a
-  certain animal, is found to have no bias, in any draw.
-- Only tested: the test for chance, and what the cards, their bars and the Emperor then show.
+- Proved: a judge whose mistakes all involve one animal is never told of a bias, in any draw. One who
+  makes other mistakes too can be, as the table's last row shows.
 
 A bias can still be named by chance, since four cues are tried. Over 1,000 simulated sessions of each:
 
@@ -100,12 +98,13 @@ A bias can still be named by chance, since four cues are tried. Over 1,000 simul
 | with that eye, who always puts the Rat first in its pack | 5.7% |
 
 A judge whose eye is good to 3 frames but is swayed by 5 has to be caught at least 80% of the time.
-It's 99.8% for size, 99.5% for lanes, 90.2% for leaps and 84.6% for splashes. It's a game, and wasn't
-tried on people.
+It's 99.8% for size, 99.5% for lanes, 90.2% for leaps and 84.6% for splashes. For size and lanes, that
+sway is 5 frames for each step, so 10 from small to big. With 5 from end to end, a review found that about
+65% are caught for size, and 59% for lanes. It's a game, and wasn't tried on people.
 
-It's also proved that a call has only its own pack's animals, each at most once, and can't be handed
-in with one left out. Dragging, tying and taking back, that the draws are fair, and all else that the
-page shows, is only tested. No proof covers a sum that overflows, which takes a frame near 10^16.
+**A call places each animal of its pack once.**
+- Proved: a call has only its own pack's animals, each at most once, and can't be handed in with one left out.
+- Only tested: dragging, tying and taking back, and that the draws are fair.
 
 **The tags on a mistake are facts, and go both ways.** From the first race, they give each cue in which
 the true loser differs from the winner: "bigger" or "smaller", "more central" or "further out", "leapt"
@@ -131,22 +130,23 @@ each cue, whose duels have to keep the rules below. Otherwise the page starts af
 ## Pausing
 
 **A pause changes no finishing frame and nothing that's recorded, and carrying on skips no frame.** The
-judge can pause whenever a pack or a heat is swimming, as often and as long as they like. The picture
-stands still, nobody can be picked, and whatever a race rules out stays ruled out. Carrying on brings all
-twelve lanes back into the window. The second click of a double click on another button doesn't pause.
-- Proved: only a pack that's swimming can be paused, and only the judge's switch starts or ends a pause.
-  Meanwhile the frame, the finishing frames and the calls stay as they were. However long it lasts, the
-  next refresh moves the race on by a frame at most. Only a finished race or heat is ever saved.
+judge can pause whenever a pack or a heat is swimming, as often and as long as they like. But a pause
+during a finish can't be carried on, and leads to a rerun, as the next rule says. The picture stands
+still, nobody can be picked, and whatever a race rules out stays ruled out. Carrying on brings all twelve
+lanes back into the window. The second click of a double click on another button doesn't pause.
+- Proved: only a pack that's swimming can be paused, and a pause doesn't end by itself. Meanwhile the
+  frame, the finishing frames and the calls stay as they were. However long it lasts, the next refresh
+  moves the race on by a frame at most. Only a finished race or heat is ever saved.
 - Only tested: the button and where it is, the P key, the still picture, what's disabled, the speed
   afterward, and reloads. A phone's opening pan waits for a pause too, which was only tried by hand.
 
-**A pause during a finish has its race or heat rerun, without penalty.** A frame is timed through a pause,
-so one of a finish is dropped like any other that stays up. Otherwise the judge could step through a finish
-and read off its order. The swimmers stop as usual, but "Carry on" then offers the rerun, and says why.
-- Proved: if a frame of a finish is paused for a gap of 50 ms or more, the first refresh after carrying
-  on spoils the race. On any other frame, that refresh never does.
-- Only tested: pauses of many short gaps, that the page goes on timing during one, the notice, and that
-  such a rerun doesn't count toward the lighter picture that a struggling device gets.
+**A pause during a finish has its race or heat rerun, without penalty.** The paused frame counts as a
+dropped one, so that the judge can't step through a finish. The swimmers stop as usual, but "Carry on" then
+offers the rerun, and says why. That discards the race's earlier calls.
+- Proved: carrying on spoils the race if the pause was in a finish and lasted 50 ms or more, and never
+  if it was outside one. That proof treats the pause as a single long gap between refreshes.
+- Only tested: an ordinary pause, in which the screen goes on refreshing. So are the notice, and that such
+  a rerun doesn't count toward the lighter picture that a struggling device gets.
 
 ## Inquiries
 
@@ -161,10 +161,11 @@ suspect has the upper lane in three. No animal is in more than five.
 heats differ only in who wins. Each heat is drawn at random from those still to swim. One that drops a
 frame, or is cut short by a reload, goes back among them. Until the 36th is handed in, nothing shows
 which calls were right.
-- Proved: a duel's two heats are the same but for swapped finishing frames, which are its margin apart.
-  The heat that's lined up or rerun is one that's still to swim. An inquiry takes a heat just when it was
-  judged to its end, is one of its own and has no pick yet. Only that heat then gains a pick, which is the
-  judge's. Neither a pick nor a duel changes after that, short of a new session.
+- Proved: a duel's two heats are the same, except that the two animals swap finishing frames. Those are
+  the duel's margin apart.
+- Proved: only a heat that's still to swim is lined up or rerun. A heat counts just when it was judged to
+  its end, belongs to that inquiry and hasn't counted before. It gets the judge's pick, and no other heat
+  changes. Picks and duels then stand until a new session.
 - Proved: there's a finding just when all 36 are handed in, and it has each duel once each way, with those
   picks. A heat is a race of one pack, so the proofs about which frames spoil a race cover it too.
 - Only tested: that the order is random, that the page hands each heat to its inquiry and saves it, what a
@@ -211,8 +212,11 @@ since none under 1.7 is named. The figures are for one inquiry, and each of the 
   Closing the tab loses the session. A rerun discards the packs of that race that were already called.
 - A reload during an inquiry opens on the verdict, where the cue's card resumes it. A pick that wasn't
   handed in is lost, so a judge who reloads gets a second look at that heat.
-- A pause just before a finish or just after it is free, and its still picture can hint at the order.
-- A race is a quarter faster on a 75 Hz screen, and half as fast at 30 Hz, for the same score.
+- A pause just before a finish or just after it is free. The still picture just after one usually gives
+  the order away. A heat that's paused during its finish comes back unchanged, so that's a free look too.
+- A screen of up to 83 Hz shows a new frame at each refresh. So a race is a quarter faster at 75 Hz, and
+  half as fast at 30 Hz, for the same score. Keeping to 60 frames a second at 75 Hz would leave some up
+  for 27 ms, which is a drop.
 - A saved race isn't checked against its round's pack size and gaps. The page doesn't save one that
   differs, and refusing it would clear the whole session.
 
