@@ -54,3 +54,55 @@ I played the released page in Chromium, by mouse, touch and keys, on the real cl
   told so. One who ties everyone, or calls every pack backward, was never told of a bias.
 
 I didn't try a real phone, or any other browser.
+
+## 2027-01-08, at ee427e6
+
+A second look at the same code, where the first didn't go, so its bug and questions still stand. I found
+one more small bug, and no wrong order, score or verdict, no panic, and no saved race lost without warning.
+
+### Bug: the warning about storage hides two lanes' finish on a sideways phone
+
+- **Input:** a touch screen with a window of 844 by 390, in a browser that blocks cookies and site data.
+  Judge race 1. "Your changes couldn't be saved on this device." appears. Without pressing "Dismiss", go on
+  to race 2 and start it.
+- **Right answer:** the whole line can be seen. README.md says "The judge can see what they're marked on",
+  and the pause ticket wants all twelve lanes in view at this size.
+- **What it did:** the warning stayed over the line in lanes 11 and 12 for all four packs, and the race
+  was scored. It also covered the middle of those two lanes' buttons. In a heat, it hid both noses.
+- Full storage puts the warning in the same place. At 375 by 553, it covers "Pause" instead. It covers
+  neither at 390 by 800 or 1366 by 768. Once it's dismissed, it stays away.
+
+### For the owner to decide
+
+I tried each of these. README.md names the gaps behind the first three.
+
+1. **Should a finish that was scrolled out of sight count?** It takes only the space bar, a natural guess
+   for a pause. At 1366 by 768, I pressed it half a second into race 2. The page scrolled six lanes out of
+   the window, the pack swam in, and I was asked to call it, with no rerun.
+2. **Should a rerun go back to the first pack?** On a simulated screen that misses one refresh in a hundred,
+   race 1 took five tries on average over twelve runs, and once 15. Each try loses the calls so far.
+3. **Should the screen set the difficulty?** Race 6's first pack took 5.4 seconds at 30 Hz, 2.7 at 60 Hz and
+   2.1 at 75 Hz. So its one-frame gap lasts from 33 to 13 ms, for the same score, and the page doesn't say so.
+4. **Should "Start over" bring the river into view?** At 390 by 800, I pressed it with race 2 lined up, and
+   agreed. The page stayed at its foot, with "Start the race" 1,000 pixels above the window and nothing
+   focused. "Judge again" does show that button.
+5. **Should the P key work in a Russian or Greek layout?** With the key sent as "з" or "π", the race swam on.
+
+### What I tried
+
+I played the released page in Chromium, on the real clock and on a stepped one.
+
+- Hopping among all six races' photos. Every table row and every frame label matched the saved session.
+  Winding while a photo develops, replaying twice, and opening a heat's photo twice.
+- Moving a name by the keys and by its handle, taking it back or handing in while it's held, and chains of
+  ties. A pause by Tab and Space.
+- Double clicks and double taps on "Hold an inquiry", "Judge again" and "Start over", at five sizes.
+- Six races and several heats with storage blocked. High contrast, reduced motion, and 20 and 24 pixel fonts.
+- 900 touches in 75 races. No nose was hidden by another animal's figure on its finishing frame.
+- 2,500 random clicks, keys, resizes and reloads. Saved races changed only through "New session".
+- 90 photos in a row, and a two-minute pause. Canvases didn't pile up, and nor did memory over the photos.
+- 3,000 draws of each round. The upper lane, and the slower pace, each won about half of the pairs.
+- 500 simulated sessions of each of 16 judges who are swayed by one cue. No other cue was named in more
+  than 3% of them.
+
+I didn't try a real phone, a screen reader, or any other browser.
