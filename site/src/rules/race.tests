@@ -1,4 +1,5 @@
-import ./lineup { rounds }
+import random
+import ./lineup { draw_race, rounds }
 
 const smooth = 16_667
 const stutter = 33_333
@@ -151,6 +152,23 @@ test "no steady screen from 21 to 360 a second has its race spoiled" {
     play_to(edit race, 165, [1_000_000 / rate])
     expect race.stage == :calling
   }
+}
+
+// The first pack's finish runs from frame 86 to 123, and it's ashore on frame 180.
+fn race_one() -> Race {
+  var rng = random.new(1)
+  var race = Race(0, draw_race(rounds[0], edit rng))
+  race.start()
+  race
+}
+
+test "at 75 Hz, an early refresh and then a late one don't spoil a finish, but a missed one does" {
+  (gaps, stage) = each(([11_900, 14_766][..], Stage.calling), ([26_666][..], Stage.spoiled))
+  var race = race_one()
+  play_to(edit race, 96, [13_333])
+  for gap in gaps { race.refresh(gap) }
+  play_to(edit race, 180, [13_333])
+  expect race.stage == stage
 }
 
 fn pause_for(edit race: Race, gaps: [Int]) {
