@@ -41,6 +41,13 @@ pub fn Playback.refresh(edit self, gap: Microseconds) {
   // If the next refresh is on time, playback won't have held a frame for 25 ms by itself.
   claim if @frame == old @frame { @shown_for + gap < 25_000 }
 
+  // Nor will it if that refresh is 2 ms late, whichever screen these gaps have come from.
+  claim every period: Int {
+    if @frame == old @frame and could_come_from(@gaps, period) {
+      @shown_for + period + 2_000 < 25_000
+    }
+  }
+
   spec all_gaps = old @gaps + [gap]
   claim @gaps == all_gaps[max(all_gaps.size - 40, 0)..]
 
@@ -52,6 +59,12 @@ pub fn Playback.refresh(edit self, gap: Microseconds) {
     @frame += 1
     @shown_for = 0
   }
+}
+
+// Whether the gaps fit a screen with this period, whose refreshes each come up to 2 ms late. It may
+// have missed some too.
+spec fn could_come_from(gaps: [Microseconds], period: Int) -> Bool {
+  every from in 0..gaps.size { gaps[from..].sum() >= (gaps.size - from) * period - 2_000 }
 }
 
 // Times a refresh without moving the picture on. Nothing is owed for it, so no hurry follows.

@@ -155,7 +155,9 @@ test "no steady screen from 21 to 360 a second has its race spoiled" {
 }
 
 // The first pack's finish runs from frame 86 to 123, and it's ashore on frame 180.
-fn race_one() -> Race {
+const race_one = start_race_one()
+
+fn start_race_one() -> Race {
   var rng = random.new(1)
   var race = Race(0, draw_race(rounds[0], edit rng))
   race.start()
@@ -164,11 +166,42 @@ fn race_one() -> Race {
 
 test "at 75 Hz, an early refresh and then a late one don't spoil a finish, but a missed one does" {
   (gaps, stage) = each(([11_900, 14_766][..], Stage.calling), ([26_666][..], Stage.spoiled))
-  var race = race_one()
+  var race = copy race_one
   play_to(edit race, 96, [13_333])
   for gap in gaps { race.refresh(gap) }
   play_to(edit race, 180, [13_333])
   expect race.stage == stage
+}
+
+// Swims race 1's first pack on a screen that misses no refresh, though each may come late.
+fn swim_unevenly(rate: Int, lateness: fn(Int) -> Int) -> Race {
+  var race = copy race_one, refreshes = 0, previous = lateness(0)
+  while race.stage == :swimming {
+    refreshes += 1
+    now = refreshes * 1_000_000 / rate + lateness(refreshes)
+    race.refresh(now - previous)
+    previous = now
+  }
+
+  race
+}
+
+test "none of 200 packs is spoiled by refreshes that each come up to 2 ms late" {
+  rate = each(60, 72, 75, 84, 90, 120, 144)
+  var rng = random.new(rate)
+  for _ in 0..200 {
+    expect swim_unevenly(rate, _ => rng.between(0, 2_000)).stage == :calling
+  }
+}
+
+type Lateness = Int where 0 <= it <= 2_000
+type Pattern = List<Lateness> where it.size > 0
+
+test "no pattern of such refreshes spoils a pack, at any rate from 60 to 360" (pattern: Pattern) {
+  rates = List.filled_by(301, i => 60 + i)
+  expect rates.filter(rate => {
+    swim_unevenly(rate, i => pattern[i % pattern.size]).stage != :calling
+  }) == []
 }
 
 fn pause_for(edit race: Race, gaps: [Int]) {
