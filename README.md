@@ -55,14 +55,16 @@ by taking over 8.3 ms longer than for the frame before. A slow screen is allowed
   just when a frame of a finish is dropped.
 - Proved: a frame that stays up for 50 ms is always dropped, and one under 25 ms never is. In between, it's
   dropped at 1.5 times the shortest recent gap, and not at 1.4 times or less (up to 49 ms). A paint that's
-  17 ms late is always a drop, and one within 8.3 ms never is. On a steady screen, the race never repeats
-  a frame if that would keep it up for 25 ms.
+  17 ms late is always a drop, and one within 8.3 ms never is.
+- Proved: the race never repeats a frame if the screen's next refresh could then leave it up for 25 ms.
+  That's for a screen that keeps one rate and doesn't miss that refresh, though each may be up to 2 ms late.
 - Proved: a spoiled race stays spoiled. Its rerun is the same round from the first frame, with nothing
   called, and changes nothing that's saved. The page saves only when a race or a heat is finished, when an
   inquiry is opened, or when the judge has agreed to start over.
-- Only tested: that every frame is painted, and that a rerun is a new draw. Tests make a paint late with a
-  fake stopwatch, and the real one was only tried by hand. A frame that the browser or the screen loses
-  after the page has painted it isn't noticed.
+- Only tested: that such a screen of 60 to 360 Hz has no pack spoiled, the speed of a race, that every frame
+  is painted, and that a rerun is a new draw. Tests make a paint late with a fake stopwatch, and the real one
+  was only tried by hand. A frame that the browser or the screen loses after the page has painted it isn't
+  noticed.
 
 **A bias is named only after the sixth race, and after both arrangements have been tested.** For size,
 those are "the bigger one won" and "the smaller one won". A true tie is neither. A cue's card says
@@ -214,9 +216,11 @@ since none under 1.7 is named. The figures are for one inquiry, and each of the 
   handed in is lost, so a judge who reloads gets a second look at that heat.
 - A pause just before a finish or just after it is free. The still picture just after one usually gives
   the order away. A heat that's paused during its finish comes back unchanged, so that's a free look too.
-- A screen of up to 83 Hz shows a new frame at each refresh. So a race is a quarter faster at 75 Hz, and
-  half as fast at 30 Hz, for the same score. Keeping to 60 frames a second at 75 Hz would leave some up
-  for 27 ms, which is a drop.
+- A screen of up to 87 Hz sets its own pace, and if it's steady shows a new frame at each refresh. So a
+  race is a quarter faster at 75 Hz, 45% faster at 87 Hz and half as fast at 30 Hz, for the same score.
+  Keeping to 60 frames a second would leave some up for 25 ms, at least when a refresh is late, which is a
+  drop. For the same reason a race is about 1% faster at 88 Hz, and up to 9% faster from 121 to 131 Hz,
+  where each frame gets two refreshes. Any other screen shows 60 frames a second.
 - A saved race isn't checked against its round's pack size and gaps. The page doesn't save one that
   differs, and refusing it would clear the whole session.
 

@@ -10,9 +10,12 @@ const slowest_refresh = 33_333
 // A refresh that comes this much too soon still shows the next frame, since clocks jitter.
 const slack = 4_000
 
-// A frame isn't kept for another refresh if that would leave it up this long. So a screen of up to
-// 83 a second sets the pace itself. It's short of a dropped frame by a coarse clock's tick.
-const overdue_time = 24_000
+// A frame isn't kept for another refresh if that could leave it up this long, which is a drop. So a
+// screen of under 90 a second may set the pace itself.
+const overdue_time = 25_000
+
+// Any refresh may come 2 ms late, and a browser's clock blurs its time a little more.
+const jitter = 2_200
 
 // The screen's rate is judged from this many of the latest gaps. No finish has this many frames.
 const remembered_gaps = 40
@@ -54,11 +57,29 @@ pub fn Playback.refresh(edit self, gap: Microseconds) {
   @hold(gap)
   @owed += min(gap, frame_time)
   is_due = @owed >= frame_time - slack
-  if is_due or @shown_for + gap >= overdue_time {
-    @owed = if is_due { @owed - frame_time } else { 0 }
+  longest_next_gap = max(gap, longest_period(@gaps) + jitter)
+  if is_due or @shown_for + longest_next_gap >= overdue_time {
+    // A frame that's shown early is made up for, but a screen that never can runs up no more debt.
+    @owed = max(@owed - frame_time, -frame_time)
     @frame += 1
     @shown_for = 0
   }
+}
+
+// The most that the screen can need for a refresh. One gap says little, but jitter cancels out over
+// a run of them. Every run up to the latest gap sets a bound, so an earlier stall doesn't matter.
+fn longest_period(gaps: [Microseconds]) -> Int {
+  claim every period: Int {
+    if could_come_from(gaps, period) { result >= min(period, overdue_time) }
+  }
+
+  var longest = overdue_time, run = 0
+  for from in reverse 0..gaps.size {
+    run += gaps[from]
+    longest = min(longest, (run + jitter) / (gaps.size - from))
+  }
+
+  longest
 }
 
 // Whether the gaps fit a screen with this period, whose refreshes each come up to 2 ms late. It may

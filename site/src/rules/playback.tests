@@ -1,3 +1,5 @@
+import random
+
 // Plays this pattern of gaps over and over.
 fn played(pattern: [Int], refreshes: Int) -> Playback {
   var playback = Playback()
@@ -6,13 +8,35 @@ fn played(pattern: [Int], refreshes: Int) -> Playback {
 }
 
 test "ten seconds are 600 frames on any fast screen" {
-  rate = each(60, 85, 90, 100, 120, 144, 165, 240)
+  rate = each(60, 90, 100, 120, 144, 165, 240)
   expect played([1_000_000 / rate], rate * 10).frame == 600
 }
 
-test "a screen of 75 a second, or slower, shows a new frame at every refresh" {
-  expect played([each(13_333, 13_888, 16_600, 16_683, 20_000, 33_333)], 2000).frame == 2000
+test "a screen of 87 a second, or slower, shows a new frame at every refresh" {
+  expect played([each(11_494, 11_764, 13_333, 13_888, 16_600, 16_683, 20_000, 33_333)], 2000).frame
+    == 2000
   expect played([16_000, 17_000, 14_000, 19_000], 2000).frame == 2000
+}
+
+// To keep to 60, these would have to hold some frames for so long that a late refresh drops them.
+test "of the screens from 90 a second up, only those from 121 to 131 run fast" {
+  for rate in 90..=360 {
+    frames = played([1_000_000 / rate], rate * 2).frame
+    expect frames == if rate is 121..=131 { rate } else { 120 }
+  }
+}
+
+test "a fast screen keeps its pace though its refreshes are uneven, or after a stall" {
+  rate = each(90, 120, 144)
+  var rng = random.new(rate), playback = Playback(), previous = 0
+  playback.refresh(each(16_667, 1_000_000))
+  for refresh in 1..=rate * 10 {
+    now = refresh * 1_000_000 / rate + rng.between(0, 2_000)
+    playback.refresh(now - previous)
+    previous = now
+  }
+
+  expect 601 <= playback.frame <= 602
 }
 
 // The longest that one frame stays up in ten seconds, on a clock that counts in `tick`s.

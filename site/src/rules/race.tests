@@ -204,6 +204,15 @@ test "no pattern of such refreshes spoils a pack, at any rate from 60 to 360" (p
   }) == []
 }
 
+test "race 1's first pack takes 3 seconds on a steady screen, but 2.4 at 75 Hz" {
+  (rate, refreshes) = each((60, 180), (90, 270), (120, 360), (144, 432), (75, 180))
+  var race = copy race_one
+  for _ in 0..refreshes - 2 { race.refresh(1_000_000 / rate) }
+  expect race.stage == :swimming
+  for _ in 0..2 { race.refresh(1_000_000 / rate) }
+  expect race.stage == :calling
+}
+
 fn pause_for(edit race: Race, gaps: [Int]) {
   race.toggle_pause()
   for gap in gaps { race.refresh(gap) }
