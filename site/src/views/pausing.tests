@@ -267,3 +267,50 @@ test "a heat that's paused at its finish is rerun at no cost, and the device isn
   expect await_pack(tab).size == 2 and tab.texts(css(".heat-count")) == ["Heat 5 of 36"]
   expect saved_session(tab).inquiries == before and tab.attribute(css("canvas"), "width") == "1440"
 }
+
+// At 50 refreshes a second, each one shows the next frame. The first pack is ashore on frame 180.
+test "once a finish is over, the button stays but stops nothing, and nor does P" {
+  set_time_limit(3m)
+  (frame, uses_key) = (each(124, 179), each(true, false))
+  tab = open_tab("/")
+  tab.set_frame_rate(50)
+  wait(100ms)
+  tab.click("Start the race")
+  button = tab.bounding_box("Pause")
+  wait(20ms * frame)
+  always(
+    () => prompt(tab) != "Paused",
+    () => {
+      expect tab.bounding_box("Pause") == button
+      if uses_key { tab.press("p") } else { tab.click("Pause") }
+      wait(20ms * (179 - frame))
+      expect tab.count(css(".lane")) == 0 and tab.bounding_box("Pause") == button
+      wait(20ms)
+      expect tab.count(css(".lane")) == 3
+    },
+  )
+
+  call(tab, await_pack(tab))
+  tab.click("Next pack")
+  wait(500ms)
+  expect prompt(tab) == "Here comes pack 2 of 4. Eyes on the line!"
+  tab.press("p")
+  expect prompt(tab) == "Paused"
+}
+
+test "a heat swims on if P comes 4 frames after its second touch, and counts once" {
+  set_time_limit(120s)
+  before = hold_inquiry(:size, 1, heat => heat.winner, heats: 35)
+  heat = before.line_up(0) else panic("one heat is left")
+  tab = open_with([before])
+  tab.set_frame_rate(50)
+  tab.click("Resume inquiry")
+  wait(100ms)
+  tab.click("Start the heat")
+  wait(20ms * (heat.pack().last_touch() + 4))
+  tab.press("p")
+  expect prompt(tab) == "Here comes heat 36. Eyes on the line!"
+  call(tab, await_pack(tab)[..1])
+  tab.click("Hear the finding")
+  expect saved_session(tab).inquiries[0].handed_in() == 36
+}
