@@ -45,6 +45,10 @@ pub type Race {
   claim if @stage == :calling {
     every swimmer in @packs[@calls.size].swimmers { @playback.frame > swimmer.finish + 3 }
   }
+  // No pause holds a pack still between the end of its finish and the bank.
+  claim if @stage == :paused {
+    any swimmer in @packs[@calls.size].swimmers { @playback.frame <= swimmer.finish + 3 }
+  }
   // Only the timing of its frames can spoil a race.
   claim every method except [refresh, time_paint] {
     (@stage == :spoiled) == (old @stage == :spoiled)
