@@ -132,8 +132,8 @@ each cue, whose duels have to keep the rules below. Otherwise the page starts af
 ## Pausing
 
 **A pause changes no finishing frame and nothing that's recorded, and carrying on skips no frame.** The
-judge can pause whenever a pack or a heat is swimming, as often and as long as they like. But a pause
-during a finish can't be carried on, and leads to a rerun, as the next rule says. The picture stands
+judge can pause a pack or a heat until its finish is over, as often and as long as they like. But a pause
+during the finish can't be carried on, and leads to a rerun, as the next rule says. The picture stands
 still, nobody can be picked, and whatever a race rules out stays ruled out. Carrying on brings all twelve
 lanes back into the window. The second click of a double click on another button doesn't pause.
 - Proved: only a pack that's swimming can be paused, and a pause doesn't end by itself. Meanwhile the
@@ -146,9 +146,16 @@ lanes back into the window. The second click of a double click on another button
 dropped one, so that the judge can't step through a finish. The swimmers stop as usual, but "Carry on" then
 offers the rerun, and says why. That discards the race's earlier calls.
 - Proved: carrying on spoils the race if the pause was in a finish and lasted 50 ms or more, and never
-  if it was outside one. That proof treats the pause as a single long gap between refreshes.
+  if it was before one. That proof treats the pause as a single long gap between refreshes.
 - Only tested: an ordinary pause, in which the screen goes on refreshing. So are the notice, and that such
   a rerun doesn't count toward the lighter picture that a struggling device gets.
+
+**No pause holds a pack still between the end of its finish and the bank,** where a still picture would give
+the order away. "Pause" stays in place until the pack is ashore, but neither it nor P does anything. The pack
+or heat swims on, and waits to be called, with no rerun.
+- Proved: a race is never paused more than 3 frames after its pack's last touch, and asking for a pause then
+  leaves the pack swimming from the same frame. Up to then, a pack that's swimming can always be paused.
+- Only tested: that the button stays, and that the prompt never says "Paused".
 
 ## Inquiries
 
@@ -214,8 +221,8 @@ since none under 1.7 is named. The figures are for one inquiry, and each of the 
   Closing the tab loses the session. A rerun discards the packs of that race that were already called.
 - A reload during an inquiry opens on the verdict, where the cue's card resumes it. A pick that wasn't
   handed in is lost, so a judge who reloads gets a second look at that heat.
-- A pause just before a finish or just after it is free. The still picture just after one usually gives
-  the order away. A heat that's paused during its finish comes back unchanged, so that's a free look too.
+- A pause just before a finish is free, and so is a stall just after one. A heat that's paused during its
+  finish comes back unchanged, so that's a free look.
 - A screen of up to 87 Hz sets its own pace, and if it's steady shows a new frame at each refresh. So a
   race is a quarter faster at 75 Hz, 45% faster at 87 Hz and half as fast at 30 Hz, for the same score.
   Keeping to 60 frames a second would leave some up for 25 ms, at least when a refresh is late, which is a

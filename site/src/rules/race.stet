@@ -97,13 +97,20 @@ pub fn Race.start(edit self) {
   if @stage == :ready { @stage = :swimming }
 }
 
-pub fn Race.can_toggle_pause(self) -> Bool { @stage is :swimming | :paused }
+// Once a finish is over, a still picture would give its order away.
+pub fn Race.can_toggle_pause(self) -> Bool {
+  @stage is :swimming | :paused and @playback.frame <= end_of_finish(@pack())
+}
 
 // Pauses a pack that's swimming, or carries on with one that's paused.
 pub fn Race.toggle_pause(edit self) {
+  spec is_over = every swimmer in (old @pack()).swimmers {
+    old @playback.frame > swimmer.finish + 3
+  }
+
   claim identical(self, Race { ..old self, stage: @stage, paused_on: @paused_on })
   claim @stage == match old @stage {
-    :swimming => :paused
+    :swimming if not is_over => :paused
     :paused => :swimming
     else => old @stage
   }
@@ -195,20 +202,19 @@ pub fn Race.time_paint(edit self, lag: Microseconds) {
 // The judge pauses, is away for a while, and carries on. Then the screen refreshes. This is here
 // for its claims.
 pub fn after_pause(race: Race, away: Microseconds, gap: Microseconds) -> Race {
-  require race.stage == :swimming
+  require race.stage == :swimming and race.can_toggle_pause()
   spec frame = race.playback.frame
 
   // The judge misses no frame, and loses no call.
   claim frame <= result.playback.frame <= frame + 1
   claim result.packs == race.packs and result.calls == race.calls
 
-  // A pause in open water never costs them the race.
+  // A pause before a finish never costs them the race.
   spec is_before = every swimmer in race.pack().swimmers { frame < swimmer.finish - 10 }
-  spec is_after = every swimmer in race.pack().swimmers { frame > swimmer.finish + 3 }
-  claim if is_before or is_after { result.stage is :swimming | :calling }
+  claim if is_before { result.stage == :swimming }
 
   // Nobody is marked on a finish that they stopped to look at.
-  claim if away >= 50_000 and not is_before and not is_after { result.is_spoiled_by_pause() }
+  claim if away >= 50_000 and not is_before { result.is_spoiled_by_pause() }
 
   var later = race
   later.toggle_pause()
@@ -228,8 +234,10 @@ fn is_at_finish(pack: Pack, frame: Frame) -> Bool {
   claim if every swimmer in pack.swimmers { frame < swimmer.finish - 10 } { not result }
   claim if every swimmer in pack.swimmers { frame > swimmer.finish + 3 } { not result }
 
-  pack.first_touch() - frames_before_finish <= frame <= pack.last_touch() + frames_after_finish
+  pack.first_touch() - frames_before_finish <= frame <= end_of_finish(pack)
 }
+
+fn end_of_finish(pack: Pack) -> Frame { pack.last_touch() + frames_after_finish }
 
 pub type Change = pick(Animal) | pick_winner(Animal) | toggle_tie(Animal) | move(Animal, Size)
 

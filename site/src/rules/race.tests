@@ -225,29 +225,39 @@ test "only a pack that's swimming can be paused, and nobody can be picked until 
   expect race.stage == :ready
 
   race.start()
-  swim(edit race, 164)
+  swim(edit race, 89)
   race.toggle_pause()
   swim(edit race, 999)
   hand_in(edit race, [:rat, :ox])
-  expect race.stage == :paused and race.playback.frame == 164 and race.called_count() == 0
+  expect race.stage == :paused and race.playback.frame == 89 and race.called_count() == 0
 
   race.toggle_pause()
-  swim(edit race, 1)
+  swim(edit race, 76)
   race.toggle_pause()
   expect race.stage == :calling
+}
+
+test "a pack whose finish is over swims on as if nobody had asked for a pause" {
+  for frame in 109..165 {
+    var race = started()
+    swim(edit race, frame)
+    before = copy race
+    race.toggle_pause()
+    expect race == before
+  }
 }
 
 // A tab that's hidden for a day gets it as one gap.
 test "carrying on shows the next frame, unless a frame of the finish has stood still" {
   away = each([smooth], List.filled(3600, smooth), [86_400_000_000])
-  for frame in 0..164 {
+  for frame in 0..=108 {
     var race = started()
     swim(edit race, frame)
     pause_for(edit race, away)
     expect race.stage == :swimming and race.playback.frame == frame
     swim(edit race, 1)
     expect (race.stage, race.playback.frame)
-      == if 90 <= frame <= 108 { (Stage.spoiled, frame) } else { (Stage.swimming, frame + 1) }
+      == if frame >= 90 { (Stage.spoiled, frame) } else { (Stage.swimming, frame + 1) }
   }
 }
 
@@ -269,10 +279,10 @@ test "a screen that slows down during a pause isn't taken for one that stutters"
   expect race.stage == :calling
 }
 
-test "a race can be paused on every frame of open water" {
+test "a race can be paused on every frame before its finish" {
   var race = started()
   while race.stage == :swimming {
-    if race.playback.frame is not 90..=108 { pause_for(edit race, [smooth, 1_000_000]) }
+    if race.playback.frame < 90 { pause_for(edit race, [smooth, 1_000_000]) }
     swim(edit race, 1)
   }
 

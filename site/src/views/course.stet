@@ -169,8 +169,9 @@ view Prompt() {
   live may_tie = game.judged.next_round()?.has_ties == true
 
   <div class="prompt">
-    // This is at the other end from "Next pack", out of the way of a double click.
-    if game.current.can_toggle_pause() { <PauseButton/> }
+    // This is at the other end from "Next pack", out of the way of a double click. It stays after
+    // the finish, when it does nothing, so that the prompt doesn't stir while the judge is watching.
+    if game.current.stage is :swimming | :paused { <PauseButton/> }
     <p role="status">
       match game.current.stage {
         :ready => "Watch the striped line. Only the nose counts."
@@ -182,7 +183,7 @@ view Prompt() {
         :calling if @is_complete => "Happy with that order?"
         :calling => "Whose nose touched {ordinal(game.current.called_count() + 1)}? Pick it on the bank."
         :spoiled
-          if game.current.is_spoiled_by_pause() => "You can pause before a finish or after it, and lose nothing."
+          if game.current.is_spoiled_by_pause() => "You can pause before a finish, and lose nothing."
         :spoiled => "If this keeps happening, try closing other tabs or programs."
         :finished => {}
       }
