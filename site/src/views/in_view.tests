@@ -1,11 +1,11 @@
 // Checks that the judge can see what they're marked on, and the buttons that go with it.
-import test_tabs { BrowserTab, css, wait }
+import test_tabs { BoundingBox, BrowserTab, css, wait }
 import ../playing { await_pack, call, fits }
-import ../samples { open_after }
+import ../samples { mixed_race, open_after }
 
 with test_tabs
 
-fn river(tab: BrowserTab) -> test_tabs.BoundingBox { tab.bounding_box(css("canvas")) }
+fn river(tab: BrowserTab) -> BoundingBox { tab.bounding_box(css("canvas")) }
 
 fn expect_in_view_with_river(tab: BrowserTab, button: Str, width: Int, height: Int) {
   box = tab.bounding_box(button)
@@ -35,4 +35,46 @@ test "a short window has all twelve lanes in view with Pause, and then with Next
   expect_in_view_with_river(tab, "Pause", width, height)
   call(tab, await_pack(tab))
   expect_in_view_with_river(tab, "Next pack", width, height)
+}
+
+// These lie on each side of every size where the layout changes, and between them.
+const widths = [320, 375, 479, 480, 543, 544, 640, 641, 768, 896, 897, 1100, 1920]
+const heights = [320, 351, 352, 400, 448, 449, 480, 553, 640, 1100]
+
+// The last pack of race 6 has the longest prompt, beside the widest button.
+test "so has any window from 480 by 320 up, or 320 by 480 up, and the prompt too" {
+  set_time_limit(5m)
+  windows = widths
+    .flat_map(width => heights.map(height => (width, height)))
+    .filter(it => max(it.0, it.1) >= 480)
+  tab = open_after(List.filled(5, mixed_race))
+  tab.click("Start the race")
+  call(tab, await_pack(tab))
+  tab.click("Next pack")
+
+  // Carrying on brings the river into view, as starting does.
+  var rivers = List<BoundingBox>()
+  for (width, height) in windows {
+    tab.press("p")
+    tab.resize(width, height)
+    tab.press("p")
+    expect_in_view_with_river(tab, "Pause", width, height)
+    rivers.push(river(tab))
+
+    // A wider box would cut off lanes, and a narrower one would cut off the run to the line.
+    expect 0.74 < river(tab).width / river(tab).height < 1.51
+  }
+
+  call(tab, await_pack(tab))
+  for i, (width, height) in windows {
+    tab.resize(width, height)
+    now = river(tab)
+    expect (now.width, now.height) == (rivers[i].width, rivers[i].height)
+
+    // The page has been scrolled for other windows since, so this goes by where the river was.
+    for box in tab.bounding_boxes(css(".prompt > *")) {
+      expect fits(BoundingBox { ..box, y: box.y - now.y + rivers[i].y }, width, height)
+      expect not box.overlaps(now)
+    }
+  }
 }
