@@ -115,8 +115,10 @@ or "steady", and "splashed" or "quiet". A true tie has none. They're only tested
 **The judge can see what they're marked on,** which is only tested. Each pack starts with all twelve
 lanes in the window, though scrolling away after that isn't noticed. While the browser resets its
 graphics, the race waits, or is rerun if it's at a finish, and then the canvas is painted afresh.
-On a sideways phone, "Next pack" is in view with all twelve lanes, and covers none, though marking a tie
-on the card may take a scroll. The photo's captions and ruler numbers are never under 11 pixels.
+In any window from 480 by 320 up, or 320 by 480 up, all twelve lanes are in view together with "Pause",
+and later with the button that hands in the call. Neither covers a lane. In a smaller window the river
+comes first, and marking a tie on the card may take a scroll in any.
+The photo's captions and ruler numbers are never under 11 pixels.
 A fully developed photo hints, at the foot of its replay, that winding back shows the swimmers.
 
 **A race counts only as the round that it was drawn for.** The Back button can revive an earlier visit

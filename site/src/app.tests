@@ -58,10 +58,10 @@ test "a sideways phone shows all twelve lanes and the button that hands each pac
   }
 }
 
-// The layout changes at widths of 544, 640 and 896, and at a height of 448.
+// The layout changes at widths of 480, 544, 640 and 896, and at heights of 352 and 448.
 test "a race shows the whole finish line, in a window of any shape and wherever it was scrolled" {
   set_time_limit(3m)
-  width = each(320, 544, 568, 640, 641, 896, 897, 1920)
+  width = each(320, 480, 544, 568, 640, 641, 896, 897, 1920)
   tab = open_after([])
   for height in [280, 390, 448, 700, 1100] {
     for scroll in [-2000.0, 2000.0] {

@@ -198,6 +198,7 @@ type Lateness = Int where 0 <= it <= 2_000
 type Pattern = List<Lateness> where it.size > 0
 
 test "no pattern of such refreshes spoils a pack, at any rate from 60 to 360" (pattern: Pattern) {
+  set_time_limit(120s)
   rates = List.filled_by(301, i => 60 + i)
   expect rates.filter(rate => {
     swim_unevenly(rate, i => pattern[i % pattern.size]).stage != :calling

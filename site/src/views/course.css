@@ -1,7 +1,10 @@
-/* The river is never taller than the window, or a finish could be out of sight. */
+/* The river leaves room in the window for the prompt. If that's too small for both, the river comes
+   first, but it's never taller than the window, or a finish could be out of sight. */
 .course {
+  --prompt-height: 4rem;
+  --tallest-river: max(100svh - var(--prompt-height), min(100svh, 280px));
   justify-self: center;
-  width: min(100%, 100svh * 960 / 640);
+  width: min(100%, var(--tallest-river) * 960 / 640);
   overflow: hidden;
   border-radius: 14px;
   background: var(--deep);
@@ -11,7 +14,7 @@
 .river {
   position: relative;
   width: 100%;
-  max-height: 100svh;
+  max-height: var(--tallest-river);
   aspect-ratio: 960 / 640;
   container-type: size;
 }
@@ -103,7 +106,7 @@ canvas.waiting { object-position: 10% }
   display: flex;
   align-items: center;
   gap: 1rem;
-  min-height: 4rem;
+  min-height: var(--prompt-height);
   padding: 0.5rem 0.75rem 0.5rem 1.1rem;
   color: var(--cream);
 }
@@ -126,20 +129,29 @@ canvas.waiting { object-position: 10% }
   .prompt p { font-size: 1rem }
 }
 
-/* A sideways phone has no room under the river, so the prompt goes beside it. */
-@media (max-height: 28rem) and (34rem <= width <= 56rem) {
-  .course {
-    display: grid;
-    grid-template-columns: minmax(0, 1fr) 11rem;
-    width: min(100%, 100svh * 960 / 640 + 11rem);
-  }
-
-  .river { height: 100svh; aspect-ratio: auto }
-  .prompt { flex-direction: column; align-items: stretch; padding: 1rem 0.75rem }
-  .prompt button { min-height: 2.75rem; white-space: normal }
+/* Here the prompt takes three lines, and leaves no room for a wide button. */
+@media (width < 30rem) {
+  .course { --prompt-height: 5rem }
+  .prompt { gap: 0.6rem; padding-left: 0.75rem }
+  .prompt button { max-width: 8rem; white-space: normal }
 }
 
-/* A wider one has the card there, so its river gives up a little height instead. */
+/* A short river beside the card is as narrow as a phone's. */
 @media (max-height: 28rem) and (width > 56rem) {
-  .course { width: min(100%, max(100svh - 4rem, min(100svh, 18rem)) * 960 / 640) }
+  .prompt p { font-size: 1rem }
+}
+
+/* A sideways phone has no room under the river, so the prompt goes beside it. If it's narrow, or has
+   the card there, its river gives up a little height instead, until it has none to spare. */
+@media (max-height: 28rem) and (34rem <= width <= 56rem), (height < 22rem) and (width >= 480px) {
+  .course {
+    --tallest-river: 100svh;
+    display: grid;
+    grid-template-columns: minmax(0, 1fr) 11rem;
+    width: min(100%, var(--tallest-river) * 960 / 640 + 11rem);
+  }
+
+  .river { height: var(--tallest-river); aspect-ratio: auto }
+  .prompt { flex-direction: column; align-items: stretch; padding: 1rem 0.75rem }
+  .prompt button { min-height: 2.75rem; white-space: normal }
 }

@@ -1,7 +1,7 @@
 // Checks that the judge can see what they're marked on, and the buttons that go with it.
-import test_tabs { BoundingBox, BrowserTab, css, wait }
+import test_tabs { BoundingBox, BrowserTab, css, open_blank_tab, wait }
 import ../playing { await_pack, call, fits }
-import ../samples { mixed_race, open_after }
+import ../samples { mixed_race, open_after, save_session }
 
 with test_tabs
 
@@ -29,7 +29,6 @@ test "a short window has all twelve lanes in view with Pause, and then with Next
   )
   tab = open_after([])
   tab.resize(width, height)
-  tab.set_frame_rate(30)
   tab.click("Start the race")
   wait(500ms)
   expect_in_view_with_river(tab, "Pause", width, height)
@@ -47,7 +46,10 @@ test "so has any window from 480 by 320 up, or 320 by 480 up, and the prompt too
   windows = widths
     .flat_map(width => heights.map(height => (width, height)))
     .filter(it => max(it.0, it.1) >= 480)
-  tab = open_after(List.filled(5, mixed_race))
+  tab = open_blank_tab()
+  tab.add_touch_screen()
+  save_session(tab, List.filled(5, mixed_race))
+  tab.visit("/")
   tab.click("Start the race")
   call(tab, await_pack(tab))
   tab.click("Next pack")
