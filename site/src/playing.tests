@@ -38,6 +38,8 @@ pub fn stall(tab: BrowserTab) {
 
 // Layout is in fractions of a pixel, and scrolling isn't.
 pub fn fits(box: BoundingBox, width: Int, height: Int) -> Bool {
-  box.x > -1.0 and box.x + box.width < F64(width + 1)
-    and box.y > -1.0 and box.y + box.height < F64(height + 1)
+  box.x > -1.0
+    and box.x + box.width < F64(width + 1)
+    and box.y > -1.0
+    and box.y + box.height < F64(height + 1)
 }

@@ -170,7 +170,8 @@ view Prompt() {
 
   <div class="prompt">
     // This is at the other end from "Next pack", out of the way of a double click. It stays after
-    // the finish, when it does nothing, so that the prompt doesn't stir while the judge is watching.
+    // the finish, when it does nothing, so that the prompt doesn't stir while the judge is
+    // watching.
     if game.current.stage is :swimming | :paused { <PauseButton/> }
     <p role="status">
       match game.current.stage {

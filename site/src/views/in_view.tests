@@ -1,7 +1,8 @@
 // Checks that the judge can see what they're marked on, and the buttons that go with it.
 import test_tabs { BoundingBox, BrowserTab, css, open_blank_tab, wait }
-import ../playing { await_pack, call, fits }
-import ../samples { mixed_race, open_after, save_session }
+import ../playing { await_pack, call, fits, prompt }
+import ../rules/judges { hold_inquiry }
+import ../samples { mixed_race, open_after, open_with, save_session }
 
 with test_tabs
 
@@ -79,4 +80,73 @@ test "so has any window from 480 by 320 up, or 320 by 480 up, and the prompt too
       expect not box.overlaps(now)
     }
   }
+}
+
+fn turn_wheel(tab: BrowserTab, pixels: F64) { tab.scroll_by(css("canvas"), 0.0, pixels) }
+
+// Whether the wheel moves the page, which is then put back.
+fn scrolls(tab: BrowserTab) -> Bool {
+  before = river(tab).y
+  turn_wheel(tab, 100.0)
+  moved = before - river(tab).y
+  turn_wheel(tab, -moved)
+  moved > 99.0
+}
+
+// The first touch comes 1.6 seconds in.
+test "no key and no wheel takes a lane out of the window, until the pack is ashore" {
+  set_time_limit(3m)
+  key = each("space", "pagedown", "end", "the wheel")
+  tab = open_after([mixed_race])
+  tab.resize(1366, 768)
+  before = river(tab)
+  tab.click("Start the race")
+  wait(500ms)
+  if key == "the wheel" { turn_wheel(tab, 500.0) } else { tab.press(key) }
+  wait(1100ms)
+  expect fits(river(tab), 1366, 768) and river(tab) == before
+  expect prompt(tab) == "Here comes pack 1 of 4. Eyes on the line!"
+  expect await_pack(tab).size == 3 and scrolls(tab)
+}
+
+test "Space still presses a focused button, and the page scrolls before a race and in a pause" {
+  tab = open_after([mixed_race])
+  tab.resize(1366, 768)
+  expect scrolls(tab)
+  tab.press_in("Start the race", "space")
+  wait(500ms)
+  tab.press_in("Pause", "space")
+  expect prompt(tab) == "Paused" and scrolls(tab)
+}
+
+// Starts race 1, or else the fifth heat of an inquiry.
+fn start_swimming(is_heat: Bool, width: Int, height: Int) -> BrowserTab {
+  tab = if is_heat {
+    open_with([hold_inquiry(:size, 1, heat => heat.winner, heats: 4)])
+  } else {
+    open_after([])
+  }
+
+  tab.resize(width, height)
+  if is_heat { tab.click("Resume inquiry") }
+  tab.click(if is_heat { "Start the heat" } else { "Start the race" })
+  tab
+}
+
+fn swipe(tab: BrowserTab, pixels: F64) {
+  middle = river(tab).height / 2.0
+  tab.finger_down(css("canvas"), 100.0, middle)
+  tab.finger_move(css("canvas"), 100.0, middle + pixels)
+  tab.finger_up()
+}
+
+test "nor does a swipe, or turning a phone, in a race or a heat" {
+  set_time_limit(3m)
+  (from, to) = each(((390, 800), (390, 800)), ((390, 800), (800, 390)), ((844, 390), (390, 844)))
+  tab = start_swimming(each(false, true), from.0, from.1)
+  wait(500ms)
+  if from == to { swipe(tab, -300.0) } else { tab.resize(to.0, to.1) }
+  wait(1100ms)
+  expect_in_view_with_river(tab, "Pause", to.0, to.1)
+  expect await_pack(tab).size >= 2
 }
