@@ -1,4 +1,5 @@
 // Checks that the judge can see what they're marked on, and the buttons that go with it.
+import random
 import test_tabs { BoundingBox, BrowserTab, css, open_blank_tab, wait }
 import ../playing { await_pack, call, fits, prompt }
 import ../rules/judges { hold_inquiry }
@@ -148,5 +149,39 @@ test "nor does a swipe, or turning a phone, in a race or a heat" {
   if from == to { swipe(tab, -300.0) } else { tab.resize(to.0, to.1) }
   wait(1100ms)
   expect_in_view_with_river(tab, "Pause", to.0, to.1)
+  expect await_pack(tab).size >= 2
+}
+
+const scrolling_keys = [
+  "space", "pagedown", "pageup", "end", "home", "down", "up", "tab", "shift+tab",
+]
+
+// There's a new upset on every frame, or nearly, from the start until the pack is close to the
+// bank.
+test "whatever the judge does to the page, every frame of a swim has all twelve lanes in view" {
+  set_time_limit(5m)
+  is_heat = each(false, true)
+  var rng = random.new(if is_heat { 1 } else { 2 }), width = 1366, height = 768
+  tab = start_swimming(is_heat, width, height)
+  for _ in 0..120 {
+    match rng.below(5) {
+      0 => {
+        key = scrolling_keys[rng.below(scrolling_keys.size)]
+        if key != "space" or not tab.is_focused("Pause") { tab.press(key) }
+      }
+      1 => turn_wheel(tab, F64(rng.between(-900, 900)))
+      2 => swipe(tab, F64(rng.between(-130, 130)))
+      3 => {
+        (width, height) = (rng.between(320, 1400), rng.between(280, 900))
+        tab.resize(width, height)
+      }
+      // The browser scrolls by itself too, as it does to a word that it has found.
+      else => tab.hover(css("#cue-splash"))
+    }
+
+    wait(17ms)
+    expect fits(river(tab), width, height)
+  }
+
   expect await_pack(tab).size >= 2
 }
