@@ -10,9 +10,11 @@ const slowest_refresh = 33_333
 // A refresh that comes this much too soon still shows the next frame, since clocks jitter.
 const slack = 4_000
 
-// A frame isn't kept for another refresh if that could leave it up this long, which is a drop. So a
-// screen of under 90 a second may set the pace itself.
+// A frame isn't kept for another refresh if that could leave it up this long, which is a drop.
 const overdue_time = 25_000
+
+// So a screen of under 90 a second may set the pace itself.
+const slowest_paced_refresh = 11_111
 
 // Any refresh may come 2 ms late, and a browser's clock blurs its time a little more.
 const jitter = 2_200
@@ -59,8 +61,9 @@ pub fn Playback.refresh(edit self, gap: Microseconds) {
   is_due = @owed >= frame_time - slack
   longest_next_gap = max(gap, longest_period(@gaps) + jitter)
   if is_due or @shown_for + longest_next_gap >= overdue_time {
-    // A frame that's shown early is made up for, but a screen that never can runs up no more debt.
-    @owed = max(@owed - frame_time, -frame_time)
+    // A screen that's fast enough makes up later for showing a frame early.
+    most_debt = if gap <= slowest_paced_refresh + jitter { frame_time } else { 0 }
+    @owed = max(@owed - frame_time, -most_debt)
     @frame += 1
     @shown_for = 0
   }

@@ -205,6 +205,16 @@ test "no pattern of such refreshes spoils a pack, at any rate from 60 to 360" (p
   }) == []
 }
 
+// Such a screen can never make up for the frames that it shows early, so it mustn't try to later.
+test "a stray refresh doesn't spoil a finish on a screen that's a little faster than 60" {
+  (gap, stray) = (each(13_333, 16_000), each(1..12) * 1_000)
+  var race = copy race_one
+  play_to(edit race, 96, [gap])
+  for part in [stray, 0, gap - stray] { race.refresh(part) }
+  play_to(edit race, 180, [gap])
+  expect race.stage == :calling
+}
+
 test "race 1's first pack takes 3 seconds on a steady screen, but 2.4 at 75 Hz" {
   (rate, refreshes) = each((60, 180), (90, 270), (120, 360), (144, 432), (75, 180))
   var race = copy race_one
