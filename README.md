@@ -112,14 +112,18 @@ sway is 5 frames for each step, so 10 from small to big. With 5 from end to end,
 the true loser differs from the winner: "bigger" or "smaller", "more central" or "further out", "leapt"
 or "steady", and "splashed" or "quiet". A true tie has none. They're only tested.
 
-**The judge can see what they're marked on,** which is only tested. Each pack starts with all twelve
-lanes in the window, though scrolling away after that isn't noticed. While the browser resets its
-graphics, the race waits, or is rerun if it's at a finish, and then the canvas is painted afresh.
-In any window from 480 by 320 up, or 320 by 480 up, all twelve lanes are in view together with "Pause",
-and later with the button that hands in the call. Neither covers a lane. In a smaller window the river
-comes first, and marking a tie on the card may take a scroll in any.
-The photo's captions and ruler numbers are never under 11 pixels.
-A fully developed photo hints, at the foot of its replay, that winding back shows the swimmers.
+**The judge can see what they're marked on,** which is only tested.
+- While a pack or a heat swims, all twelve lanes stay in the window, so every finish that's scored was in
+  view. No key, wheel or swipe scrolls the page, and the river is put back at once if the window changes
+  size. That costs no rerun. Space still presses a focused button. At all other times, a pause included,
+  the page scrolls as usual. Limits, below, has what the page can't keep in view.
+- In any window from 480 by 320 up, or 320 by 480 up, all twelve lanes are in view together with "Pause",
+  and later with the button that hands in the call. Neither covers a lane. In a smaller window the river
+  comes first, and marking a tie on the card may take a scroll in any.
+- While the browser resets its graphics, the race waits, or is rerun if it's at a finish, and then the
+  canvas is painted afresh.
+- The photo's captions and ruler numbers are never under 11 pixels. A fully developed photo hints, at the
+  foot of its replay, that winding back shows the swimmers.
 
 **A race counts only as the round that it was drawn for.** The Back button can revive an earlier visit
 after the tab's session has moved on. That page then drops its race, and lines up the one that's due.
@@ -223,6 +227,11 @@ since none under 1.7 is named. The figures are for one inquiry, and each of the 
   Closing the tab loses the session. A rerun discards the packs of that race that were already called.
 - A reload during an inquiry opens on the verdict, where the cue's card resumes it. A pick that wasn't
   handed in is lost, so a judge who reloads gets a second look at that heat.
+- Pinch zoom can hide lanes, and the finish is still scored. Fingers can't zoom a touch screen while a pack
+  swims, but a zoom from before then stays, and a trackpad or a magnifier can zoom at any time. Nor can the
+  page tell if another window, or the edge of the screen, hides part of its own.
+- If a new window size or a turn of the phone makes the browser stall during a finish, that's a dropped
+  frame like any other, and the race is rerun.
 - A pause just before a finish is free, and so is a stall just after one. A heat that's paused during its
   finish comes back unchanged, so that's a free look.
 - A screen of up to 87 Hz sets its own pace, and if it's steady shows a new frame at each refresh. So a

@@ -15,6 +15,7 @@ import ../words { frames, ordinal }
 // This is none unless it's an inquiry's heat that's on the river.
 live heat_number = game.hearing.map(held => held.handed_in() + 1)
 live is_heat = @heat_number is not none
+live is_swimming = game.current.stage == :swimming
 live is_paused = game.current.stage == :paused
 
 fn new_river(element: HTMLCanvasElement) -> River {
@@ -25,7 +26,7 @@ fn new_river(element: HTMLCanvasElement) -> River {
 fn show_refresh(picture: River, previous: F64, now: F64, water_time: F64) {
   if game.current.stage is :swimming | :paused { game.refresh(time_between(previous, now)) }
   picture.draw(game.current.packs, game.current.playback.frame, water_time * 60.0 / 1000.0)
-  if game.current.stage == :swimming { game.time_paint(Stopwatch.since(now)) }
+  if @is_swimming { game.time_paint(Stopwatch.since(now)) }
 }
 
 pub view Course() {
@@ -49,13 +50,17 @@ pub view Course() {
     }
   }
 
-  // On a phone, the judge may have scrolled down to the card, and would miss the top lanes.
+  // The judge may have scrolled away before the pack set off. After that style.css stops them, but a
+  // new window size or the browser itself can still move the river, so it's put back on every frame.
   task keep_in_view {
-    run while game.current.stage == :swimming
+    run while @is_swimming
 
-    // If there isn't room for the prompt too, the river comes first.
-    Window.scroll_into_view("course")
-    Window.scroll_into_view("river")
+    loop {
+      // If there isn't room for the prompt too, the river comes first.
+      Window.scroll_into_view("course")
+      Window.scroll_into_view("river")
+      _ = await Window.next_frame()
+    }
   }
 
   // A phone pans to the finish as a race starts, which would leave paused swimmers behind.
@@ -68,7 +73,7 @@ pub view Course() {
     }
   }
 
-  <section id="course" class="course" aria-label="The race">
+  <section id="course" class="course" class.swimming={@is_swimming} aria-label="The race">
     <div id="river" class="river">
       <canvas
         key={game.is_struggling}
@@ -170,8 +175,7 @@ view Prompt() {
 
   <div class="prompt">
     // This is at the other end from "Next pack", out of the way of a double click. It stays after
-    // the finish, when it does nothing, so that the prompt doesn't stir while the judge is
-    // watching.
+    // the finish, when it does nothing, so that nothing stirs to draw the judge's eye.
     if game.current.stage is :swimming | :paused { <PauseButton/> }
     <p role="status">
       match game.current.stage {

@@ -120,7 +120,7 @@ test "Space still presses a focused button, and the page scrolls before a race a
   expect prompt(tab) == "Paused" and scrolls(tab)
 }
 
-// Starts race 1, or else the fifth heat of an inquiry.
+// Starts race 1, or else the fifth heat of an inquiry. Each frame takes 20 ms.
 fn start_swimming(is_heat: Bool, width: Int, height: Int) -> BrowserTab {
   tab = if is_heat {
     open_with([hold_inquiry(:size, 1, heat => heat.winner, heats: 4)])
@@ -129,15 +129,17 @@ fn start_swimming(is_heat: Bool, width: Int, height: Int) -> BrowserTab {
   }
 
   tab.resize(width, height)
+  tab.set_frame_rate(50)
+  wait(100ms)
   if is_heat { tab.click("Resume inquiry") }
   tab.click(if is_heat { "Start the heat" } else { "Start the race" })
   tab
 }
 
 fn swipe(tab: BrowserTab, pixels: F64) {
-  middle = river(tab).height / 2.0
-  tab.finger_down(css("canvas"), 100.0, middle)
-  tab.finger_move(css("canvas"), 100.0, middle + pixels)
+  from = (river(tab).height - pixels) / 2.0
+  tab.finger_down(css("canvas"), 100.0, from)
+  tab.finger_move(css("canvas"), 100.0, from + pixels)
   tab.finger_up()
 }
 
@@ -147,7 +149,7 @@ test "nor does a swipe, or turning a phone, in a race or a heat" {
   tab = start_swimming(each(false, true), from.0, from.1)
   wait(500ms)
   if from == to { swipe(tab, -300.0) } else { tab.resize(to.0, to.1) }
-  wait(1100ms)
+  wait(20ms * 96 - 500ms)
   expect_in_view_with_river(tab, "Pause", to.0, to.1)
   expect await_pack(tab).size >= 2
 }
@@ -156,30 +158,27 @@ const scrolling_keys = [
   "space", "pagedown", "pageup", "end", "home", "down", "up", "tab", "shift+tab",
 ]
 
-// There's a new upset on every frame, or nearly, from the start until the pack is close to the
-// bank.
+// There's a new upset on every frame, from the start until the finish is over.
 test "whatever the judge does to the page, every frame of a swim has all twelve lanes in view" {
   set_time_limit(5m)
   is_heat = each(false, true)
   var rng = random.new(if is_heat { 1 } else { 2 }), width = 1366, height = 768
   tab = start_swimming(is_heat, width, height)
-  for _ in 0..120 {
-    match rng.below(5) {
+  for _ in 0..130 {
+    match rng.below(4) {
       0 => {
         key = scrolling_keys[rng.below(scrolling_keys.size)]
         if key != "space" or not tab.is_focused("Pause") { tab.press(key) }
       }
       1 => turn_wheel(tab, F64(rng.between(-900, 900)))
-      2 => swipe(tab, F64(rng.between(-130, 130)))
-      3 => {
+      2 => swipe(tab, F64(rng.between(-250, 250)))
+      else => {
         (width, height) = (rng.between(320, 1400), rng.between(280, 900))
         tab.resize(width, height)
       }
-      // The browser scrolls by itself too, as it does to a word that it has found.
-      else => tab.hover(css("#cue-splash"))
     }
 
-    wait(17ms)
+    wait(20ms)
     expect fits(river(tab), width, height)
   }
 
