@@ -1,7 +1,7 @@
 // Checks that the judge can see what they're marked on, and the buttons that go with it.
 import random
 import test_tabs { BoundingBox, BrowserTab, css, open_blank_tab, wait }
-import ../playing { await_pack, call, fits, prompt }
+import ../playing { await_pack, call, call_packs, fits, prompt }
 import ../rules/judges { hold_inquiry }
 import ../samples { mixed_race, open_after, open_with, save_session }
 
@@ -183,4 +183,34 @@ test "whatever the judge does to the page, every frame of a swim has all twelve 
   }
 
   expect await_pack(tab).size >= 2
+}
+
+const warning = "Your changes couldn't be saved on this device."
+
+fn warning_box(tab: BrowserTab) -> BoundingBox {
+  tab.bounding_box(css("[role=alert]", showing: warning))
+}
+
+fn expect_uncovered(tab: BrowserTab, button: Str, width: Int, height: Int) {
+  expect_in_view_with_river(tab, button, width, height)
+  expect not warning_box(tab).overlaps(river(tab))
+  expect not warning_box(tab).overlaps(tab.bounding_box(button))
+}
+
+test "the judge is warned when a race isn't saved, and that hides nothing in the next" {
+  set_time_limit(4m)
+  (width, height) = each((844, 390), (375, 553))
+  tab = open_after([])
+  tab.resize(width, height)
+  tab.set_storage_full(true)
+  tab.click("Start the race")
+  call_packs(tab, 4)
+  expect fits(warning_box(tab), width, height)
+
+  tab.click("Next race")
+  tab.click("Start the race")
+  wait(500ms)
+  expect_uncovered(tab, "Pause", width, height)
+  call(tab, await_pack(tab))
+  expect_uncovered(tab, "Next pack", width, height)
 }
