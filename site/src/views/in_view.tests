@@ -1,6 +1,6 @@
 // Checks that the judge can see what they're marked on, and the buttons that go with it.
 import random
-import test_tabs { BoundingBox, BrowserTab, css, open_blank_tab, wait }
+import test_tabs { BoundingBox, BrowserTab, css, in_row, open_blank_tab, wait }
 import ../playing { await_pack, call, call_packs, fits, prompt }
 import ../rules/judges { hold_inquiry }
 import ../samples { mixed_race, open_after, open_with, save_session }
@@ -213,4 +213,35 @@ test "the judge is warned when a race isn't saved, and that hides nothing in the
   expect_uncovered(tab, "Pause", width, height)
   call(tab, await_pack(tab))
   expect_uncovered(tab, "Next pack", width, height)
+}
+
+// A pointer can't be put where something else is in the way. There's a row of points for each lane.
+fn expect_nothing_over_course(tab: BrowserTab) {
+  box = tab.bounding_box(css(".course"))
+  for row in 1..=14 {
+    for column in 1..=3 {
+      tab.point_at(css(".course"), box.width * F64(column) / 4.0, box.height * F64(row) / 15.0)
+    }
+  }
+}
+
+test "nothing lies over the river or its prompt at any stage of a heat, once a save has failed" {
+  set_time_limit(5m)
+  (width, height) = each((480, 320), (320, 480), (800, 480), (932, 430), (1366, 768))
+  tab = open_with([])
+  tab.resize(width, height)
+  tab.set_storage_full(true)
+  tab.click(in_row("Leaps", "Hold an inquiry"))
+  expect fits(warning_box(tab), width, height)
+  expect not warning_box(tab).overlaps(tab.bounding_box(css(".course")))
+
+  for label in ["Start the heat", "Pause", "Carry on"] {
+    tab.click(label)
+    expect_nothing_over_course(tab)
+  }
+
+  call(tab, await_pack(tab)[..1])
+  expect_nothing_over_course(tab)
+  tab.click("Next heat")
+  expect fits(warning_box(tab), width, height)
 }
