@@ -120,6 +120,9 @@ or "steady", and "splashed" or "quiet". A true tie has none. They're only tested
 - In any window from 480 by 320 up, or 320 by 480 up, all twelve lanes are in view together with "Pause",
   and later with the button that hands in the call. Neither covers a lane. In a smaller window the river
   comes first, and marking a tie on the card may take a scroll in any.
+- If a save fails, the warning goes above the river or the photos, and so never covers a lane or a button.
+  It stays until it's dismissed or a save works. A race may scroll it out of sight, so the page goes back to
+  it each time that a race, a heat or a new inquiry isn't saved.
 - While the browser resets its graphics, the race waits, or is rerun if it's at a finish, and then the
   canvas is painted afresh.
 - The photo's captions and ruler numbers are never under 11 pixels. A fully developed photo hints, at the
@@ -247,8 +250,9 @@ since none under 1.7 is named. The figures are for one inquiry, and each of the 
 In site/src, rules/ has the rules and their claims, art/ paints the canvases, game.stet has the
 state, and views/ has the markup.
 
-It uses Stet's look, icons, tabs, dialog, shortcuts, extra/sortable and extra/data_table. These were
+It uses Stet's look, icons, tabs, dialog, shortcuts, notices, extra/sortable and extra/data_table. These were
 left out:
 - extra/zoomable, since the photo is already enlarged, and what it needs is winding through time.
-- toasts, since the notice of a rerun has to stay over the river until the judge is ready.
+- toasts, since the notice of a rerun has to stay over the river until the judge is ready, and a warning
+  mustn't float over it.
 - tooltips, since every control is labeled, and is reached by Tab.

@@ -15,6 +15,7 @@ import ./views/report { Report }
 import ./views/result { Result }
 import ./views/review { Review }
 import ./views/terms { Terms }
+import ./views/warnings { Warnings }
 
 with Seeds = RandomSeeds {}
 with Stopwatch = BrowserStopwatch {}
@@ -63,6 +64,7 @@ view Page() {
       </div>
       <Progress/>
     </header>
+    <Warnings/>
     <div id="desk" class="desk"><Screen/></div>
     <Biases/>
     if not game.judged.scorecards.is_empty() and game.judged.next_round() is not none {

@@ -151,6 +151,9 @@ canvas.waiting { object-position: 10% }
     width: min(100%, var(--tallest-river) * 960 / 640 + 11rem);
   }
 
+  /* Until a heat starts, its river shares the window with any warning above it. */
+  :global(.page:has(.notices)) .course:has(#inquiry) { --tallest-river: calc(100svh - 4rem) }
+
   .river { height: var(--tallest-river); aspect-ratio: auto }
   .prompt { flex-direction: column; align-items: stretch; padding: 1rem 0.75rem }
   .prompt button { min-height: 2.75rem; white-space: normal }

@@ -232,7 +232,10 @@ test "nothing lies over the river or its prompt at any stage of a heat, once a s
   tab.resize(width, height)
   tab.set_storage_full(true)
   tab.click(in_row("Leaps", "Hold an inquiry"))
-  expect fits(warning_box(tab), width, height)
+  for box in [warning_box(tab), river(tab), tab.bounding_box(css(".banner"))] {
+    expect fits(box, width, height)
+  }
+
   expect not warning_box(tab).overlaps(tab.bounding_box(css(".course")))
 
   for label in ["Start the heat", "Pause", "Carry on"] {
@@ -243,5 +246,25 @@ test "nothing lies over the river or its prompt at any stage of a heat, once a s
   call(tab, await_pack(tab)[..1])
   expect_nothing_over_course(tab)
   tab.click("Next heat")
-  expect fits(warning_box(tab), width, height)
+  expect fits(warning_box(tab), width, height) and tab.is_focused("Start the heat")
+}
+
+// The browser scrolls to whatever takes the focus, even when the judge can't scroll.
+test "the warning can be dismissed by the keys during a heat, and no lane leaves the window" {
+  set_time_limit(120s)
+  tab = open_with([])
+  tab.resize(844, 390)
+  tab.set_storage_full(true)
+  tab.click(in_row("Leaps", "Hold an inquiry"))
+  tab.click("Start the heat")
+  tab.focus("Dismiss")
+  wait(16ms)
+  expect_in_view_with_river(tab, "Pause", 844, 390)
+  tab.press("space")
+  wait(16ms)
+  expect_in_view_with_river(tab, "Pause", 844, 390)
+
+  call(tab, await_pack(tab)[..1])
+  tab.click("Next heat")
+  expect tab.count(css("[role=alert]")) == 0 and fits(river(tab), 844, 390)
 }
