@@ -231,7 +231,7 @@ since none under 1.7 is named. The figures are for one inquiry, and each of the 
 - A reload during an inquiry opens on the verdict, where the cue's card resumes it. A pick that wasn't
   handed in is lost, so a judge who reloads gets a second look at that heat.
 - Pinch zoom can hide lanes, and the finish is still scored. Fingers can't zoom a touch screen while a pack
-  swims, but a zoom from before then stays, and a trackpad or a magnifier can zoom at any time. Nor can the
+  swims, but a zoom from before then stays, and a trackpad or a magnifier may zoom at any time. Nor can the
   page tell if another window, or the edge of the screen, hides part of its own.
 - If a new window size or a turn of the phone makes the browser stall during a finish, that's a dropped
   frame like any other, and the race is rerun.

@@ -21,9 +21,9 @@ h1, h2, h3 { font-family: var(--font-heading); letter-spacing: 0 }
 :where(.page) :where(h1, h2, h3, p, ol, ul) { margin: 0 }
 h2 { font-size: 1.35rem }
 
-/* Nothing scrolls while a pack swims. The scroll bar keeps its room, so the river stays put. */
-html { scrollbar-gutter: stable }
-html:has(.course.swimming) { overflow: hidden; overscroll-behavior: none; touch-action: none }
+/* Nothing scrolls while a pack swims. A scroll bar keeps its room, so the river stays put. */
+html.held-still { overflow: hidden; overscroll-behavior: none; touch-action: none }
+html.held-still.has-scroll-bar { scrollbar-gutter: stable }
 
 /* The page narrows on a short window, so that all twelve lanes stay in view. */
 .page {

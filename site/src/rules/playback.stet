@@ -69,8 +69,9 @@ pub fn Playback.refresh(edit self, gap: Microseconds) {
   }
 }
 
-// The most that the screen can need for a refresh. One gap says little, but jitter cancels out over
-// a run of them. Every run up to the latest gap sets a bound, so an earlier stall doesn't matter.
+// The most that the screen can need for a refresh, up to the time that's too long in any case. One
+// gap says little, but jitter cancels out over a run of them. Every run up to the latest gap sets a
+// bound, so an earlier stall doesn't matter.
 fn longest_period(gaps: [Microseconds]) -> Int {
   claim every period: Int {
     if could_come_from(gaps, period) { result >= min(period, overdue_time) }

@@ -50,10 +50,15 @@ pub view Course() {
     }
   }
 
-  // The judge may have scrolled away before the pack set off. After that style.css stops them, but a
-  // new window size or the browser itself can still move the river, so it's put back on every frame.
+  // The judge may have scrolled away before the pack set off. After that they can't, but a new
+  // window size or the browser itself can still move the river, so it's put back on every frame.
   task keep_in_view {
     run while @is_swimming
+
+    root = document.document_element
+    _ = root.class_list.toggle("has-scroll-bar", window.inner_width > F64(root.client_width))
+    root.class_list.add("held-still")
+    on_exit(() => root.class_list.remove("held-still"))
 
     loop {
       // If there isn't room for the prompt too, the river comes first.
@@ -73,7 +78,7 @@ pub view Course() {
     }
   }
 
-  <section id="course" class="course" class.swimming={@is_swimming} aria-label="The race">
+  <section id="course" class="course" aria-label="The race">
     <div id="river" class="river">
       <canvas
         key={game.is_struggling}

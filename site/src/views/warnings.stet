@@ -1,5 +1,5 @@
-// Stet's own notices, such as that a save has failed. Unless the page gives them a place, they float
-// over the foot of the window, and so over the river.
+// Stet's own notices, such as that a save has failed. Unless the page gives them a place, they
+// float over the foot of the window, and so over the river.
 import browser
 import notices { Notices }
 import ../game
