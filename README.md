@@ -116,7 +116,7 @@ or "steady", and "splashed" or "quiet". A true tie has none. They're only tested
 - While a pack or a heat swims, all twelve lanes stay in the window, so every finish that's scored was in
   view. No key, wheel or swipe scrolls the page, and the river is put back at once if the window changes
   size. That costs no rerun. Space still presses a focused button. At all other times, a pause included,
-  the page scrolls as usual. Limits, below, has what the page can't keep in view.
+  the page scrolls as usual. The exceptions, such as pinch zoom, are under Limits.
 - In any window from 480 by 320 up, or 320 by 480 up, all twelve lanes are in view together with "Pause",
   and later with the button that hands in the call. Neither covers a lane. In a smaller window the river
   comes first, and marking a tie on the card may take a scroll in any.
@@ -241,7 +241,7 @@ since none under 1.7 is named. The figures are for one inquiry, and each of the 
   race is a quarter faster at 75 Hz, 45% faster at 87 Hz and half as fast at 30 Hz, for the same score.
   Keeping to 60 frames a second would leave some up for 25 ms, at least when a refresh is late, which is a
   drop. For the same reason a race is about 1% faster at 88 Hz, and up to 9% faster from 121 to 131 Hz,
-  where each frame gets two refreshes. Any other screen shows 60 frames a second.
+  where each frame gets two refreshes. Any other steady screen shows 60 frames a second.
 - A saved race isn't checked against its round's pack size and gaps. The page doesn't save one that
   differs, and refusing it would clear the whole session.
 
