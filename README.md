@@ -242,6 +242,10 @@ since none under 1.7 is named. The figures are for one inquiry, and each of the 
   Keeping to 60 frames a second would leave some up for 25 ms, at least when a refresh is late, which is a
   drop. For the same reason a race is about 1% faster at 88 Hz, and up to 9% faster from 121 to 131 Hz,
   where each frame gets two refreshes. Any other steady screen shows 60 frames a second.
+- "Start over" can leave a phone at the foot of the page, with "Start the race" out of sight.
+- The page doesn't warn that an inquiry's finding may be chance.
+- The P key doesn't pause in a Russian or Greek keyboard layout, though the button does.
+- An early pause on an upright phone can show an almost empty river.
 - A saved race isn't checked against its round's pack size and gaps. The page doesn't save one that
   differs, and refusing it would clear the whole session.
 
