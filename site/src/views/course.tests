@@ -1,6 +1,7 @@
-import test_tabs { TestColor, css, open_blank_tab, open_tab, wait }
-import ../playing { await_pack, call, prompt, stall }
+import test_tabs { TestColor, css, in_row, open_blank_tab, open_tab, wait }
+import ../playing { await_pack, call, call_packs, prompt, stall }
 import ../rules/playback { Microseconds }
+import ../samples { mixed_race, open_after, save_session }
 import ../stopwatch { Stopwatch }
 
 with test_tabs
@@ -11,6 +12,25 @@ test "the river has its finish line" {
   scale = tab.bounding_box(css("canvas")).width / 960.0
   expect tab.color_at(css("canvas"), 762.0 * scale, 80.0 * scale)
     == TestColor { r: 232, g: 69, b: 47, a: 255 }
+}
+
+test "a race's banner gives its round, and it and the prompt mention ties only if there may be one" {
+  set_time_limit(3m)
+  with_ties = "Happy with that order? Mark any tie on your card."
+  (number, title, packs, question) = each(
+    (1, "By a length", "3, with 12 frames between noses.", "Happy with that order?"),
+    (2, "By a neck", "3, with 8 frames between noses.", "Happy with that order?"),
+    (3, "By a head", "3, with 5 frames between noses. Some may tie.", with_ties),
+    (6, "By a breath", "6, with 1 frame between noses. Some may tie.", with_ties),
+  )
+  tab = open_after(List.filled(number - 1, mixed_race))
+  expect tab.texts(css(".banner > *"))
+    == ["Race {number} of 6", title, "They come in packs of {packs}", "Start the race"]
+  expect tab.name_of(css("canvas"))
+    == "Twelve animals swim from left to right, toward a red and white line."
+  tab.click("Start the race")
+  call(tab, await_pack(tab))
+  expect prompt(tab) == question
 }
 
 test "the race waits until the whole pack is called, and a call can be taken back" {
@@ -50,6 +70,26 @@ test "a stall at the finish reruns the race from its first pack" {
   tab.click("Rerun the race")
   expect await_pack(tab).has("Rat")
   expect prompt(tab) == "Whose nose touched 1st? Pick it on the bank."
+}
+
+test "a race that stalled says so, and still awaits its rerun after a look at an earlier one" {
+  set_time_limit(120s)
+  notice: List<Text> = [
+    "No penalty",
+    "A frame was dropped",
+    "The picture stalled right at the finish, so this race doesn't count.",
+    "Rerun the race",
+  ]
+  tab = open_after([mixed_race])
+  tab.click("Start the race")
+  wait(1600ms)
+  stall(tab)
+  expect tab.texts(css(".banner > *")) == notice
+  expect prompt(tab) == "If this keeps happening, try closing other tabs or programs."
+
+  tab.click("Review race 1")
+  tab.click("Next race")
+  expect tab.texts(css(".banner > *")) == notice
 }
 
 test "a stall in open water does no harm" {
@@ -158,5 +198,27 @@ test "a device that keeps dropping frames gets fewer pixels to draw" {
     tab.click("Rerun the race")
   }
 
+  expect tab.attribute(css("canvas"), "width") == "960"
+}
+
+test "a race's rerun and a heat's both count toward the lighter picture" {
+  set_time_limit(3m)
+  tab = open_blank_tab()
+  tab.resize(800, 700, pixel_ratio: 1.5)
+  save_session(tab, List.filled(5, mixed_race))
+  tab.visit("/")
+  tab.click("Start the race")
+  wait(1600ms)
+  stall(tab)
+  tab.click("Rerun the race")
+  expect tab.attribute(css("canvas"), "width") == "1440"
+
+  call_packs(tab, 2)
+  tab.click(in_row("Size", "Hold an inquiry"))
+  tab.click("Start the heat")
+  wait(1600ms)
+  stall(tab)
+  expect tab.attribute(css("canvas"), "width") == "1440"
+  tab.click("Rerun the heat")
   expect tab.attribute(css("canvas"), "width") == "960"
 }

@@ -1,6 +1,8 @@
 import test_tabs { css }
+import ../playing { call_packs }
 import ../rules/animals { Animal }
 import ../rules/judges
+import ../rules/scorecard { Scorecard }
 import ../samples { mixed_race, open_after, recast_races }
 
 with test_tabs
@@ -27,6 +29,42 @@ test "a perfect judge is cleared" {
   ]
 }
 
+// A perfect session, but for this many mistakes. Swapping two neighbors' calls costs just their
+// pair, so packs that have a tie are left alone.
+fn session_with_mistakes(count: Int) -> List<Scorecard> {
+  var cards = judges.play_session(1, 0.0, _ => 0).scorecards, left = count
+  for edit card in cards {
+    for edit pack in card.packs {
+      if pack.pairs().any(it => it.margin() == 0) { continue }
+      while left > 0 {
+        pair = pack.pairs().first_where(it => it.later.called == it.earlier.called + 1) else break
+        for edit ruling in pack.rulings {
+          if ruling.swimmer == pair.earlier.swimmer { ruling.called += 1 }
+          if ruling.swimmer == pair.later.swimmer { ruling.called -= 1 }
+        }
+
+        left -= 1
+      }
+    }
+  }
+
+  cards
+}
+
+test "the judge's title changes at 92, 77 and 62 pairs right of 102" {
+  set_time_limit(120s)
+  (right, title) = each(
+    (92, "Eye of Heaven"),
+    (91, "Keeper of the Calendar"),
+    (77, "Keeper of the Calendar"),
+    (76, "Clerk of the Riverbank"),
+    (62, "Clerk of the Riverbank"),
+    (61, "Ferryman's Apprentice"),
+  )
+  expect open_after(session_with_mistakes(102 - right)).texts(css(".summary"))
+    == ["You called {right} of 102 close pairs right, and are hereby named {title}."]
+}
+
 test "a guesser's title doesn't read like a bias" {
   tab = open_after(judges.play_session(1, 1000.0, _ => 0).scorecards)
   expect tab.texts(css(".summary b")) == ["Ferryman's Apprentice"]
@@ -50,4 +88,15 @@ test "a session is cleared only once the judge agrees" {
   expect tab.is_visible("Race 1 of 6")
   tab.reload()
   expect tab.count(css(".race.done")) == 0
+}
+
+test "Start over is offered once a race is recorded, and says what it will clear" {
+  set_time_limit(3m)
+  tab = open_after([])
+  expect not tab.is_visible("Start over")
+  tab.click("Start the race")
+  expect not tab.is_visible("Start over")
+  call_packs(tab, 4)
+  tab.click("Start over")
+  expect tab.is_visible("This session's races and photos will be cleared.")
 }

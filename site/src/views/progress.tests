@@ -60,6 +60,27 @@ test "a race that the browser couldn't save isn't lost when the next is recorded
   expect scores.size == 6 and scores[..5] == five_scores
 }
 
+test "once storage has room again, the warning goes by itself and both races are saved" {
+  set_time_limit(4m)
+  warning = "Your changes couldn't be saved on this device."
+  tab = open_after([])
+  tab.set_storage_full(true)
+  tab.click("Start the race")
+  call_packs(tab, 4)
+  expect tab.screen().contains(warning)
+
+  tab.set_storage_full(false)
+  tab.click("Next race")
+  tab.click("Start the race")
+  expect tab.screen().contains(warning)
+  call_packs(tab, 4)
+  expect not tab.screen().contains(warning)
+
+  scores = tab.texts(css(".race.done b"))
+  tab.reload()
+  expect scores.size == 2 and tab.texts(css(".race.done b")) == scores
+}
+
 test "a saved session that can't be read starts afresh" {
   tab = open_blank_tab()
   tab.store(

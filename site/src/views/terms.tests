@@ -39,6 +39,33 @@ test "no card offers an inquiry until race 6 is recorded, and then all four do" 
   expect two.any(name => name is "Rat" | "Rabbit" | "Snake" | "Rooster")
 }
 
+test "a heat's banner says who swims against whom, and its river has two animals" {
+  set_time_limit(120s)
+  (title, matchup) = each(
+    ("Size", "Big against small"),
+    ("Lanes", "Central against outer"),
+    ("Leaps", "Leaper against steady"),
+    ("Splashes", "Splasher against quiet"),
+  )
+  tab = open_with([])
+  tab.click(in_row(title, hold))
+  expect tab.texts(css(".banner > *")) == ["Heat 1 of 36", matchup, "Start the heat"]
+  expect tab.name_of(css("canvas"))
+    == "Two animals swim from left to right, toward a red and white line."
+}
+
+test "picking a heat's winner twice takes it back" {
+  set_time_limit(120s)
+  tab = open_with([size_after(0)])
+  tab.click(resume)
+  tab.click("Start the heat")
+  winner = await_pack(tab)[..1]
+  call(tab, winner)
+  expect tab.texts(css(".lane .place")) == ["1", "2"] and tab.is_enabled("Next heat")
+  call(tab, winner)
+  expect tab.texts(css(".lane .place")) == ["?", "?"] and tab.is_disabled("Next heat")
+}
+
 test "the judge picks just the winner, and may change that, by the keyboard alone" {
   set_time_limit(120s)
   tab = open_with([size_after(6)])
@@ -132,6 +159,21 @@ test "a dropped frame loses only that heat" {
   call(tab, await_pack(tab)[..1])
   tab.click("Next heat")
   expect count(tab) == "Heat 11 of 36" and handed_in(tab) == [10]
+}
+
+test "a judge who leaves a stalled heat comes back to a fresh one, with no rerun" {
+  set_time_limit(120s)
+  tab = open_with([])
+  tab.click(in_row("Size", hold))
+  tab.click("Start the heat")
+  wait(1600ms)
+  stall(tab)
+  expect tab.is_visible("Rerun the heat")
+
+  tab.click("Back to the verdict")
+  tab.click(resume)
+  expect tab.texts(css(".banner > *")) == ["Heat 1 of 36", "Big against small", "Start the heat"]
+  expect not tab.is_visible("Rerun the heat")
 }
 
 test "a page that's come back to drops its heat, if the inquiry has moved on" {
