@@ -78,7 +78,7 @@ view Screen() {
   if game.reviewed is some(index) and game.judged.scorecards.get(index) is some(card) {
     <Review key={index} card={card}/>
     <Result number={index + 1} card={card}/>
-  } else if game.hearing is some(held) {
+  } else if game.inquiry is some(held) {
     if finding_of(held) is some(found) {
       <Report key={found.cue} found={found}/>
     } else {

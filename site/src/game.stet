@@ -15,14 +15,14 @@ live saved = storage.slot(
   Session(),
   from_text: Session.from_saved,
   area: :tab,
-  on.outside_change: follow_session(),
+  on.outside_change: line_up_afresh(),
 )
 
 pub live judged = @saved.value
 
 // The inquiry that's showing, if any.
 var inquiry_cue: Cue? = none
-pub live hearing: Inquiry? = if @inquiry_cue is some(cue) { @judged.inquiry(cue) } else { none }
+pub live inquiry: Inquiry? = if @inquiry_cue is some(cue) { @judged.inquiry(cue) } else { none }
 
 // What's on the river, which during an inquiry is one of its heats.
 pub var current = next_race()
@@ -31,7 +31,7 @@ pub var current = next_race()
 tested claim @judged.next_round() is none or @current.round == @judged.scorecards.size
 
 // A heat on the river is one that its inquiry is still waiting for.
-tested claim if @hearing is some(held) and not held.is_finished() {
+tested claim if @inquiry is some(held) and not held.is_finished() {
   any index in 0..36 { held.awaits(index, @current) }
 }
 
@@ -42,11 +42,12 @@ pub var reviewed: Size? = none
 // session.
 fn next_race() -> Race {
   seed = Seeds.next()
-  if @hearing?.line_up(seed) is some(heat) { return heat }
+  if @inquiry?.line_up(seed) is some(heat) { return heat }
   @judged.line_up(seed) else Session().line_up(seed) else panic("a new session has a race")
 }
 
-fn follow_session() {
+// Puts away any photos, and whatever was on the river, for the race or heat that's now due.
+fn line_up_afresh() {
   @reviewed = none
   @current = next_race()
 }
@@ -59,26 +60,17 @@ pub fn toggle_pause() { @current.toggle_pause() }
 var reruns = 0
 pub live is_struggling = @reruns >= 2
 
-fn count_rerun() {
-  if not @current.is_spoiled_by_pause() { @reruns += 1 }
-}
-
 pub fn rerun() {
   // The session is only changed through its storage, so this can't cost the judge anything.
   claim never uses Storage
-  claim Session.rerun.calls.size == 1
+  claim Session.rerun.calls.size + Inquiry.rerun.calls.size == 1
 
-  count_rerun()
-  so_far = copy @judged
-  so_far.rerun(edit @current, Seeds.next())
-}
-
-pub fn rerun_heat() {
-  claim never uses Storage
-
-  count_rerun()
-  held = copy @hearing else return
-  held.rerun(edit @current, Seeds.next())
+  if not @current.is_spoiled_by_pause() { @reruns += 1 }
+  seed = Seeds.next()
+  match copy @inquiry {
+    some(held) => held.rerun(edit @current, seed)
+    none => (copy @judged).rerun(edit @current, seed)
+  }
 }
 
 pub fn refresh(gap: Microseconds) { @current.refresh(gap) }
@@ -95,7 +87,7 @@ pub fn hand_in() {
   if not @current.can_hand_in() { return }
   @current.hand_in()
   if @current.stage == :finished {
-    if @hearing?.cue is some(cue) {
+    if @inquiry?.cue is some(cue) {
       save_heat(cue, @current)
     } else if save_race(@current) {
       @reviewed = @current.round
@@ -123,7 +115,7 @@ pub fn open_inquiry(cue: Cue) {
   if @is_racing { return }
   save_inquiry(cue, Seeds.next())
   @inquiry_cue = cue
-  follow_session()
+  line_up_afresh()
 }
 
 pub fn leave_inquiry() {
@@ -144,6 +136,6 @@ pub action start_over() {
   detail = "This session's {lost} will be cleared."
   if await dialog.confirm("Start a new session?", detail: detail, accept: "New session") {
     clear_session()
-    follow_session()
+    line_up_afresh()
   }
 }

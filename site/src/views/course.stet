@@ -13,7 +13,7 @@ import ../stopwatch { Stopwatch, time_between }
 import ../words { frames, ordinal }
 
 // This is none unless it's an inquiry's heat that's on the river.
-live heat_number = game.hearing.map(held => held.handed_in() + 1)
+live heat_number = game.inquiry.map(held => held.handed_in() + 1)
 live is_heat = @heat_number is not none
 live is_swimming = game.current.stage == :swimming
 live is_paused = game.current.stage == :paused
@@ -89,7 +89,7 @@ pub view Course() {
       ></canvas>
       if @heat_number is some(number) { <p class="heat-count">"Heat {number} of {heat_count}"</p> }
       match game.current.stage {
-        :ready => if game.hearing is some(held) {
+        :ready => if game.inquiry is some(held) {
           <HeatBanner cue={held.cue}/>
         } else {
           <StartBanner/>
@@ -141,13 +141,7 @@ view RerunBanner() {
       <h2>"A frame was dropped"</h2>
       <p>"The picture stalled right at the finish, so this {lost} doesn't count."</p>
     }
-    <button
-      class="primary"
-      autofocus
-      on.click={if @is_heat { game.rerun_heat() } else { game.rerun() }}
-    >
-      "Rerun the {lost}"
-    </button>
+    <button class="primary" autofocus on.click={game.rerun()}>"Rerun the {lost}"</button>
   </div>
 }
 
