@@ -97,6 +97,9 @@ pub fn hand_in() {
   }
 }
 
+pub live is_swimming = @current.stage == :swimming
+pub live is_paused = @current.stage == :paused
+
 // A race that's under way can't be left, since its finish might then be cut in two unnoticed.
 pub live is_racing = @current.stage is :swimming | :paused | :calling
 

@@ -1,92 +1,26 @@
 // The river, and the controls for watching and calling a race or a heat on it.
-import browser
 import icons { Icon }
-import ../art/canvas { density }
-import ../art/river { River }
 import ../art/scenery
 import ../game
 import ../rules/bias { Cue }
 import ../rules/inquiry { heat_count }
 import ../rules/lineup { rounds }
 import ../rules/swimmer { Swimmer }
-import ../stopwatch { Stopwatch, time_between }
 import ../words { frames, ordinal }
+import ./in_view { KeepInView }
+import ./river_picture { RiverPicture }
 
 // This is none unless it's an inquiry's heat that's on the river.
 live heat_number = game.inquiry.map(held => held.handed_in() + 1)
 live is_heat = @heat_number is not none
-live is_swimming = game.current.stage == :swimming
-live is_paused = game.current.stage == :paused
-
-fn new_river(element: HTMLCanvasElement) -> River {
-  River(element, if game.is_struggling { 1.0 } else { density() })
-}
-
-// The race moves only here, just before it's painted, so every frame that passes is shown.
-fn show_refresh(picture: River, previous: F64, now: F64, water_time: F64) {
-  if game.current.stage is :swimming | :paused { game.refresh(time_between(previous, now)) }
-  picture.draw(game.current.packs, game.current.playback.frame, water_time * 60.0 / 1000.0)
-  if @is_swimming { game.time_paint(Stopwatch.since(now)) }
-}
 
 pub view Course() {
-  // This is none while the browser resets its graphics. That wait counts as one long gap.
-  var picture: River? = none
-
-  fn animate(element: HTMLCanvasElement) {
-    @picture = new_river(element)
-    element.on_contextlost(_ => @picture = none)
-    element.on_contextrestored(_ => @picture = new_river(element))
-
-    // The waves and the strokes go by their own time, which stops only for a pause.
-    var previous: F64? = none, water_time = 0.0
-    loop {
-      now = await Window.next_frame()
-      if @picture is some(picture) {
-        if not @is_paused { water_time += now - (previous else now) }
-        show_refresh(picture, previous else now, now, water_time)
-        previous = now
-      }
-    }
-  }
-
-  // The judge may have scrolled away before the pack set off. After that they can't, but a new
-  // window size or the browser itself can still move the river, so it's put back on every frame.
-  task keep_in_view {
-    run while @is_swimming
-
-    root = document.document_element
-    _ = root.class_list.toggle("has-scroll-bar", window.inner_width > F64(root.client_width))
-    root.class_list.add("held-still")
-    on_exit(() => root.class_list.remove("held-still"))
-
-    loop {
-      // If there isn't room for the prompt too, the river comes first.
-      Window.scroll_into_view("course")
-      Window.scroll_into_view("river")
-      _ = await Window.next_frame()
-    }
-  }
-
-  // A phone pans to the finish as a race starts, which would leave paused swimmers behind.
-  task hold_pan {
-    restart on @is_paused
-
-    canvas = document.query_selector("#river canvas") else return
-    for pan in canvas.get_animations() {
-      if @is_paused { pan.pause() } else { pan.play() }
-    }
-  }
-
   <section id="course" class="course" aria-label="The race">
     <div id="river" class="river">
-      <canvas
-        key={game.is_struggling}
-        class.waiting={game.current.stage == :ready and not @is_heat}
-        role="img"
-        aria-label="{if @is_heat { "Two" } else { "Twelve" }} animals swim from left to right, toward a red and white line."
-        on.mount={await animate(element)}
-      ></canvas>
+      <RiverPicture
+        field={if @is_heat { "Two" } else { "Twelve" }}
+        opens_on_swimmers={not @is_heat}
+      />
       if @heat_number is some(number) { <p class="heat-count">"Heat {number} of {heat_count}"</p> }
       match game.current.stage {
         :ready => if game.inquiry is some(held) {
@@ -103,6 +37,7 @@ pub view Course() {
     </div>
     <Prompt/>
   </section>
+  <KeepInView/>
 }
 
 view StartBanner() {
@@ -213,6 +148,10 @@ view Prompt() {
 
 view PauseButton() {
   <button class="pause" aria-keyshortcuts="P" on.click={game.toggle_pause()}>
-    if @is_paused { <Icon name={icons.play}/>"Carry on" } else { <Icon name={icons.pause}/>"Pause" }
+    if game.is_paused {
+      <Icon name={icons.play}/>"Carry on"
+    } else {
+      <Icon name={icons.pause}/>"Pause"
+    }
   </button>
 }
