@@ -3,10 +3,13 @@ import widgets/shortcuts
 import ./game
 import ./rules/bias { Cue, Evidence }
 import ./rules/finding { Finding, finding_of }
+import ./rules/inquiry { Inquiry }
+import ./rules/lineup { Round }
 import ./rules/session { Session }
 import ./seeds { RandomSeeds, Seeds }
 import ./stopwatch { BrowserStopwatch, Stopwatch }
 import ./views/biases { Biases }
+import ./views/billing { bill_heat, bill_race }
 import ./views/card { Card, Instructions }
 import ./views/course { Course }
 import ./views/finale { Finale }
@@ -79,20 +82,33 @@ view Screen() {
     <Review key={index} card={card}/>
     <Result number={index + 1} card={card}/>
   } else if game.inquiry is some(held) {
-    if finding_of(held) is some(found) {
-      <Report key={found.cue} found={found}/>
-    } else {
-      <Course/>
-      <Terms cue={held.cue}/>
-    }
-  } else if game.judged.next_round() is none {
-    <Finale/>
+    <InquiryScreen held={held}/>
+  } else if game.judged.next_round() is some(round) {
+    <RaceScreen round={round}/>
   } else {
-    <Course/>
-    if game.judged.scorecards.is_empty() and game.current.stage == :ready {
-      <Instructions/>
-    } else {
-      <Card/>
-    }
+    <Finale/>
+  }
+}
+
+view RaceScreen(round: Round) {
+  // The race changes on every frame, and the billing only when one of these does.
+  live pack = game.current.calls.size + 1
+  live pack_count = game.current.packs.size
+  live billing = bill_race(game.judged.scorecards.size + 1, round, @pack, @pack_count)
+
+  <Course billing={@billing}/>
+  if game.judged.scorecards.is_empty() and game.current.stage == :ready {
+    <Instructions/>
+  } else {
+    <Card/>
+  }
+}
+
+view InquiryScreen(held: Inquiry) {
+  if finding_of(held) is some(found) {
+    <Report key={found.cue} found={found}/>
+  } else {
+    <Course billing={bill_heat(held)}/>
+    <Terms cue={held.cue}/>
   }
 }

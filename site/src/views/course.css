@@ -140,7 +140,7 @@
   }
 
   /* Until a heat starts, its river shares the window with any warning above it. */
-  :global(.page:has(.notices)) .course:has(#inquiry) { --tallest-river: calc(100svh - 4rem) }
+  :global(.page:has(.notices)) .for-heat.lined-up { --tallest-river: calc(100svh - 4rem) }
 
   .river { height: var(--tallest-river); aspect-ratio: auto }
   .prompt { flex-direction: column; align-items: stretch; padding: 1rem 0.75rem }

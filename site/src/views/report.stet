@@ -12,7 +12,7 @@ import ./terms { LeaveButton }
 pub view Report(found: Finding) {
   <section class="report dark">
     <p class="eyebrow">"Inquiry: {words.cue_title(found.cue)}"</p>
-    <h2 id="inquiry" tabindex="-1" autofocus>{words.describe_finding(found)}</h2>
+    <h2 id="finding" tabindex="-1" autofocus>{words.describe_finding(found)}</h2>
     if words.reason(found.verdict()) is some(reason) { <p class="summary">{reason}</p> }
     <p class="summary">
       "You picked the {words.suspect(found.cue)} in {found.suspect_picks()} of {found.heats.size} heats. It won {duel_count}."
