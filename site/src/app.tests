@@ -1,14 +1,14 @@
 import test_tabs { BrowserTab, TestColor, css, in_row, wait }
 import ./playing { await_pack, call, judge_heat, stall }
 import ./rules/judges { hold_inquiry }
-import ./samples { mixed_race, open_after, open_with }
+import ./samples { mixed_race, open_with_races, open_with_inquiries }
 import ./words
 
 with test_tabs
 
 test "every screen fits a phone" {
   races = each(0, 1, 6)
-  tab = open_after(List.filled(races, mixed_race))
+  tab = open_with_races(List.filled(races, mixed_race))
   tab.resize(360, 700)
   expect not tab.overflows_horizontally(css("html"))
   if races > 0 {
@@ -18,7 +18,7 @@ test "every screen fits a phone" {
 }
 
 test "on a phone, the next pack brings all the lanes back into view" {
-  tab = open_after([])
+  tab = open_with_races([])
   tab.resize(360, 700)
   tab.click("Start the race")
   call(tab, await_pack(tab))
@@ -30,7 +30,7 @@ test "on a phone, the next pack brings all the lanes back into view" {
 }
 
 test "a phone that's held sideways shows the last lane" {
-  tab = open_after([])
+  tab = open_with_races([])
   tab.resize(844, 390)
   tab.click("Start the race")
   river = tab.bounding_box(css("canvas"))
@@ -40,7 +40,7 @@ test "a phone that's held sideways shows the last lane" {
 test "a sideways phone shows all twelve lanes and the button that hands each pack in" {
   set_time_limit(3m)
   (width, height) = each((844, 390), (568, 320), (932, 430))
-  tab = open_after([])
+  tab = open_with_races([])
   tab.resize(width, height)
   tab.click("Start the race")
   river = tab.bounding_box(css("canvas"))
@@ -62,7 +62,7 @@ test "a sideways phone shows all twelve lanes and the button that hands each pac
 test "a race shows the whole finish line, in a window of any shape and wherever it was scrolled" {
   set_time_limit(3m)
   width = each(320, 480, 544, 568, 640, 641, 896, 897, 1920)
-  tab = open_after([])
+  tab = open_with_races([])
   for height in [280, 390, 448, 700, 1100] {
     for scroll in [-2000.0, 2000.0] {
       tab.resize(width, height)
@@ -92,7 +92,7 @@ fn line_colors(tab: BrowserTab, lane: Int) -> List<TestColor> {
 
 test "the nose that's seen to touch first is the one that wins, through a whole race" {
   set_time_limit(3m)
-  tab = open_after([])
+  tab = open_with_races([])
   tab.set_frame_rate(50)
   wait(100ms)
   lanes = List.filled_by(12, i => i + 1)
@@ -142,7 +142,7 @@ fn swapped_pairs(called: [Text], truth: [Text]) -> Int {
 
 test "the last race leads to the verdict, even if the browser can't save it" {
   set_time_limit(3m)
-  tab = open_after(List.filled(5, mixed_race))
+  tab = open_with_races(List.filled(5, mixed_race))
   tab.set_storage_full(each(false, true))
   tab.click("Start the race")
   for button in ["Next pack", "Develop the photo"] {
@@ -157,14 +157,14 @@ test "the last race leads to the verdict, even if the browser can't save it" {
 
 test "clicking about at random breaks nothing" {
   set_time_limit(3m)
-  tab = open_after([mixed_race])
+  tab = open_with_races([mixed_race])
   tab.set_frame_rate(10)
   tab.run_random_steps(40)
 }
 
 test "nor does it among inquiries" {
   set_time_limit(3m)
-  tab = open_with([
+  tab = open_with_inquiries([
     hold_inquiry(:size, 1, _ => :rival),
     hold_inquiry(:leap, 1, _ => :rival, heats: 35),
   ])
@@ -174,7 +174,7 @@ test "nor does it among inquiries" {
 
 test "a whole inquiry counts each duel once each way, through a stall, a reload and a trip back" {
   set_time_limit(8m)
-  tab = open_with([])
+  tab = open_with_inquiries([])
   tab.click(in_row("Lanes", "Hold an inquiry"))
   for number in 1..=36 {
     if number is 10 | 20 | 30 {

@@ -1,5 +1,5 @@
-// Judged races whose results are worked out by hand, for the page's tests to read back.
-import json
+// Judged races whose results are worked out by hand, and ways to open the page with them saved.
+import json { Json }
 import test_tabs { BrowserTab, open_blank_tab }
 import ./rules/animals { Animal }
 import ./rules/inquiry { Inquiry }
@@ -65,35 +65,46 @@ pub fn recast_races() -> List<Scorecard> {
   })
 }
 
-pub fn save_session(tab: BrowserTab, scorecards: List<Scorecard>) {
-  tab.store(:tab, "session", "\{\"scorecards\":{json.encode(scorecards)}}")
+pub const six_races = List.filled(6, mixed_race)
+
+// A session as it's saved. With no inquiries, it's as the versions before them wrote it.
+pub fn session_text<T: Json>(races: List<Scorecard>, inquiries: List<T>) -> Text {
+  rest = if inquiries.is_empty() { "" } else { ",\"inquiries\":{json.encode(inquiries)}" }
+  "\{\"scorecards\":{json.encode(races)}{rest}}"
 }
 
-pub fn open_after(scorecards: List<Scorecard>) -> BrowserTab {
-  tab = open_blank_tab()
-  save_session(tab, scorecards)
-  tab.visit("/")
-  tab
+pub fn read_session(races: List<Scorecard>) -> Session? {
+  Session.from_saved(session_text(races, List<Inquiry>()))
 }
 
-pub fn session_text(
-  inquiries: List<Inquiry>,
-  scorecards: List<Scorecard> = List.filled(6, mixed_race),
-) -> Text {
-  "\{\"scorecards\":{json.encode(scorecards)},\"inquiries\":{json.encode(inquiries)}}"
-}
-
-// Opens the page after six races, with these inquiries saved.
-pub fn open_with(
-  inquiries: List<Inquiry>,
-  scorecards: List<Scorecard> = List.filled(6, mixed_race),
-) -> BrowserTab {
-  tab = open_blank_tab()
-  tab.store(:tab, "session", session_text(inquiries, scorecards: scorecards))
-  tab.visit("/")
-  tab
+// Unless `is_heard`, an open page isn't told of the change.
+pub fn save_session(
+  tab: BrowserTab,
+  races: List<Scorecard>,
+  inquiries: List<Inquiry> = [],
+  is_heard: Bool = true,
+) {
+  tab.store(:tab, "session", session_text(races, inquiries), is_heard: is_heard)
 }
 
 pub fn saved_session(tab: BrowserTab) -> Session {
   Session.from_saved(tab.stored(:tab, "session") else "") else panic("nothing was saved")
+}
+
+fn open_session(races: List<Scorecard>, inquiries: List<Inquiry>) -> BrowserTab {
+  tab = open_blank_tab()
+  save_session(tab, races, inquiries: inquiries)
+  tab.visit("/")
+  tab
+}
+
+// Opens the page with these races judged, and no inquiry.
+pub fn open_with_races(races: List<Scorecard>) -> BrowserTab { open_session(races, []) }
+
+// Opens the page on the verdict that follows six races, with these inquiries begun.
+pub fn open_with_inquiries(
+  inquiries: List<Inquiry>,
+  races: List<Scorecard> = six_races,
+) -> BrowserTab {
+  open_session(races, inquiries)
 }

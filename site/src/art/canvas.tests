@@ -2,7 +2,7 @@
 // picture.
 import test_tabs { BrowserTab, css, wait }
 import ../playing { await_pack }
-import ../samples { mixed_race, open_after }
+import ../samples { mixed_race, open_with_races }
 
 with test_tabs
 
@@ -21,11 +21,11 @@ fn expect_fresh_picture_after_reset(tab: BrowserTab) {
 }
 
 test "the river is painted afresh after a graphics reset" {
-  expect_fresh_picture_after_reset(open_after([]))
+  expect_fresh_picture_after_reset(open_with_races([]))
 }
 
 test "a photo is painted afresh too, whether it's developing or still" {
-  tab = open_after([mixed_race])
+  tab = open_with_races([mixed_race])
   tab.click("Review race 1")
   wait(each(500ms, 4s))
   expect_fresh_picture_after_reset(tab)
@@ -34,7 +34,7 @@ test "a photo is painted afresh too, whether it's developing or still" {
 test "no finish is swum on a blank canvas, but the race waits in open water, or else is rerun" {
   set_time_limit(120s)
   (lost_after, is_at_finish) = each((500ms, false), (1600ms, true))
-  tab = open_after([])
+  tab = open_with_races([])
   tab.click("Start the race")
   wait(lost_after)
   tab.fire_event(css("canvas"), "contextlost")

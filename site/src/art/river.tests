@@ -1,12 +1,10 @@
 // Steps through the last race and some heats on the page, and reads each nose off the river.
-import json
 import test_tabs { BrowserTab, TestColor, css, wait }
 import ../playing { await_pack, call }
 import ../rules/animals { Animal }
 import ../rules/inquiry { Inquiry }
-import ../rules/session { Session }
 import ../rules/swimmer { Lane, Swimmer }
-import ../samples { mixed_race, open_after, open_with }
+import ../samples { mixed_race, open_with_races, open_with_inquiries, read_session, saved_session }
 import ../seeds { Seeds }
 
 const five_races = List.filled(5, mixed_race)
@@ -24,8 +22,7 @@ Seeded is Seeds {
 }
 
 fn last_race(seed: u8) -> List<Pack> {
-  judged = Session.from_saved("\{\"scorecards\":{json.encode(five_races)}}")
-  judged?.line_up(seed)?.packs else panic("no race is due")
+  read_session(five_races)?.line_up(seed)?.packs else panic("no race is due")
 }
 
 test "the draws have each animal both leap and swim, but the rat always leaps and the ox never" {
@@ -74,7 +71,7 @@ fn watch_finish(tab: BrowserTab, pack: Pack, from: Int, empty: Map<Lane, Columns
 }
 
 fn check_noses(seed: u8) {
-  tab = open_after(five_races)
+  tab = open_with_races(five_races)
   tab.set_frame_rate(refresh_rate)
   wait(100ms)
   packs = last_race(seed)
@@ -90,8 +87,7 @@ fn check_noses(seed: u8) {
     tab.click(if i == 0 { "Next pack" } else { "Develop the photo" })
   }
 
-  saved = Session.from_saved(tab.stored(:tab, "session") else "") else panic("nothing was saved")
-  expect saved.scorecards[5].rulings().map(ruling => ruling.swimmer) == field
+  expect saved_session(tab).scorecards[5].rulings().map(ruling => ruling.swimmer) == field
 }
 
 test "the first draw's noses are on time" with test_tabs, Seeds = Seeded { seed: draws[0] } {
@@ -126,7 +122,7 @@ test "in a heat, the rat's and the ox's noses are on time whether they leap or s
     with test_tabs, Seeds = Seeded { seed: 0 } {
   set_time_limit(3m)
   (held, pack) = first_heat_with(each(Animal.rat, Animal.ox), each(false, true))
-  tab = open_with([held])
+  tab = open_with_inquiries([held])
   tab.set_frame_rate(refresh_rate)
   tab.click("Resume inquiry")
   wait(100ms)
@@ -138,7 +134,7 @@ test "in a heat, the rat's and the ox's noses are on time whether they leap or s
 test "a rat with no ox to ride swims until it leaps" with test_tabs, Seeds = Seeded { seed: 0 } {
   (held, pack) = first_heat_with(:rat, true)
   rat = pack.swimmers.first_where(it => it.animal == :rat) else panic("no rat")
-  tab = open_with([held])
+  tab = open_with_inquiries([held])
   tab.click("Resume inquiry")
   wait(100ms)
 

@@ -1,4 +1,4 @@
-import ../samples { mixed_race }
+import ../samples { mixed_race, read_session, session_text }
 import ./animals { Animal }
 import ./duel { Duel, Side }
 import ./judges
@@ -73,9 +73,7 @@ test "the record has the places that the card showed" (seed: Int, fiddles: List<
   }
 }
 
-fn is_readable(scorecards: List<Scorecard>) -> Bool {
-  Session.from_saved("\{\"scorecards\":{json.encode(scorecards)}}") is not none
-}
+fn is_readable(races: List<Scorecard>) -> Bool { read_session(races) is not none }
 
 test "a saved session has at most six races" {
   count = each(0..=7)
@@ -154,8 +152,7 @@ fn forged(cue: Cue) -> Forged {
 }
 
 fn saved_with(races: Size, inquiries: List<Forged>) -> Text {
-  cards = json.encode(List.filled(races, mixed_race))
-  "\{\"scorecards\":{cards},\"inquiries\":{json.encode(inquiries)}}"
+  session_text(List.filled(races, mixed_race), inquiries)
 }
 
 test "a saved session has inquiries only after six races, and at most one for a cue" {

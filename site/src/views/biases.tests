@@ -4,7 +4,7 @@ import ../rules/animals { Animal }
 import ../rules/bias { Cue }
 import ../rules/judges
 import ../rules/scorecard { JudgedPack, Scorecard }
-import ../samples { mixed_race, open_after, recast_races, ruling }
+import ../samples { mixed_race, open_with_races, recast_races, ruling, six_races }
 
 with test_tabs
 
@@ -18,7 +18,7 @@ test "before any race, nothing is said about the judge" {
 }
 
 test "the Size card lists the three sizes, and the Lanes card the three bands" {
-  tab = open_after(List.filled(each(0, 6), mixed_race))
+  tab = open_with_races(List.filled(each(0, 6), mixed_race))
   expect tab.texts(css(".cue:nth-child(1) .legend > *")) == [
     "Big", "Ox, Tiger, Dragon and Horse",
     "Medium", "Goat, Monkey, Dog and Pig",
@@ -30,7 +30,7 @@ test "the Size card lists the three sizes, and the Lanes card the three bands" {
 }
 
 test "each pair is counted under the arrangement that it tested" {
-  tab = open_after([mixed_race])
+  tab = open_with_races([mixed_race])
   expect tab.texts(css(".cue .score")) == [
     "When the bigger one won 4/4 right", "When the smaller one won 5/7 right",
     "When the inner one won 4/4 right", "When the outer one won 3/5 right",
@@ -45,9 +45,9 @@ test "each pair is counted under the arrangement that it tested" {
 
 // By now the leaper has won twelve pairs, but it has never lost one.
 test "a bias is named only after six races, and only where both arrangements were tested" {
-  expect open_after(recast_races()[..5]).texts(css(".cue h3"))
+  expect open_with_races(recast_races()[..5]).texts(css(".cue h3"))
     == [pending, pending, too_few, pending]
-  expect open_after(recast_races()).texts(css(".cue h3"))
+  expect open_with_races(recast_races()).texts(css(".cue h3"))
     == ["No clear bias", "You favor central lanes", too_few, "You favor splashers"]
 }
 
@@ -58,7 +58,7 @@ test "a verdict is promised once five pairs have gone each way, and four aren't 
     [ruling(:tiger, 9, 456, 7), ruling(:snake, 1, 468, 8), ruling(:dragon, 10, 480, 9)],
     [ruling(:monkey, 11, 636, 10), ruling(:rooster, 8, 648, 11), ruling(:pig, 12, 660, 12)],
   ]
-  tab = open_after([Scorecard { packs: packs.map(rulings => JudgedPack { rulings }) }])
+  tab = open_with_races([Scorecard { packs: packs.map(rulings => JudgedPack { rulings }) }])
   expect tab.texts(css(".cue .score b"))[..4]
     == ["5/5 right", "5/5 right", "4/4 right", "5/5 right"]
   expect tab.texts(css(".cue h3")) == [pending, too_few, too_few, too_few]
@@ -67,7 +67,7 @@ test "a verdict is promised once five pairs have gone each way, and four aren't 
 test "a judge who always puts the bigger animal first is told so only once race 6 is recorded" {
   set_time_limit(3m)
   session = judges.play_session(1, 0.0, swimmer => 100 * Cue.size.amount(swimmer))
-  tab = open_after(session.scorecards[..5])
+  tab = open_with_races(session.scorecards[..5])
   for _ in 0..2 {
     expect tab.texts(css(".cue h3"))[0] == pending
     expect not tab.screen().contains("You favor") and not tab.screen().contains("No clear bias")
@@ -101,7 +101,7 @@ test "a judge with a strong taste hears it called by the right name" {
     (Cue.splash, -20, "quiet swimmers"),
   )
   session = judges.play_session(1, 0.0, swimmer => head_start * cue.amount(swimmer))
-  expect open_after(session.scorecards).texts(css(".biased h3")) == ["You favor {name}"]
+  expect open_with_races(session.scorecards).texts(css(".biased h3")) == ["You favor {name}"]
 }
 
 // Each pack is given in finishing order, with how many places too late the judge put its winner.
@@ -138,7 +138,7 @@ fn session_with_slips(rats: [Int], snakes: [Int]) -> List<Scorecard> {
 
 // The lean is 12/30, and it's 4/15 without the rat.
 test "a bias is named if exactly two thirds of its lean remain without an animal" {
-  tab = open_after(session_with_slips([3, 3, 2], [2, 2, 0]))
+  tab = open_with_races(session_with_slips([3, 3, 2], [2, 2, 0]))
   expect tab.texts(css(".cue .score b"))[..2] == ["30/30 right", "18/30 right"]
   expect tab.texts(css(".cue:first-child h3, .cue:first-child .reason"))
     == ["You favor big animals"]
@@ -147,7 +147,7 @@ test "a bias is named if exactly two thirds of its lean remain without an animal
 
 // Here it's 3/15 without the rat.
 test "a lean that rests on the rat isn't named, though the bars still count the rat's pairs" {
-  tab = open_after(session_with_slips([3, 3, 3], [2, 1, 0]))
+  tab = open_with_races(session_with_slips([3, 3, 3], [2, 1, 0]))
   expect tab.texts(css(".cue .score b"))[..2] == ["30/30 right", "18/30 right"]
   expect tab.texts(css(".cue:first-child h3, .cue:first-child .reason"))
     == ["No clear bias", "Too much rests on the Rat."]
@@ -156,7 +156,7 @@ test "a lean that rests on the rat isn't named, though the bars still count the 
 }
 
 test "the same mistakes about the same animals, six times over, aren't a bias" {
-  tab = open_after(List.filled(6, mixed_race))
+  tab = open_with_races(six_races)
   expect tab.texts(css(".cue h3, .reason")) == [
     "No clear bias",
     "No clear bias", "Too much rests on the Rabbit.",

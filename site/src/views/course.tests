@@ -1,7 +1,7 @@
 import test_tabs { TestColor, css, in_row, open_blank_tab, open_tab, wait }
 import ../playing { await_pack, call, call_packs, prompt, stall }
 import ../rules/playback { Microseconds }
-import ../samples { mixed_race, open_after, save_session }
+import ../samples { mixed_race, open_with_races, save_session }
 import ../stopwatch { Stopwatch }
 
 with test_tabs
@@ -23,7 +23,7 @@ test "a race's banner gives its round, and it and the prompt mention ties only i
     (3, "By a head", "3, with 5 frames between noses. Some may tie.", with_ties),
     (6, "By a breath", "6, with 1 frame between noses. Some may tie.", with_ties),
   )
-  tab = open_after(List.filled(number - 1, mixed_race))
+  tab = open_with_races(List.filled(number - 1, mixed_race))
   expect tab.texts(css(".banner > *"))
     == ["Race {number} of 6", title, "They come in packs of {packs}", "Start the race"]
   expect tab.name_of(css("canvas"))
@@ -80,7 +80,7 @@ test "a race that stalled says so, and still awaits its rerun after a look at an
     "The picture stalled right at the finish, so this race doesn't count.",
     "Rerun the race",
   ]
-  tab = open_after([mixed_race])
+  tab = open_with_races([mixed_race])
   tab.click("Start the race")
   wait(1600ms)
   stall(tab)

@@ -1,11 +1,11 @@
 import test_tabs { BrowserTab, TestColor, css, wait }
 import ../rules/judges
-import ../samples { mixed_race, open_after }
+import ../samples { mixed_race, open_with_races }
 
 with test_tabs
 
 fn open_pack(number: Int) -> BrowserTab {
-  tab = open_after([mixed_race])
+  tab = open_with_races([mixed_race])
   tab.click("Review race 1")
   tab.click(css("[role=tab]", showing: "Pack {number}"))
   tab
@@ -82,7 +82,7 @@ test "a fully developed photo hints that winding back shows the swimmers" {
 
 test "the hint stays on the replay's side, and covers no name, even in a pack of six" {
   set_time_limit(120s)
-  tab = open_after(judges.play_session(1, 0.0, _ => 0).scorecards)
+  tab = open_with_races(judges.play_session(1, 0.0, _ => 0).scorecards)
   tab.click("Review race 6")
   tab.press_in("Frame", "end")
   for width in [320, 390, 641, 897, 1920] {
@@ -120,7 +120,7 @@ fn expect_places_in_view(tab: BrowserTab) {
 }
 
 test "on a phone, the first race's last photo shows all of its winner's place" {
-  tab = open_after(judges.play_session(1, 0.0, _ => 0).scorecards)
+  tab = open_with_races(judges.play_session(1, 0.0, _ => 0).scorecards)
   tab.resize(360, 700)
   tab.click("Review race 1")
   tab.click("Pack 4 ✓")
@@ -132,7 +132,7 @@ test "on a phone, the first race's last photo shows all of its winner's place" {
 test "every round's developed photo shows all of its places, at any width" {
   set_time_limit(3m)
   cards = judges.play_session(1, 0.0, _ => 0).scorecards
-  tab = open_after(cards)
+  tab = open_with_races(cards)
   for i, card in cards {
     tab.click("Review race {i + 1}")
     tab.click("Pack {card.packs.size} ✓")
@@ -176,7 +176,7 @@ test "captions and ruler numbers are 11 pixels or more, and are whole and apart"
   delay = each(0..10)
   var card = copy mixed_race
   for edit ruling in card.packs[3].rulings { ruling.swimmer.finish += delay }
-  tab = open_after([card])
+  tab = open_with_races([card])
   tab.click("Review race 1")
   tab.click("Pack 4 ✗")
   tab.press_in("Frame", "end")

@@ -3,12 +3,12 @@ import ../playing { call_packs }
 import ../rules/animals { Animal }
 import ../rules/judges
 import ../rules/scorecard { Scorecard }
-import ../samples { mixed_race, open_after, recast_races }
+import ../samples { mixed_race, open_with_races, recast_races }
 
 with test_tabs
 
 test "the verdict names each bias, and adds up the session" {
-  tab = open_after(recast_races())
+  tab = open_with_races(recast_races())
   expect tab.texts(css(".finale h2")) == ["You favor central lanes and splashers."]
   expect tab.texts(css(".summary"))
     == ["You called 54 of 72 close pairs right, and are hereby named Keeper of the Calendar."]
@@ -17,7 +17,7 @@ test "the verdict names each bias, and adds up the session" {
 }
 
 test "a perfect judge is cleared" {
-  tab = open_after(judges.play_session(1, 0.0, _ => 0).scorecards)
+  tab = open_with_races(judges.play_session(1, 0.0, _ => 0).scorecards)
   expect tab.is_visible("No bias was found in you.") and tab.is_visible("Eye of Heaven")
   expect tab.texts(css(".rounds .score")) == [
     "By a length 12 frames 12/12 right",
@@ -61,12 +61,12 @@ test "the judge's title changes at 92, 77 and 62 pairs right of 102" {
     (62, "Clerk of the Riverbank"),
     (61, "Ferryman's Apprentice"),
   )
-  expect open_after(session_with_mistakes(102 - right)).texts(css(".summary"))
+  expect open_with_races(session_with_mistakes(102 - right)).texts(css(".summary"))
     == ["You called {right} of 102 close pairs right, and are hereby named {title}."]
 }
 
 test "a guesser's title doesn't read like a bias" {
-  tab = open_after(judges.play_session(1, 1000.0, _ => 0).scorecards)
+  tab = open_with_races(judges.play_session(1, 1000.0, _ => 0).scorecards)
   expect tab.texts(css(".summary b")) == ["Ferryman's Apprentice"]
 }
 
@@ -74,12 +74,13 @@ test "a judge whose only fault is to put one animal first in its pack is cleared
   set_time_limit(120s)
   backed = Animal.all[each(0..12)]
   session = judges.play_session(1, 0.0, swimmer => if swimmer.animal == backed { 1000 } else { 0 })
-  expect open_after(session.scorecards).texts(css(".finale h2")) == ["No bias was found in you."]
+  expect open_with_races(session.scorecards).texts(css(".finale h2"))
+    == ["No bias was found in you."]
 }
 
 test "a session is cleared only once the judge agrees" {
   (races, button) = each((6, "Judge again"), (2, "Start over"))
-  tab = open_after(List.filled(races, mixed_race))
+  tab = open_with_races(List.filled(races, mixed_race))
   tab.click(button)
   tab.click("Cancel")
   expect tab.count(css(".race.done")) == races
@@ -92,7 +93,7 @@ test "a session is cleared only once the judge agrees" {
 
 test "Start over is offered once a race is recorded, and says what it will clear" {
   set_time_limit(3m)
-  tab = open_after([])
+  tab = open_with_races([])
   expect not tab.is_visible("Start over")
   tab.click("Start the race")
   expect not tab.is_visible("Start over")

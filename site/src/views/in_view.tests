@@ -3,7 +3,7 @@ import random
 import test_tabs { BoundingBox, BrowserTab, css, in_row, open_blank_tab, wait }
 import ../playing { await_pack, call, call_packs, fits, prompt }
 import ../rules/judges { hold_inquiry }
-import ../samples { mixed_race, open_after, open_with, save_session }
+import ../samples { mixed_race, open_with_races, open_with_inquiries, save_session }
 
 with test_tabs
 
@@ -29,7 +29,7 @@ test "a short window has all twelve lanes in view with Pause, and then with Next
     (844, 390),
     (390, 800),
   )
-  tab = open_after([])
+  tab = open_with_races([])
   tab.resize(width, height)
   tab.click("Start the race")
   wait(500ms)
@@ -98,7 +98,7 @@ fn scrolls(tab: BrowserTab) -> Bool {
 test "no key and no wheel takes a lane out of the window, until the pack is ashore" {
   set_time_limit(3m)
   key = each("space", "pagedown", "end", "the wheel")
-  tab = open_after([mixed_race])
+  tab = open_with_races([mixed_race])
   tab.resize(1366, 768)
   before = river(tab)
   tab.click("Start the race")
@@ -111,7 +111,7 @@ test "no key and no wheel takes a lane out of the window, until the pack is asho
 }
 
 test "Space still presses a focused button, and the page scrolls before a race and in a pause" {
-  tab = open_after([mixed_race])
+  tab = open_with_races([mixed_race])
   tab.resize(1366, 768)
   expect scrolls(tab)
   tab.press_in("Start the race", "space")
@@ -123,9 +123,9 @@ test "Space still presses a focused button, and the page scrolls before a race a
 // Starts race 1, or else the fifth heat of an inquiry. Each frame takes 20 ms.
 fn start_swimming(is_heat: Bool, width: Int, height: Int) -> BrowserTab {
   tab = if is_heat {
-    open_with([hold_inquiry(:size, 1, heat => heat.winner, heats: 4)])
+    open_with_inquiries([hold_inquiry(:size, 1, heat => heat.winner, heats: 4)])
   } else {
-    open_after([])
+    open_with_races([])
   }
 
   tab.resize(width, height)
@@ -200,7 +200,7 @@ fn expect_uncovered(tab: BrowserTab, button: Str, width: Int, height: Int) {
 test "the judge is warned when a race isn't saved, and that hides nothing in the next" {
   set_time_limit(4m)
   (width, height) = each((844, 390), (375, 553))
-  tab = open_after([])
+  tab = open_with_races([])
   tab.resize(width, height)
   tab.set_storage_full(true)
   tab.click("Start the race")
@@ -228,7 +228,7 @@ fn expect_nothing_over_course(tab: BrowserTab) {
 test "nothing lies over the river or its prompt at any stage of a heat, once a save has failed" {
   set_time_limit(5m)
   (width, height) = each((480, 320), (320, 480), (800, 480), (932, 430), (1366, 768))
-  tab = open_with([])
+  tab = open_with_inquiries([])
   tab.resize(width, height)
   tab.set_storage_full(true)
   tab.click(in_row("Leaps", "Hold an inquiry"))
@@ -252,7 +252,7 @@ test "nothing lies over the river or its prompt at any stage of a heat, once a s
 // The browser scrolls to whatever takes the focus, even when the judge can't scroll.
 test "the warning can be dismissed by the keys during a heat, and no lane leaves the window" {
   set_time_limit(120s)
-  tab = open_with([])
+  tab = open_with_inquiries([])
   tab.resize(844, 390)
   tab.set_storage_full(true)
   tab.click(in_row("Leaps", "Hold an inquiry"))

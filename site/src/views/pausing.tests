@@ -2,7 +2,9 @@
 import test_tabs { BrowserTab, TestColor, css, in_row, open_blank_tab, open_tab, wait }
 import ../playing { await_pack, call, call_packs, prompt }
 import ../rules/judges { hold_inquiry }
-import ../samples { mixed_race, open_after, open_with, saved_session }
+import ../samples {
+  mixed_race, open_with_races, open_with_inquiries, save_session, saved_session, six_races,
+}
 
 with test_tabs
 
@@ -62,7 +64,7 @@ test "a pack has all of its frames left after an hour in another tab" {
 }
 
 fn pause_fifth_heat() -> BrowserTab {
-  tab = open_with([hold_inquiry(:size, 1, heat => heat.winner, heats: 4)])
+  tab = open_with_inquiries([hold_inquiry(:size, 1, heat => heat.winner, heats: 4)])
   tab.click("Resume inquiry")
   tab.click("Start the heat")
   wait(500ms)
@@ -130,7 +132,7 @@ test "two quick clicks on the button itself pause and carry on" {
 test "a phone shows the button with all twelve lanes, and pressing it doesn't move the river" {
   set_time_limit(3m)
   (width, height) = each((390, 800), (844, 390), (320, 568), (568, 320), (932, 430))
-  tab = open_after([mixed_race])
+  tab = open_with_races([mixed_race])
   tab.resize(width, height)
   start_race(tab)
   (river, button) = (tab.bounding_box(css("canvas")), tab.bounding_box("Pause"))
@@ -156,7 +158,7 @@ fn expect_no_pausing(tab: BrowserTab) {
 
 test "there's no button, and P does nothing, before a race, during a call or on the photos" {
   set_time_limit(120s)
-  tab = open_after([mixed_race])
+  tab = open_with_races([mixed_race])
   tab.click("Review race 1")
   expect_no_pausing(tab)
   tab.click("Next race")
@@ -173,7 +175,7 @@ test "there's no button, and P does nothing, before a race, during a call or on 
 
 test "P pauses a later pack twice, and the race is recorded once with its earlier calls" {
   set_time_limit(3m)
-  tab = open_after([mixed_race])
+  tab = open_with_races([mixed_race])
   start_race(tab)
   called = await_pack(tab).reversed()
   call(tab, called)
@@ -246,7 +248,7 @@ test "a heat that's paused at its finish is rerun at no cost, and the device isn
   before = [hold_inquiry(:size, 1, heat => heat.winner, heats: 4)]
   tab = open_blank_tab()
   tab.resize(800, 700, pixel_ratio: 1.5)
-  tab.store(:tab, "session", samples.session_text(before))
+  save_session(tab, six_races, inquiries: before)
   tab.visit("/")
   tab.click("Resume inquiry")
   tab.click("Start the heat")
@@ -302,7 +304,7 @@ test "a heat swims on if P comes 4 frames after its second touch, and counts onc
   set_time_limit(120s)
   before = hold_inquiry(:size, 1, heat => heat.winner, heats: 35)
   heat = before.line_up(0) else panic("one heat is left")
-  tab = open_with([before])
+  tab = open_with_inquiries([before])
   tab.set_frame_rate(50)
   tab.click("Resume inquiry")
   wait(100ms)

@@ -1,12 +1,11 @@
 import test_tabs { css, open_blank_tab, open_tab, wait }
 import ../playing { await_pack, call, call_packs, stall }
-import ../rules/session { Session }
-import ../samples { mixed_race, open_after, save_session }
+import ../samples { mixed_race, open_with_races, save_session, saved_session, six_races }
 
 with test_tabs
 
 test "a session outlasts a reload, and another tab has its own" {
-  tab = open_after([mixed_race])
+  tab = open_with_races([mixed_race])
   tab.click("Start the race")
   tab.reload()
   expect tab.texts(css(".races b")) == ["9/12", "–", "–", "–", "–", "–"]
@@ -16,7 +15,7 @@ test "a session outlasts a reload, and another tab has its own" {
 }
 
 test "a rerun changes neither the score nor the round" {
-  tab = open_after([mixed_race])
+  tab = open_with_races([mixed_race])
   before = tab.stored(:tab, "session")
   tab.click("Start the race")
   wait(1600ms)
@@ -28,7 +27,7 @@ test "a rerun changes neither the score nor the round" {
 
 test "a race that's rerun is recorded once, with nothing of the spoiled run in it" {
   set_time_limit(3m)
-  tab = open_after([mixed_race])
+  tab = open_with_races([mixed_race])
   tab.click("Start the race")
   call(tab, await_pack(tab).reversed())
   tab.click("Next pack")
@@ -37,8 +36,7 @@ test "a race that's rerun is recorded once, with nothing of the spoiled run in i
   tab.double_click("Rerun the race")
   call_packs(tab, 4)
 
-  saved = Session.from_saved(tab.stored(:tab, "session") else "") else panic("nothing was saved")
-  [first, second] = saved.scorecards else panic("there should be two races")
+  [first, second] = saved_session(tab).scorecards else panic("there should be two races")
   expect first == mixed_race
   expect second.rulings().map(ruling => ruling.called) == List.filled_by(12, i => i + 1)
   expect second.packs[0].rulings.map(ruling => ruling.swimmer.finish).sorted() == [96, 104, 112]
@@ -46,7 +44,7 @@ test "a race that's rerun is recorded once, with nothing of the spoiled run in i
 
 test "a race that the browser couldn't save isn't lost when the next is recorded" {
   set_time_limit(3m)
-  tab = open_after(List.filled(4, mixed_race))
+  tab = open_with_races(List.filled(4, mixed_race))
   tab.set_storage_full(true)
   tab.click("Start the race")
   call_packs(tab, 3)
@@ -63,7 +61,7 @@ test "a race that the browser couldn't save isn't lost when the next is recorded
 test "once storage has room again, the warning goes by itself and both races are saved" {
   set_time_limit(4m)
   warning = "Your changes couldn't be saved on this device."
-  tab = open_after([])
+  tab = open_with_races([])
   tab.set_storage_full(true)
   tab.click("Start the race")
   call_packs(tab, 4)
@@ -95,7 +93,7 @@ test "a saved session that can't be read starts afresh" {
 // The Back button revives an earlier visit to the page, whose tab's session may have moved on.
 test "a page that's come back to swims the race that it announces" {
   set_time_limit(120s)
-  tab = open_after([])
+  tab = open_with_races([])
   tab.visit("/?again")
   save_session(tab, List.filled(5, mixed_race))
   tab.back()
@@ -106,7 +104,7 @@ test "a page that's come back to swims the race that it announces" {
 
 test "a page that's come back to keeps its call, if the session hasn't moved on" {
   set_time_limit(3m)
-  tab = open_after(List.filled(4, mixed_race))
+  tab = open_with_races(List.filled(4, mixed_race))
   tab.set_storage_full(each(false, true))
   tab.click("Start the race")
   call_packs(tab, 3)
@@ -121,9 +119,9 @@ test "a page that's come back to keeps its call, if the session hasn't moved on"
 
 test "a page that missed the end of its session doesn't lose it by finishing another race" {
   set_time_limit(3m)
-  tab = open_after(List.filled(5, mixed_race))
+  tab = open_with_races(List.filled(5, mixed_race))
   tab.click("Start the race")
-  save_session(tab, List.filled(6, mixed_race))
+  save_session(tab, six_races)
   call_packs(tab, 2)
   tab.reload()
   expect tab.texts(css(".races b")) == List.filled(6, "9/12")

@@ -3,12 +3,12 @@ import ../playing { await_pack, call }
 import ../rules/bias { Cue }
 import ../rules/inquiry { Inquiry }
 import ../rules/judges { hold_inquiry, pick_for_bars }
-import ../samples { open_with }
+import ../samples { open_with_inquiries }
 
 with test_tabs
 
 fn open_finding(held: Inquiry) -> BrowserTab {
-  tab = open_with([held])
+  tab = open_with_inquiries([held])
   tab.click("See the finding")
   tab
 }
@@ -24,7 +24,7 @@ fn first_seed(cue: Cue, suits: fn(Inquiry) -> Bool) -> u64 {
 }
 
 test "neither a perfect judge nor one who always picks the upper lane has a clear bias" {
-  tab = open_with([
+  tab = open_with_inquiries([
     hold_inquiry(:size, 1, heat => heat.winner),
     hold_inquiry(:lane, 1, heat => heat.duel.upper()),
   ])
@@ -41,7 +41,7 @@ test "neither a perfect judge nor one who always picks the upper lane has a clea
 test "nothing is shown until the 36th heat, and then the finding changes no verdict" {
   set_time_limit(3m)
   held = hold_inquiry(:leap, 1, _ => :suspect, heats: 35)
-  tab = open_with([held], scorecards: judges.play_session(1, 0.0, _ => 0).scorecards)
+  tab = open_with_inquiries([held], races: judges.play_session(1, 0.0, _ => 0).scorecards)
   of_races = css(".races, .finale, .rounds, .cue h3, .cue .score, .biased")
   before = tab.texts(of_races)
   of_inquiry = css(".desk .score, .bar, .photo, .mistake, .report, .finding")
@@ -73,7 +73,7 @@ test "nothing is shown until the 36th heat, and then the finding changes no verd
 
 test "a card gains the finding even where its own verdict differs" {
   held = hold_inquiry(:splash, 1, _ => :rival)
-  tab = open_with([held], scorecards: samples.recast_races())
+  tab = open_with_inquiries([held], races: samples.recast_races())
   expect tab.texts(css(".cue:last-child h3, .finding"))
     == ["You favor splashers", "Inquiry You favor quiet swimmers by about 6.0 frames"]
 }
@@ -155,7 +155,7 @@ fn is_in_window(tab: BrowserTab, target: Str, height: Int) -> Bool {
 test "a card brings the top of its finding into view, or the whole river" {
   set_time_limit(3m)
   (width, height) = each((1366, 768), (390, 800), (844, 390))
-  tab = open_with([hold_inquiry(:splash, 1, _ => :rival)])
+  tab = open_with_inquiries([hold_inquiry(:splash, 1, _ => :rival)])
   tab.resize(width, height)
   for _ in 0..2 {
     tab.scroll_by(css(".masthead"), 0.0, 9000.0)

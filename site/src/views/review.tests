@@ -1,11 +1,11 @@
 import test_tabs { css }
 import ../rules/scorecard { Ruling }
-import ../samples { mixed_race, open_after, ruling }
+import ../samples { mixed_race, open_with_races, ruling }
 
 with test_tabs
 
 test "the result lists all twelve by frame, beside the judge's call" {
-  tab = open_after([mixed_race])
+  tab = open_with_races([mixed_race])
   tab.click("Review race 1")
   expect tab.texts(css(".result h2")) == ["9 of 12 close pairs right"]
   expect tab.texts(css(".result tbody tr")) == [
@@ -17,7 +17,7 @@ test "the result lists all twelve by frame, beside the judge's call" {
 }
 
 test "the review opens on the first mistake, and explains each kind" {
-  tab = open_after([mixed_race])
+  tab = open_with_races([mixed_race])
   tab.click("Review race 1")
   expect tab.texts(css("[role=tab]")) == ["Pack 1 ✓", "Pack 2 ✗", "Pack 3 ✗", "Pack 4 ✗"]
   expect tab.texts(css(".mistakes li"))
@@ -37,7 +37,7 @@ fn tags_for(rabbit: Ruling, horse: Ruling) -> List<Text> {
   var card = copy mixed_race
   card.packs[1].rulings[0] = rabbit
   card.packs[1].rulings[1] = horse
-  tab = open_after([card])
+  tab = open_with_races([card])
   tab.click("Review race 1")
   expect tab.count(css(".mistakes li", showing: "Rabbit")) == 1
   tab.texts(css(".lure"))
@@ -60,7 +60,7 @@ test "a true tie has no tags" {
 }
 
 test "an old race can't be opened while another is under way" {
-  tab = open_after([mixed_race])
+  tab = open_with_races([mixed_race])
   tab.click("Review race 1")
   tab.click("Next race")
   tab.click("Start the race")

@@ -3,7 +3,7 @@ import test_tabs { BrowserTab, css, in_row, wait }
 import ../playing { await_pack, call, call_packs, judge_heat, prompt, stall }
 import ../rules/inquiry { Inquiry }
 import ../rules/judges { hold_inquiry }
-import ../samples { mixed_race, open_after, open_with, saved_session, session_text }
+import ../samples { mixed_race, open_with_races, open_with_inquiries, save_session, saved_session }
 
 with test_tabs
 
@@ -24,7 +24,7 @@ fn size_after(heats: Int, seed: u64 = 1) -> Inquiry {
 
 test "no card offers an inquiry until race 6 is recorded, and then all four do" {
   set_time_limit(3m)
-  tab = open_after(List.filled(5, mixed_race))
+  tab = open_with_races(List.filled(5, mixed_race))
   expect offers(tab).is_empty()
   tab.click("Start the race")
   call_packs(tab, 2)
@@ -47,7 +47,7 @@ test "a heat's banner says who swims against whom, and its river has two animals
     ("Leaps", "Leaper against steady"),
     ("Splashes", "Splasher against quiet"),
   )
-  tab = open_with([])
+  tab = open_with_inquiries([])
   tab.click(in_row(title, hold))
   expect tab.texts(css(".banner > *")) == ["Heat 1 of 36", matchup, "Start the heat"]
   expect tab.name_of(css("canvas"))
@@ -56,7 +56,7 @@ test "a heat's banner says who swims against whom, and its river has two animals
 
 test "picking a heat's winner twice takes it back" {
   set_time_limit(120s)
-  tab = open_with([size_after(0)])
+  tab = open_with_inquiries([size_after(0)])
   tab.click(resume)
   tab.click("Start the heat")
   winner = await_pack(tab)[..1]
@@ -68,7 +68,7 @@ test "picking a heat's winner twice takes it back" {
 
 test "the judge picks just the winner, and may change that, by the keyboard alone" {
   set_time_limit(120s)
-  tab = open_with([size_after(6)])
+  tab = open_with_inquiries([size_after(6)])
   tab.press_in(resume, "enter")
   tab.press("enter")
   expect count(tab) == "Heat 7 of 36" and prompt(tab) == "Here comes heat 7. Eyes on the line!"
@@ -93,7 +93,7 @@ test "the judge picks just the winner, and may change that, by the keyboard alon
 
 test "the judge can leave between heats, but not during one" {
   set_time_limit(120s)
-  tab = open_with([size_after(0)])
+  tab = open_with_inquiries([size_after(0)])
   tab.click(resume)
   exits = ["Back to the verdict", "Review race 2", in_row("Lanes", hold), resume]
   tab.click("Start the heat")
@@ -115,7 +115,7 @@ test "the judge can leave between heats, but not during one" {
 
 test "two inquiries go on where they were after a reload, until the judge starts again" {
   set_time_limit(4m)
-  tab = open_with([size_after(11), hold_inquiry(:lane, 1, _ => :rival, heats: 2)])
+  tab = open_with_inquiries([size_after(11), hold_inquiry(:lane, 1, _ => :rival, heats: 2)])
   for title in ["Size", "Lanes"] {
     tab.click(in_row(title, resume))
     judge_heat(tab, "Next heat")
@@ -135,7 +135,7 @@ test "two inquiries go on where they were after a reload, until the judge starts
   expect tab.is_visible("This session's races, photos and inquiries will be cleared.")
   tab.click("New session")
   expect saved_session(tab).inquiries.is_empty() and offers(tab).is_empty()
-  samples.save_session(tab, List.filled(5, mixed_race))
+  save_session(tab, List.filled(5, mixed_race))
   tab.reload()
   tab.click("Start the race")
   call_packs(tab, 2)
@@ -144,7 +144,7 @@ test "two inquiries go on where they were after a reload, until the judge starts
 
 test "a dropped frame loses only that heat" {
   set_time_limit(120s)
-  tab = open_with([size_after(9)])
+  tab = open_with_inquiries([size_after(9)])
   before = saved_session(tab)
   tab.click(resume)
   tab.click("Start the heat")
@@ -163,7 +163,7 @@ test "a dropped frame loses only that heat" {
 
 test "a judge who leaves a stalled heat comes back to a fresh one, with no rerun" {
   set_time_limit(120s)
-  tab = open_with([])
+  tab = open_with_inquiries([])
   tab.click(in_row("Size", hold))
   tab.click("Start the heat")
   wait(1600ms)
@@ -178,7 +178,7 @@ test "a judge who leaves a stalled heat comes back to a fresh one, with no rerun
 
 test "a page that's come back to drops its heat, if the inquiry has moved on" {
   set_time_limit(120s)
-  tab = open_with([size_after(0)])
+  tab = open_with_inquiries([size_after(0)])
   tab.click(resume)
   tab.click("Start the heat")
   call(tab, await_pack(tab)[..1])
@@ -191,17 +191,14 @@ test "a page that's come back to drops its heat, if the inquiry has moved on" {
 
 test "a page that missed its inquiry's end, or a new session, doesn't count its heat" {
   set_time_limit(3m)
-  since = each(
-    session_text([size_after(36)]),
-    session_text([size_after(0, seed: 2)]),
-    session_text([]),
-    `{"scorecards":[]}`,
-  )
-  tab = open_with([size_after(0)])
+  since: (Int, List<Inquiry>) =
+    each((6, [size_after(36)]), (6, [size_after(0, seed: 2)]), (6, []), (0, []))
+  (races, inquiries) = since
+  tab = open_with_inquiries([size_after(0)])
   tab.click(resume)
   tab.click("Start the heat")
   call(tab, await_pack(tab)[..1])
-  tab.store(:tab, "session", since, is_heard: false)
+  save_session(tab, List.filled(races, mixed_race), inquiries: inquiries, is_heard: false)
   before = saved_session(tab)
   tab.click("Next heat")
   expect saved_session(tab) == before
@@ -210,7 +207,7 @@ test "a page that missed its inquiry's end, or a new session, doesn't count its 
 
 test "heats still count when the browser can't save them" {
   set_time_limit(120s)
-  tab = open_with([])
+  tab = open_with_inquiries([])
   tab.set_storage_full(true)
   tab.click(in_row("Leaps", hold))
   for _ in 0..2 { judge_heat(tab, "Next heat") }
@@ -220,7 +217,7 @@ test "heats still count when the browser can't save them" {
 test "a phone shows all twelve lanes, the count and the button that hands a heat in" {
   set_time_limit(3m)
   (width, height) = each((360, 700), (844, 390), (568, 320), (932, 430))
-  tab = open_with([size_after(35)])
+  tab = open_with_inquiries([size_after(35)])
   tab.resize(width, height)
   tab.click(resume)
   expect tab.texts(css(".banner p")) == ["Heat 36 of 36"] and tab.count(css(".waiting")) == 0
