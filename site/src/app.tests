@@ -1,7 +1,8 @@
 import test_tabs { BrowserTab, TestColor, css, in_row, wait }
+import ./measuring { fits, painted_colors, river }
 import ./playing { await_pack, call, judge_heat, stall }
 import ./rules/judges { hold_inquiry }
-import ./samples { mixed_race, open_with_races, open_with_inquiries }
+import ./samples { mixed_race, open_with_inquiries, open_with_races }
 import ./words
 
 with test_tabs
@@ -23,18 +24,17 @@ test "on a phone, the next pack brings all the lanes back into view" {
   tab.click("Start the race")
   call(tab, await_pack(tab))
   tab.scroll_by(css(".prompt"), 0.0, 400.0)
-  expect tab.bounding_box(css("canvas")).y < -100.0
+  expect river(tab).y < -100.0
   tab.click("Next pack")
   wait(500ms)
-  expect tab.bounding_box(css("canvas")).y > -1.0
+  expect river(tab).y > -1.0
 }
 
 test "a phone that's held sideways shows the last lane" {
   tab = open_with_races([])
   tab.resize(844, 390)
   tab.click("Start the race")
-  river = tab.bounding_box(css("canvas"))
-  expect river.y + river.height < 391.0
+  expect fits(river(tab), 844, 390)
 }
 
 test "a sideways phone shows all twelve lanes and the button that hands each pack in" {
@@ -43,16 +43,12 @@ test "a sideways phone shows all twelve lanes and the button that hands each pac
   tab = open_with_races([])
   tab.resize(width, height)
   tab.click("Start the race")
-  river = tab.bounding_box(css("canvas"))
+  start = river(tab)
   for label in ["Next pack", "Next pack", "Next pack", "Develop the photo"] {
     call(tab, await_pack(tab))
     button = tab.bounding_box(label)
-    expect tab.bounding_box(css("canvas")) == river and not button.overlaps(river)
-    for box in [river, button] {
-      expect box.y > -1.0 and box.y + box.height < F64(height + 1)
-      expect box.x > -1.0 and box.x + box.width < F64(width + 1)
-    }
-
+    expect river(tab) == start and not button.overlaps(start)
+    expect fits(start, width, height) and fits(button, width, height)
     expect not tab.overflows_horizontally(css(".prompt, .prompt button"))
     tab.click(label)
   }
@@ -71,23 +67,21 @@ test "a race shows the whole finish line, in a window of any shape and wherever 
       tab.press("enter")
       expect tab.has_text(css(".prompt"), "Here comes pack 1")
 
-      river = tab.bounding_box(css("canvas"))
-      expect river.y > -1.0 and river.y + river.height < F64(height + 1)
-      expect river.x > -1.0 and river.x + river.width < F64(width + 1)
+      box = river(tab)
+      expect fits(box, width, height)
 
       // The picture is cropped to its box. A wider box would cut off lanes, and a narrower one
       // would cut off the run to the line.
-      expect 0.74 < river.width / river.height < 1.51
-      expect river.height >= 279.0
+      expect 0.74 < box.width / box.height < 1.51
+      expect box.height >= 279.0
     }
   }
 }
 
 // The colors on the finish line in one lane, at a swimmer's and a leaper's nose height.
 fn line_colors(tab: BrowserTab, lane: Int) -> List<TestColor> {
-  scale = tab.bounding_box(css("canvas")).width / 960.0
   level = 56.0 + 46.0 * F64(lane)
-  [level, level - 10.0].map(y => tab.color_at(css("canvas"), 761.5 * scale, y * scale))
+  painted_colors(tab, [(761.5, level), (761.5, level - 10.0)])
 }
 
 test "the nose that's seen to touch first is the one that wins, through a whole race" {

@@ -1,5 +1,5 @@
 // Steps that the page's tests share.
-import test_tabs { BoundingBox, BrowserTab, becomes_true, css, wait }
+import test_tabs { BrowserTab, becomes_true, css, wait }
 
 // Waits for the pack that's swimming to land, and returns its names from the top lane down.
 pub fn await_pack(tab: BrowserTab) -> List<Text> {
@@ -34,12 +34,4 @@ pub fn stall(tab: BrowserTab) {
   wait(60ms)
   tab.show()
   wait(40ms)
-}
-
-// Layout is in fractions of a pixel, and scrolling isn't.
-pub fn fits(box: BoundingBox, width: Int, height: Int) -> Bool {
-  box.x > -1.0
-    and box.x + box.width < F64(width + 1)
-    and box.y > -1.0
-    and box.y + box.height < F64(height + 1)
 }

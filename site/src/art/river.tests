@@ -1,10 +1,11 @@
 // Steps through the last race and some heats on the page, and reads each nose off the river.
-import test_tabs { BrowserTab, TestColor, css, wait }
+import test_tabs { BrowserTab, TestColor, wait }
+import ../measuring { painted_colors }
 import ../playing { await_pack, call }
 import ../rules/animals { Animal }
 import ../rules/inquiry { Inquiry }
 import ../rules/swimmer { Lane, Swimmer }
-import ../samples { mixed_race, open_with_races, open_with_inquiries, read_session, saved_session }
+import ../samples { mixed_race, open_with_inquiries, open_with_races, read_session, saved_session }
 import ../seeds { Seeds }
 
 const five_races = List.filled(5, mixed_race)
@@ -42,11 +43,7 @@ fn columns(tab: BrowserTab, swimmer: Swimmer) -> Columns {
 }
 
 fn column(tab: BrowserTab, x: Int, top: Int) -> List<TestColor> {
-  scale = tab.bounding_box(css("canvas")).width / 960.0
-  List.filled_by(
-    9,
-    i => tab.color_at(css("canvas"), (F64(x) + 0.5) * scale, (F64(top + i) + 0.5) * scale),
-  )
+  painted_colors(tab, List.filled_by(9, i => (F64(x) + 0.5, F64(top + i) + 0.5)))
 }
 
 type Reach = short | touching | past

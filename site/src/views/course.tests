@@ -1,4 +1,5 @@
 import test_tabs { TestColor, css, in_row, open_blank_tab, open_tab, wait }
+import ../measuring { painted_color }
 import ../playing { await_pack, call, call_packs, prompt, stall }
 import ../rules/playback { Microseconds }
 import ../samples { mixed_race, open_with_races, save_session }
@@ -9,9 +10,7 @@ with test_tabs
 test "the river has its finish line" {
   tab = open_tab("/")
   wait(100ms)
-  scale = tab.bounding_box(css("canvas")).width / 960.0
-  expect tab.color_at(css("canvas"), 762.0 * scale, 80.0 * scale)
-    == TestColor { r: 232, g: 69, b: 47, a: 255 }
+  expect painted_color(tab, 762.0, 80.0) == TestColor { r: 232, g: 69, b: 47, a: 255 }
 }
 
 test "a race's banner gives its round, and it and the prompt mention ties only if there may be one" {

@@ -1,4 +1,5 @@
 import test_tabs { BrowserTab, TestColor, css, wait }
+import ../measuring { painted_color, painted_colors, painted_x }
 import ../rules/judges
 import ../samples { mixed_race, open_with_races }
 
@@ -14,11 +15,8 @@ fn open_pack(number: Int) -> BrowserTab {
 // Whether anything but background shows at a swimmer's or a leaper's nose height, at `x` in one of
 // three rows.
 fn shows_animal(tab: BrowserTab, x: F64, row: Int) -> Bool {
-  scale = tab.bounding_box(css("canvas")).width / 960.0
   level = 121.0 + 144.0 * F64(row)
-  [0.0, -52.0].any(
-    lift => not is_background(tab.color_at(css("canvas"), x * scale, (level + lift) * scale))
-  )
+  not painted_colors(tab, [(x, level), (x, level - 52.0)]).all(is_background)
 }
 
 fn is_background(color: TestColor) -> Bool {
@@ -43,10 +41,9 @@ test "each nose first shows in the slice for its own frame" {
 test "winding back takes the later slices off the film" {
   tab = open_pack(2)
   wait(4s)
-  scale = tab.bounding_box(css("canvas")).width / 960.0
-  expect is_background(tab.color_at(css("canvas"), 940.0 * scale, 50.0))
+  expect is_background(painted_color(tab, 940.0, 50.0))
   tab.type("Frame", "250")
-  expect not is_background(tab.color_at(css("canvas"), 940.0 * scale, 50.0))
+  expect not is_background(painted_color(tab, 940.0, 50.0))
 }
 
 test "places appear on the frame of the touch, and a tie shares one" {
@@ -98,20 +95,16 @@ test "the hint stays on the replay's side, and covers no name, even in a pack of
 test "just the slices of touches are lit, and each place sits beside its own" {
   tab = open_pack(1)
   tab.type("Frame", "106")
-  box = tab.bounding_box(css("canvas"))
-  scale = box.width / 960.0
 
   // Slices are 8 wide, and the one for frame 106 ends at 296.
   lit = List.filled_by(12, i => 94 + i).filter(frame => {
-    tab.color_at(css("canvas"), F64(292 + 8 * (106 - frame)) * scale, 36.0 * scale).r > 200
+    painted_color(tab, F64(292 + 8 * (106 - frame)), 36.0).r > 200
   })
 
   expect lit == [96, 100, 104]
 
   tags = tab.bounding_boxes(css(".touch"))
-  for row, edge in [344.0, 376.0, 312.0] {
-    expect edge < (tags[row].x - box.x) / scale < edge + 8.0
-  }
+  for row, edge in [344.0, 376.0, 312.0] { expect edge < painted_x(tab, tags[row].x) < edge + 8.0 }
 }
 
 fn expect_places_in_view(tab: BrowserTab) {
@@ -153,9 +146,8 @@ test "the ruler's numbers come onto the film with their slices, and stay under t
   expect tab.texts(css(".ruler span")) == ["90", "100", "110"]
 
   // The slice for frame 110 runs from 288 to 296.
-  box = tab.bounding_box(css("canvas"))
   for i, number in tab.bounding_boxes(css(".ruler span")) {
-    middle = (number.x + number.width / 2.0 - box.x) * 960.0 / box.width
+    middle = painted_x(tab, number.x + number.width / 2.0)
     expect middle.is_near([452.0, 372.0, 292.0][i], 1.0)
   }
 }

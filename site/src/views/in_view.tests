@@ -1,13 +1,12 @@
 // Checks that the judge can see what they're marked on, and the buttons that go with it.
 import random
 import test_tabs { BoundingBox, BrowserTab, css, in_row, open_blank_tab, wait }
-import ../playing { await_pack, call, call_packs, fits, prompt }
+import ../measuring { fits, river }
+import ../playing { await_pack, call, call_packs, prompt }
 import ../rules/judges { hold_inquiry }
-import ../samples { mixed_race, open_with_races, open_with_inquiries, save_session }
+import ../samples { mixed_race, open_with_inquiries, open_with_races, save_session }
 
 with test_tabs
-
-fn river(tab: BrowserTab) -> BoundingBox { tab.bounding_box(css("canvas")) }
 
 fn expect_in_view_with_river(tab: BrowserTab, button: Str, width: Int, height: Int) {
   box = tab.bounding_box(button)

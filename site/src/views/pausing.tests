@@ -1,9 +1,10 @@
 // Pauses races and heats on the page.
 import test_tabs { BrowserTab, TestColor, css, in_row, open_blank_tab, open_tab, wait }
+import ../measuring { fits, painted_colors, river }
 import ../playing { await_pack, call, call_packs, prompt }
 import ../rules/judges { hold_inquiry }
 import ../samples {
-  mixed_race, open_with_races, open_with_inquiries, save_session, saved_session, six_races,
+  mixed_race, open_with_inquiries, open_with_races, save_session, saved_session, six_races,
 }
 
 with test_tabs
@@ -15,8 +16,7 @@ fn start_race(tab: BrowserTab) {
 
 // A slice across all twelve lanes, where the first pack is half a second into a race.
 fn slice_of_river(tab: BrowserTab) -> List<TestColor> {
-  scale = tab.bounding_box(css("canvas")).width / 960.0
-  List.filled_by(138, i => tab.color_at(css("canvas"), 470.0 * scale, F64(76 + 4 * i) * scale))
+  painted_colors(tab, List.filled_by(138, i => (470.0, F64(76 + 4 * i))))
 }
 
 test "a race stands still for a minute, and then swims in and is scored as usual" {
@@ -135,16 +135,12 @@ test "a phone shows the button with all twelve lanes, and pressing it doesn't mo
   tab = open_with_races([mixed_race])
   tab.resize(width, height)
   start_race(tab)
-  (river, button) = (tab.bounding_box(css("canvas")), tab.bounding_box("Pause"))
-  expect not button.overlaps(river)
-  for box in [river, button] {
-    expect box.y > -1.0 and box.y + box.height < F64(height + 1)
-    expect box.x > -1.0 and box.x + box.width < F64(width + 1)
-  }
+  (start, button) = (river(tab), tab.bounding_box("Pause"))
+  expect fits(start, width, height) and fits(button, width, height) and not button.overlaps(start)
 
   for label in ["Pause", "Carry on", "Pause"] {
     tab.click(label)
-    expect tab.bounding_box(css("canvas")) == river
+    expect river(tab) == start
     expect tab.bounding_box(css(".pause")).overlaps(button)
     expect not tab.overflows_horizontally(css("html, .prompt, .prompt button"))
   }
@@ -218,9 +214,9 @@ test "carrying on brings the lanes back, if the judge scrolled away during the p
   start_race(tab)
   tab.press("p")
   tab.scroll_by(css(".prompt"), 0.0, 600.0)
-  expect tab.bounding_box(css("canvas")).y < -400.0
+  expect river(tab).y < -400.0
   tab.press("p")
-  expect tab.bounding_box(css("canvas")).y > -1.0
+  expect river(tab).y > -1.0
 }
 
 // The first finish runs from frame 86 to 123.

@@ -1,4 +1,5 @@
 import test_tabs { BrowserTab, css, in_row, wait }
+import ../measuring { fits, river }
 import ../playing { await_pack, call }
 import ../rules/bias { Cue }
 import ../rules/inquiry { Inquiry }
@@ -141,14 +142,11 @@ test "a finding with 36 mistakes fits a phone, and so does a photo" {
   tab.click(css(".mistakes li:last-child button"))
   wait(4s)
   expect not tab.overflows_horizontally(css(".heat-photo, .photo"))
+
+  // A dialog doesn't scroll with the page, so it isn't allowed the pixel that `fits` allows.
   for box in tab.bounding_boxes(css(".photo, .winder, .title")) {
     expect box.y >= 0.0 and box.y + box.height <= F64(height)
   }
-}
-
-fn is_in_window(tab: BrowserTab, target: Str, height: Int) -> Bool {
-  box = tab.bounding_box(target)
-  box.y > -1.0 and box.y + box.height < F64(height + 1)
 }
 
 // With 18 mistakes, the finding is taller than the window.
@@ -161,13 +159,14 @@ test "a card brings the top of its finding into view, or the whole river" {
     tab.scroll_by(css(".masthead"), 0.0, 9000.0)
     tab.click(in_row("Splashes", "See the finding"))
     expect tab.bounding_box(css(".report")).y > -1.0
-      and is_in_window(tab, css(".report h2"), height)
+      and fits(tab.bounding_box(css(".report h2")), width, height)
   }
 
   for label in ["Hold an inquiry", "Resume inquiry"] {
     tab.scroll_by(css(".masthead"), 0.0, 9000.0)
     tab.click(in_row("Leaps", label))
-    expect is_in_window(tab, css("canvas"), height) and is_in_window(tab, "Start the heat", height)
+    expect fits(river(tab), width, height)
+      and fits(tab.bounding_box("Start the heat"), width, height)
     expect tab.is_focused("Start the heat")
   }
 }

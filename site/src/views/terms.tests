@@ -1,9 +1,10 @@
 // Opens inquiries on the page, and judges their heats.
 import test_tabs { BrowserTab, css, in_row, wait }
+import ../measuring { fits, river }
 import ../playing { await_pack, call, call_packs, judge_heat, prompt, stall }
 import ../rules/inquiry { Inquiry }
 import ../rules/judges { hold_inquiry }
-import ../samples { mixed_race, open_with_races, open_with_inquiries, save_session, saved_session }
+import ../samples { mixed_race, open_with_inquiries, open_with_races, save_session, saved_session }
 
 with test_tabs
 
@@ -221,18 +222,15 @@ test "a phone shows all twelve lanes, the count and the button that hands a heat
   tab.resize(width, height)
   tab.click(resume)
   expect tab.texts(css(".banner p")) == ["Heat 36 of 36"] and tab.count(css(".waiting")) == 0
-  start = tab.bounding_box(css(".banner"))
+  banner = tab.bounding_box(css(".banner"))
   tab.click("Start the heat")
-  river = tab.bounding_box(css("canvas"))
+  start = river(tab)
   call(tab, await_pack(tab)[..1])
   (button, label) = (tab.bounding_box("Hear the finding"), tab.bounding_box(css(".heat-count")))
-  expect tab.bounding_box(css("canvas")) == river and not button.overlaps(river)
-  for box in [start, river, button, label] {
-    expect box.y > -1.0 and box.y + box.height < F64(height + 1)
-    expect box.x > -1.0 and box.x + box.width < F64(width + 1)
-  }
+  expect river(tab) == start and not button.overlaps(start)
+  for box in [banner, start, button, label] { expect fits(box, width, height) }
 
   // The count is in the sky, which is the top 76 of the picture's 640 pixels.
-  expect label.y + label.height <= river.y + river.height * 76.0 / 640.0
+  expect label.y + label.height <= start.y + start.height * 76.0 / 640.0
   expect not tab.overflows_horizontally(css("html, .prompt, .prompt button"))
 }
