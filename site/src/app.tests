@@ -1,6 +1,6 @@
 import test_tabs { BrowserTab, TestColor, css, in_row, wait }
 import ./measuring { fits, painted_colors, river }
-import ./playing { await_pack, call, judge_heat, stall }
+import ./playing { await_pack, call, count_frames, judge_heat, stall, wait_frames }
 import ./rules/judges { hold_inquiry }
 import ./samples { mixed_race, open_with_inquiries, open_with_races }
 import ./words
@@ -87,16 +87,15 @@ fn line_colors(tab: BrowserTab, lane: Int) -> List<TestColor> {
 test "the nose that's seen to touch first is the one that wins, through a whole race" {
   set_time_limit(3m)
   tab = open_with_races([])
-  tab.set_frame_rate(50)
-  wait(100ms)
+  count_frames(tab)
   lanes = List.filled_by(12, i => i + 1)
   clear = lanes.map(lane => line_colors(tab, lane))
 
-  // Each frame takes 20 ms. The winner reaches the line's edge on frame 96, and then crosses it.
+  // The winner reaches the line's edge on frame 96, and then crosses it.
   tab.click("Start the race")
-  wait(20ms * 96)
+  wait_frames(96)
   expect lanes.map(lane => line_colors(tab, lane)) == clear
-  wait(20ms * 4)
+  wait_frames(4)
   crossed = lanes.filter(lane => line_colors(tab, lane) != clear[lane - 1])
   expect crossed.size == 1
 

@@ -1,6 +1,12 @@
 // Steps that the page's tests share.
 import test_tabs { BrowserTab, becomes_true, css, wait }
 
+// Starts the race or heat that's lined up, and lets it swim for a while, well short of its finish.
+pub fn set_off(tab: BrowserTab) {
+  tab.click(css("#start"))
+  wait(500ms)
+}
+
 // Waits for the pack that's swimming to land, and returns its names from the top lane down.
 pub fn await_pack(tab: BrowserTab) -> List<Text> {
   expect becomes_true(8s, () => tab.count(css(".lane")) > 0)
@@ -35,3 +41,14 @@ pub fn stall(tab: BrowserTab) {
   tab.show()
   wait(40ms)
 }
+
+// At 50 refreshes a second, each one shows the next frame, so a test can wait for an exact frame.
+const refresh_rate = 50
+
+pub fn count_frames(tab: BrowserTab) {
+  tab.set_frame_rate(refresh_rate)
+  wait(100ms)
+}
+
+// Call `count_frames` first.
+pub fn wait_frames(count: Int) { wait(1s * count / refresh_rate) }

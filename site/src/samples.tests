@@ -3,6 +3,7 @@ import json { Json }
 import test_tabs { BrowserTab, open_blank_tab }
 import ./rules/animals { Animal }
 import ./rules/inquiry { Inquiry }
+import ./rules/judges { hold_inquiry }
 import ./rules/scorecard { JudgedPack, Ruling, Scorecard }
 import ./rules/session { Session }
 import ./rules/swimmer { Swimmer }
@@ -67,6 +68,11 @@ pub fn recast_races() -> List<Scorecard> {
 
 pub const six_races = List.filled(6, mixed_race)
 
+// An inquiry into size, in which this many heats have been called rightly.
+pub fn size_inquiry(heats: Int, seed: u64 = 1) -> Inquiry {
+  hold_inquiry(:size, seed, heat => heat.winner, heats: heats)
+}
+
 // A session as it's saved. With no inquiries, it's as the versions before them wrote it.
 pub fn session_text<T: Json>(races: List<Scorecard>, inquiries: List<T>) -> Text {
   rest = if inquiries.is_empty() { "" } else { ",\"inquiries\":{json.encode(inquiries)}" }
@@ -107,4 +113,11 @@ pub fn open_with_inquiries(
   races: List<Scorecard> = six_races,
 ) -> BrowserTab {
   open_session(races, inquiries)
+}
+
+// Opens the page with this heat of `size_inquiry` lined up, counting from 1.
+pub fn open_at_heat(number: Int) -> BrowserTab {
+  tab = open_with_inquiries([size_inquiry(number - 1)])
+  tab.click("Resume inquiry")
+  tab
 }

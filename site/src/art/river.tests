@@ -1,7 +1,7 @@
 // Steps through the last race and some heats on the page, and reads each nose off the river.
 import test_tabs { BrowserTab, TestColor, wait }
 import ../measuring { painted_colors }
-import ../playing { await_pack, call }
+import ../playing { await_pack, call, count_frames, wait_frames }
 import ../rules/animals { Animal }
 import ../rules/inquiry { Inquiry }
 import ../rules/swimmer { Lane, Swimmer }
@@ -10,10 +10,6 @@ import ../seeds { Seeds }
 
 const five_races = List.filled(5, mixed_race)
 const draws: List<u8> = [0, 4, 8]
-
-// At 50 refreshes a second, each one shows the next frame.
-const refresh_rate = 50
-const refresh_time = 20ms
 
 // The page draws its race from this seed, so a test can work out what it should show.
 data Seeded { seed: u8 }
@@ -57,7 +53,7 @@ fn reach(seen: Columns, empty: Columns) -> Reach {
 fn watch_finish(tab: BrowserTab, pack: Pack, from: Int, empty: Map<Lane, Columns>) {
   var frame = from
   for next in pack.first_touch() - 1..=pack.last_touch() + 1 {
-    wait(refresh_time * (next - frame))
+    wait_frames(next - frame)
     frame = next
     for swimmer in pack.swimmers.filter(it => (it.finish - frame).abs() <= 1) {
       seen = reach(columns(tab, swimmer), empty.get(swimmer.lane) else panic("no such lane"))
@@ -69,8 +65,7 @@ fn watch_finish(tab: BrowserTab, pack: Pack, from: Int, empty: Map<Lane, Columns
 
 fn check_noses(seed: u8) {
   tab = open_with_races(five_races)
-  tab.set_frame_rate(refresh_rate)
-  wait(100ms)
+  count_frames(tab)
   packs = last_race(seed)
   field = packs.flat_map(pack => pack.swimmers)
   empty = Map.of(field, swimmer => (swimmer.lane, columns(tab, swimmer)))
@@ -120,9 +115,8 @@ test "in a heat, the rat's and the ox's noses are on time whether they leap or s
   set_time_limit(3m)
   (held, pack) = first_heat_with(each(Animal.rat, Animal.ox), each(false, true))
   tab = open_with_inquiries([held])
-  tab.set_frame_rate(refresh_rate)
   tab.click("Resume inquiry")
-  wait(100ms)
+  count_frames(tab)
   empty = Map.of(pack.swimmers, swimmer => (swimmer.lane, columns(tab, swimmer)))
   tab.click("Start the heat")
   watch_finish(tab, pack, 0, empty)

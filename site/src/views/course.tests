@@ -1,6 +1,6 @@
 import test_tabs { TestColor, css, in_row, open_blank_tab, open_tab, wait }
 import ../measuring { painted_color }
-import ../playing { await_pack, call, call_packs, prompt, stall }
+import ../playing { await_pack, call, call_packs, prompt, set_off, stall }
 import ../rules/playback { Microseconds }
 import ../samples { mixed_race, open_with_races, save_session }
 import ../stopwatch { Stopwatch }
@@ -93,8 +93,7 @@ test "a race that stalled says so, and still awaits its rerun after a look at an
 
 test "a stall in open water does no harm" {
   tab = open_tab("/")
-  tab.click("Start the race")
-  wait(500ms)
+  set_off(tab)
   stall(tab)
   expect await_pack(tab).size == 3
 }

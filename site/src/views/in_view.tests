@@ -2,9 +2,8 @@
 import random
 import test_tabs { BoundingBox, BrowserTab, css, in_row, open_blank_tab, wait }
 import ../measuring { fits, river }
-import ../playing { await_pack, call, call_packs, prompt }
-import ../rules/judges { hold_inquiry }
-import ../samples { mixed_race, open_with_inquiries, open_with_races, save_session }
+import ../playing { await_pack, call, call_packs, count_frames, prompt, set_off, wait_frames }
+import ../samples { mixed_race, open_at_heat, open_with_inquiries, open_with_races, save_session }
 
 with test_tabs
 
@@ -30,8 +29,7 @@ test "a short window has all twelve lanes in view with Pause, and then with Next
   )
   tab = open_with_races([])
   tab.resize(width, height)
-  tab.click("Start the race")
-  wait(500ms)
+  set_off(tab)
   expect_in_view_with_river(tab, "Pause", width, height)
   call(tab, await_pack(tab))
   expect_in_view_with_river(tab, "Next pack", width, height)
@@ -100,8 +98,7 @@ test "no key and no wheel takes a lane out of the window, until the pack is asho
   tab = open_with_races([mixed_race])
   tab.resize(1366, 768)
   before = river(tab)
-  tab.click("Start the race")
-  wait(500ms)
+  set_off(tab)
   if key == "the wheel" { turn_wheel(tab, 500.0) } else { tab.press(key) }
   wait(1100ms)
   expect fits(river(tab), 1366, 768) and river(tab) == before
@@ -119,22 +116,6 @@ test "Space still presses a focused button, and the page scrolls before a race a
   expect prompt(tab) == "Paused" and scrolls(tab)
 }
 
-// Starts race 1, or else the fifth heat of an inquiry. Each frame takes 20 ms.
-fn start_swimming(is_heat: Bool, width: Int, height: Int) -> BrowserTab {
-  tab = if is_heat {
-    open_with_inquiries([hold_inquiry(:size, 1, heat => heat.winner, heats: 4)])
-  } else {
-    open_with_races([])
-  }
-
-  tab.resize(width, height)
-  tab.set_frame_rate(50)
-  wait(100ms)
-  if is_heat { tab.click("Resume inquiry") }
-  tab.click(if is_heat { "Start the heat" } else { "Start the race" })
-  tab
-}
-
 fn swipe(tab: BrowserTab, pixels: F64) {
   from = (river(tab).height - pixels) / 2.0
   tab.finger_down(css("canvas"), 100.0, from)
@@ -145,10 +126,14 @@ fn swipe(tab: BrowserTab, pixels: F64) {
 test "nor does a swipe, or turning a phone, in a race or a heat" {
   set_time_limit(3m)
   (from, to) = each(((390, 800), (390, 800)), ((390, 800), (800, 390)), ((844, 390), (390, 844)))
-  tab = start_swimming(each(false, true), from.0, from.1)
-  wait(500ms)
+  tab = if each(false, true) { open_at_heat(5) } else { open_with_races([]) }
+  tab.resize(from.0, from.1)
+  count_frames(tab)
+  set_off(tab)
   if from == to { swipe(tab, -300.0) } else { tab.resize(to.0, to.1) }
-  wait(20ms * 96 - 500ms)
+
+  // It has swum 25 frames, and the first touch is on frame 96.
+  wait_frames(96 - 25)
   expect_in_view_with_river(tab, "Pause", to.0, to.1)
   expect await_pack(tab).size >= 2
 }
@@ -162,7 +147,10 @@ test "whatever the judge does to the page, every frame of a swim has all twelve 
   set_time_limit(5m)
   is_heat = each(false, true)
   var rng = random.new(if is_heat { 1 } else { 2 }), width = 1366, height = 768
-  tab = start_swimming(is_heat, width, height)
+  tab = if is_heat { open_at_heat(5) } else { open_with_races([]) }
+  tab.resize(width, height)
+  count_frames(tab)
+  tab.click(if is_heat { "Start the heat" } else { "Start the race" })
   for _ in 0..130 {
     match rng.below(4) {
       0 => {
@@ -177,7 +165,7 @@ test "whatever the judge does to the page, every frame of a swim has all twelve 
       }
     }
 
-    wait(20ms)
+    wait_frames(1)
     expect fits(river(tab), width, height)
   }
 
@@ -207,8 +195,7 @@ test "the judge is warned when a race isn't saved, and that hides nothing in the
   expect fits(warning_box(tab), width, height)
 
   tab.click("Next race")
-  tab.click("Start the race")
-  wait(500ms)
+  set_off(tab)
   expect_uncovered(tab, "Pause", width, height)
   call(tab, await_pack(tab))
   expect_uncovered(tab, "Next pack", width, height)

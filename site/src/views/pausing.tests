@@ -1,18 +1,12 @@
 // Pauses races and heats on the page.
 import test_tabs { BrowserTab, TestColor, css, in_row, open_blank_tab, open_tab, wait }
 import ../measuring { fits, painted_colors, river }
-import ../playing { await_pack, call, call_packs, prompt }
-import ../rules/judges { hold_inquiry }
+import ../playing { await_pack, call, call_packs, count_frames, prompt, set_off, wait_frames }
 import ../samples {
-  mixed_race, open_with_inquiries, open_with_races, save_session, saved_session, six_races,
+  mixed_race, open_at_heat, open_with_races, save_session, saved_session, six_races, size_inquiry,
 }
 
 with test_tabs
-
-fn start_race(tab: BrowserTab) {
-  tab.click("Start the race")
-  wait(500ms)
-}
 
 // A slice across all twelve lanes, where the first pack is half a second into a race.
 fn slice_of_river(tab: BrowserTab) -> List<TestColor> {
@@ -22,7 +16,7 @@ fn slice_of_river(tab: BrowserTab) -> List<TestColor> {
 test "a race stands still for a minute, and then swims in and is scored as usual" {
   set_time_limit(4m)
   tab = open_tab("/")
-  start_race(tab)
+  set_off(tab)
   tab.click("Pause")
   stopped = slice_of_river(tab)
   tab.set_frame_rate(5)
@@ -42,13 +36,12 @@ test "a race stands still for a minute, and then swims in and is scored as usual
   expect tab.has_text(css(".result h2"), " of 12 close pairs right")
 }
 
-// At 50 refreshes a second, each one shows the next frame. The first pack is ashore on frame 180.
+// The first pack is ashore on frame 180.
 test "a pack has all of its frames left after an hour in another tab" {
   set_time_limit(120s)
   tab = open_tab("/")
-  tab.set_frame_rate(50)
-  wait(100ms)
-  start_race(tab)
+  count_frames(tab)
+  set_off(tab)
   tab.click("Pause")
   tab.hide()
   wait(1h)
@@ -57,24 +50,17 @@ test "a pack has all of its frames left after an hour in another tab" {
 
   // It stopped on frame 25, and a click ends with a refresh, which shows the next.
   tab.click("Carry on")
-  wait(20ms * (179 - 26))
+  wait_frames(179 - 26)
   expect tab.is_visible("Pause")
-  wait(20ms)
+  wait_frames(1)
   expect tab.count(css(".lane")) == 3
-}
-
-fn pause_fifth_heat() -> BrowserTab {
-  tab = open_with_inquiries([hold_inquiry(:size, 1, heat => heat.winner, heats: 4)])
-  tab.click("Resume inquiry")
-  tab.click("Start the heat")
-  wait(500ms)
-  tab.click("Pause")
-  tab
 }
 
 test "a paused heat can't be left, and counts once it's carried on" {
   set_time_limit(120s)
-  tab = pause_fifth_heat()
+  tab = open_at_heat(5)
+  set_off(tab)
+  tab.click("Pause")
   expect tab.texts(css(".heat-count")) == ["Heat 5 of 36"] and prompt(tab) == "Paused"
   exits = ["Back to the verdict", "Review race 2", in_row("Lanes", "Hold an inquiry")]
   expect exits.all(exit => tab.is_disabled(exit))
@@ -89,19 +75,21 @@ test "a paused heat can't be left, and counts once it's carried on" {
 
 test "a reload loses a paused heat, and keeps the earlier picks" {
   set_time_limit(120s)
-  tab = pause_fifth_heat()
+  tab = open_at_heat(5)
+  set_off(tab)
+  tab.click("Pause")
   tab.reload()
   tab.click("Resume inquiry")
   expect tab.texts(css(".heat-count")) == ["Heat 5 of 36"]
   tab.click("Start the heat")
   expect prompt(tab) == "Here comes heat 5. Eyes on the line!" and await_pack(tab).size == 2
-  expect saved_session(tab).inquiries == [hold_inquiry(:size, 1, heat => heat.winner, heats: 4)]
+  expect saved_session(tab).inquiries == [size_inquiry(4)]
 }
 
 test "a double click on Next pack doesn't pause the pack that follows" {
   set_time_limit(120s)
   tab = open_tab("/")
-  start_race(tab)
+  set_off(tab)
   call(tab, await_pack(tab))
   next = tab.bounding_box("Next pack")
   tab.double_click("Next pack")
@@ -113,7 +101,7 @@ test "nor does one whose first click scrolls Pause under the pointer" {
   set_time_limit(120s)
   tab = open_tab("/")
   tab.resize(844, 390)
-  start_race(tab)
+  set_off(tab)
   pause = tab.bounding_box("Pause")
   call(tab, await_pack(tab))
   tab.scroll_by(css(".prompt"), 0.0, tab.bounding_box("Next pack").y - pause.y)
@@ -124,7 +112,7 @@ test "nor does one whose first click scrolls Pause under the pointer" {
 
 test "two quick clicks on the button itself pause and carry on" {
   tab = open_tab("/")
-  start_race(tab)
+  set_off(tab)
   tab.double_click("Pause")
   expect await_pack(tab).size == 3
 }
@@ -134,7 +122,7 @@ test "a phone shows the button with all twelve lanes, and pressing it doesn't mo
   (width, height) = each((390, 800), (844, 390), (320, 568), (568, 320), (932, 430))
   tab = open_with_races([mixed_race])
   tab.resize(width, height)
-  start_race(tab)
+  set_off(tab)
   (start, button) = (river(tab), tab.bounding_box("Pause"))
   expect fits(start, width, height) and fits(button, width, height) and not button.overlaps(start)
 
@@ -159,7 +147,7 @@ test "there's no button, and P does nothing, before a race, during a call or on 
   expect_no_pausing(tab)
   tab.click("Next race")
   expect_no_pausing(tab)
-  start_race(tab)
+  set_off(tab)
   expect tab.texts(css(".pause")) == ["Pause"]
 
   pack = await_pack(tab)
@@ -172,7 +160,7 @@ test "there's no button, and P does nothing, before a race, during a call or on 
 test "P pauses a later pack twice, and the race is recorded once with its earlier calls" {
   set_time_limit(3m)
   tab = open_with_races([mixed_race])
-  start_race(tab)
+  set_off(tab)
   called = await_pack(tab).reversed()
   call(tab, called)
   tab.click("Next pack")
@@ -195,7 +183,7 @@ test "P pauses a later pack twice, and the race is recorded once with its earlie
 
 test "P counts once however long it's held, as a capital too, and not with Ctrl" {
   tab = open_tab("/")
-  start_race(tab)
+  set_off(tab)
   tab.press("ctrl+p")
   expect tab.is_visible("Pause")
   tab.key_down("p")
@@ -211,7 +199,7 @@ test "P counts once however long it's held, as a capital too, and not with Ctrl"
 test "carrying on brings the lanes back, if the judge scrolled away during the pause" {
   tab = open_tab("/")
   tab.resize(390, 800)
-  start_race(tab)
+  set_off(tab)
   tab.press("p")
   tab.scroll_by(css(".prompt"), 0.0, 600.0)
   expect river(tab).y < -400.0
@@ -224,10 +212,9 @@ test "carrying on offers a rerun just when the pause came during the finish" {
   set_time_limit(3m)
   frame = each(85, 86, 123)
   tab = open_tab("/")
-  tab.set_frame_rate(50)
-  wait(100ms)
+  count_frames(tab)
   tab.click("Start the race")
-  wait(20ms * frame)
+  wait_frames(frame)
   tab.press("p")
   wait(200ms)
   expect prompt(tab) == "Paused" and tab.count(css(".banner")) == 0
@@ -241,7 +228,7 @@ test "carrying on offers a rerun just when the pause came during the finish" {
 
 test "a heat that's paused at its finish is rerun at no cost, and the device isn't blamed" {
   set_time_limit(3m)
-  before = [hold_inquiry(:size, 1, heat => heat.winner, heats: 4)]
+  before = [size_inquiry(4)]
   tab = open_blank_tab()
   tab.resize(800, 700, pixel_ratio: 1.5)
   save_session(tab, six_races, inquiries: before)
@@ -266,24 +253,23 @@ test "a heat that's paused at its finish is rerun at no cost, and the device isn
   expect saved_session(tab).inquiries == before and tab.attribute(css("canvas"), "width") == "1440"
 }
 
-// At 50 refreshes a second, each one shows the next frame. The first pack is ashore on frame 180.
+// The first pack is ashore on frame 180.
 test "once a finish is over, the button stays but stops nothing, and nor does P" {
   set_time_limit(3m)
   (frame, uses_key) = (each(124, 179), each(true, false))
   tab = open_tab("/")
-  tab.set_frame_rate(50)
-  wait(100ms)
+  count_frames(tab)
   tab.click("Start the race")
   button = tab.bounding_box("Pause")
-  wait(20ms * frame)
+  wait_frames(frame)
   always(
     () => prompt(tab) != "Paused",
     () => {
       expect tab.bounding_box("Pause") == button
       if uses_key { tab.press("p") } else { tab.click("Pause") }
-      wait(20ms * (179 - frame))
+      wait_frames(179 - frame)
       expect tab.count(css(".lane")) == 0 and tab.bounding_box("Pause") == button
-      wait(20ms)
+      wait_frames(1)
       expect tab.count(css(".lane")) == 3
     },
   )
@@ -298,14 +284,11 @@ test "once a finish is over, the button stays but stops nothing, and nor does P"
 
 test "a heat swims on if P comes 4 frames after its second touch, and counts once" {
   set_time_limit(120s)
-  before = hold_inquiry(:size, 1, heat => heat.winner, heats: 35)
-  heat = before.line_up(0) else panic("one heat is left")
-  tab = open_with_inquiries([before])
-  tab.set_frame_rate(50)
-  tab.click("Resume inquiry")
-  wait(100ms)
+  heat = size_inquiry(35).line_up(0) else panic("one heat is left")
+  tab = open_at_heat(36)
+  count_frames(tab)
   tab.click("Start the heat")
-  wait(20ms * (heat.pack().last_touch() + 4))
+  wait_frames(heat.pack().last_touch() + 4)
   tab.press("p")
   expect prompt(tab) == "Here comes heat 36. Eyes on the line!"
   call(tab, await_pack(tab)[..1])

@@ -4,7 +4,10 @@ import ../measuring { fits, river }
 import ../playing { await_pack, call, call_packs, judge_heat, prompt, stall }
 import ../rules/inquiry { Inquiry }
 import ../rules/judges { hold_inquiry }
-import ../samples { mixed_race, open_with_inquiries, open_with_races, save_session, saved_session }
+import ../samples {
+  mixed_race, open_at_heat, open_with_inquiries, open_with_races, save_session, saved_session,
+  size_inquiry,
+}
 
 with test_tabs
 
@@ -17,10 +20,6 @@ fn count(tab: BrowserTab) -> Text { tab.texts(css(".heat-count")).join("") }
 
 fn handed_in(tab: BrowserTab) -> List<Int> {
   saved_session(tab).inquiries.map(it => it.handed_in())
-}
-
-fn size_after(heats: Int, seed: u64 = 1) -> Inquiry {
-  hold_inquiry(:size, seed, heat => heat.winner, heats: heats)
 }
 
 test "no card offers an inquiry until race 6 is recorded, and then all four do" {
@@ -57,8 +56,7 @@ test "a heat's banner says who swims against whom, and its river has two animals
 
 test "picking a heat's winner twice takes it back" {
   set_time_limit(120s)
-  tab = open_with_inquiries([size_after(0)])
-  tab.click(resume)
+  tab = open_at_heat(1)
   tab.click("Start the heat")
   winner = await_pack(tab)[..1]
   call(tab, winner)
@@ -69,7 +67,7 @@ test "picking a heat's winner twice takes it back" {
 
 test "the judge picks just the winner, and may change that, by the keyboard alone" {
   set_time_limit(120s)
-  tab = open_with_inquiries([size_after(6)])
+  tab = open_with_inquiries([size_inquiry(6)])
   tab.press_in(resume, "enter")
   tab.press("enter")
   expect count(tab) == "Heat 7 of 36" and prompt(tab) == "Here comes heat 7. Eyes on the line!"
@@ -94,8 +92,7 @@ test "the judge picks just the winner, and may change that, by the keyboard alon
 
 test "the judge can leave between heats, but not during one" {
   set_time_limit(120s)
-  tab = open_with_inquiries([size_after(0)])
-  tab.click(resume)
+  tab = open_at_heat(1)
   exits = ["Back to the verdict", "Review race 2", in_row("Lanes", hold), resume]
   tab.click("Start the heat")
   expect exits.all(exit => tab.is_disabled(exit))
@@ -116,7 +113,7 @@ test "the judge can leave between heats, but not during one" {
 
 test "two inquiries go on where they were after a reload, until the judge starts again" {
   set_time_limit(4m)
-  tab = open_with_inquiries([size_after(11), hold_inquiry(:lane, 1, _ => :rival, heats: 2)])
+  tab = open_with_inquiries([size_inquiry(11), hold_inquiry(:lane, 1, _ => :rival, heats: 2)])
   for title in ["Size", "Lanes"] {
     tab.click(in_row(title, resume))
     judge_heat(tab, "Next heat")
@@ -129,7 +126,7 @@ test "two inquiries go on where they were after a reload, until the judge starts
   expect count(tab) == "Heat 13 of 36"
   tab.click(in_row("Lanes", resume))
   expect count(tab) == "Heat 4 of 36"
-  expect saved_session(tab).inquiries[0].duels == size_after(0).duels
+  expect saved_session(tab).inquiries[0].duels == size_inquiry(0).duels
 
   tab.click("Back to the verdict")
   tab.click("Judge again")
@@ -145,9 +142,8 @@ test "two inquiries go on where they were after a reload, until the judge starts
 
 test "a dropped frame loses only that heat" {
   set_time_limit(120s)
-  tab = open_with_inquiries([size_after(9)])
+  tab = open_at_heat(10)
   before = saved_session(tab)
-  tab.click(resume)
   tab.click("Start the heat")
   wait(1600ms)
   stall(tab)
@@ -179,8 +175,7 @@ test "a judge who leaves a stalled heat comes back to a fresh one, with no rerun
 
 test "a page that's come back to drops its heat, if the inquiry has moved on" {
   set_time_limit(120s)
-  tab = open_with_inquiries([size_after(0)])
-  tab.click(resume)
+  tab = open_at_heat(1)
   tab.click("Start the heat")
   call(tab, await_pack(tab)[..1])
   tab.visit("/?again")
@@ -193,10 +188,9 @@ test "a page that's come back to drops its heat, if the inquiry has moved on" {
 test "a page that missed its inquiry's end, or a new session, doesn't count its heat" {
   set_time_limit(3m)
   since: (Int, List<Inquiry>) =
-    each((6, [size_after(36)]), (6, [size_after(0, seed: 2)]), (6, []), (0, []))
+    each((6, [size_inquiry(36)]), (6, [size_inquiry(0, seed: 2)]), (6, []), (0, []))
   (races, inquiries) = since
-  tab = open_with_inquiries([size_after(0)])
-  tab.click(resume)
+  tab = open_at_heat(1)
   tab.click("Start the heat")
   call(tab, await_pack(tab)[..1])
   save_session(tab, List.filled(races, mixed_race), inquiries: inquiries, is_heard: false)
@@ -218,7 +212,7 @@ test "heats still count when the browser can't save them" {
 test "a phone shows all twelve lanes, the count and the button that hands a heat in" {
   set_time_limit(3m)
   (width, height) = each((360, 700), (844, 390), (568, 320), (932, 430))
-  tab = open_with_inquiries([size_after(35)])
+  tab = open_with_inquiries([size_inquiry(35)])
   tab.resize(width, height)
   tab.click(resume)
   expect tab.texts(css(".banner p")) == ["Heat 36 of 36"] and tab.count(css(".waiting")) == 0
