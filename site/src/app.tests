@@ -1,5 +1,5 @@
 import test_tabs { BrowserTab, TestColor, css, in_row, wait }
-import ./measuring { fits, painted_colors, river }
+import ./measuring { painted_colors }
 import ./playing { await_pack, call, count_frames, judge_heat, stall, wait_frames }
 import ./rules/judges { hold_inquiry }
 import ./samples { mixed_race, open_with_inquiries, open_with_races }
@@ -15,66 +15,6 @@ test "every screen fits a phone" {
   if races > 0 {
     tab.click("Review race 1")
     expect not tab.overflows_horizontally(css("html, .finishers, [role=tablist]"))
-  }
-}
-
-test "on a phone, the next pack brings all the lanes back into view" {
-  tab = open_with_races([])
-  tab.resize(360, 700)
-  tab.click("Start the race")
-  call(tab, await_pack(tab))
-  tab.scroll_by(css(".prompt"), 0.0, 400.0)
-  expect river(tab).y < -100.0
-  tab.click("Next pack")
-  wait(500ms)
-  expect river(tab).y > -1.0
-}
-
-test "a phone that's held sideways shows the last lane" {
-  tab = open_with_races([])
-  tab.resize(844, 390)
-  tab.click("Start the race")
-  expect fits(river(tab), 844, 390)
-}
-
-test "a sideways phone shows all twelve lanes and the button that hands each pack in" {
-  set_time_limit(3m)
-  (width, height) = each((844, 390), (568, 320), (932, 430))
-  tab = open_with_races([])
-  tab.resize(width, height)
-  tab.click("Start the race")
-  start = river(tab)
-  for label in ["Next pack", "Next pack", "Next pack", "Develop the photo"] {
-    call(tab, await_pack(tab))
-    button = tab.bounding_box(label)
-    expect river(tab) == start and not button.overlaps(start)
-    expect fits(start, width, height) and fits(button, width, height)
-    expect not tab.overflows_horizontally(css(".prompt, .prompt button"))
-    tab.click(label)
-  }
-}
-
-// The layout changes at widths of 480, 544, 640 and 896, and at heights of 352 and 448.
-test "a race shows the whole finish line, in a window of any shape and wherever it was scrolled" {
-  set_time_limit(3m)
-  width = each(320, 480, 544, 568, 640, 641, 896, 897, 1920)
-  tab = open_with_races([])
-  for height in [280, 390, 448, 700, 1100] {
-    for scroll in [-2000.0, 2000.0] {
-      tab.resize(width, height)
-      tab.reload()
-      tab.scroll_by(css(".prompt"), 0.0, scroll)
-      tab.press("enter")
-      expect tab.has_text(css(".prompt"), "Here comes pack 1")
-
-      box = river(tab)
-      expect fits(box, width, height)
-
-      // The picture is cropped to its box. A wider box would cut off lanes, and a narrower one
-      // would cut off the run to the line.
-      expect 0.74 < box.width / box.height < 1.51
-      expect box.height >= 279.0
-    }
   }
 }
 

@@ -1,9 +1,13 @@
-// Checks that the judge can see what they're marked on, and the buttons that go with it.
+// Every check that the judge can see the river and its buttons: that they fit the window, are
+// brought into it, stay there while a pack swims, and aren't covered by a warning.
 import random
-import test_tabs { BoundingBox, BrowserTab, css, in_row, open_blank_tab, wait }
+import test_tabs { BoundingBox, BrowserTab, css, in_row, open_blank_tab, open_tab, wait }
 import ../measuring { fits, river }
 import ../playing { await_pack, call, call_packs, count_frames, prompt, set_off, wait_frames }
-import ../samples { mixed_race, open_at_heat, open_with_inquiries, open_with_races, save_session }
+import ../rules/judges { hold_inquiry }
+import ../samples {
+  mixed_race, open_at_heat, open_with_inquiries, open_with_races, save_session, size_inquiry,
+}
 
 with test_tabs
 
@@ -77,6 +81,128 @@ test "so has any window from 480 by 320 up, or 320 by 480 up, and the prompt too
       expect fits(BoundingBox { ..box, y: box.y - now.y + rivers[i].y }, width, height)
       expect not box.overlaps(now)
     }
+  }
+}
+
+// The layout changes at widths of 480, 544, 640 and 896, and at heights of 352 and 448.
+test "a race shows the whole finish line, in a window of any shape and wherever it was scrolled" {
+  set_time_limit(3m)
+  width = each(320, 480, 544, 568, 640, 641, 896, 897, 1920)
+  tab = open_with_races([])
+  for height in [280, 390, 448, 700, 1100] {
+    for scroll in [-2000.0, 2000.0] {
+      tab.resize(width, height)
+      tab.reload()
+      tab.scroll_by(css(".prompt"), 0.0, scroll)
+      tab.press("enter")
+      expect tab.has_text(css(".prompt"), "Here comes pack 1")
+
+      box = river(tab)
+      expect fits(box, width, height)
+
+      // The picture is cropped to its box. A wider box would cut off lanes, and a narrower one
+      // would cut off the run to the line.
+      expect 0.74 < box.width / box.height < 1.51
+      expect box.height >= 279.0
+    }
+  }
+}
+
+test "a sideways phone shows all twelve lanes and the button that hands each pack in" {
+  set_time_limit(3m)
+  (width, height) = each((844, 390), (568, 320), (932, 430))
+  tab = open_with_races([])
+  tab.resize(width, height)
+  tab.click("Start the race")
+  start = river(tab)
+  for label in ["Next pack", "Next pack", "Next pack", "Develop the photo"] {
+    call(tab, await_pack(tab))
+    expect river(tab) == start
+    expect_in_view_with_river(tab, label, width, height)
+    expect not tab.overflows_horizontally(css(".prompt, .prompt button"))
+    tab.click(label)
+  }
+}
+
+test "a phone shows the button with all twelve lanes, and pressing it doesn't move the river" {
+  set_time_limit(3m)
+  (width, height) = each((390, 800), (844, 390), (320, 568), (568, 320), (932, 430))
+  tab = open_with_races([mixed_race])
+  tab.resize(width, height)
+  set_off(tab)
+  (start, button) = (river(tab), tab.bounding_box("Pause"))
+  expect_in_view_with_river(tab, "Pause", width, height)
+
+  for label in ["Pause", "Carry on", "Pause"] {
+    tab.click(label)
+    expect river(tab) == start
+    expect tab.bounding_box(css(".pause")).overlaps(button)
+    expect not tab.overflows_horizontally(css("html, .prompt, .prompt button"))
+  }
+}
+
+test "a phone shows all twelve lanes, the count and the button that hands a heat in" {
+  set_time_limit(3m)
+  (width, height) = each((360, 700), (844, 390), (568, 320), (932, 430))
+  tab = open_with_inquiries([size_inquiry(35)])
+  tab.resize(width, height)
+  tab.click("Resume inquiry")
+  expect tab.texts(css(".banner p")) == ["Heat 36 of 36"] and tab.count(css(".waiting")) == 0
+  banner = tab.bounding_box(css(".banner"))
+  tab.click("Start the heat")
+  start = river(tab)
+  call(tab, await_pack(tab)[..1])
+  label = tab.bounding_box(css(".heat-count"))
+  expect river(tab) == start and fits(banner, width, height) and fits(label, width, height)
+  expect_in_view_with_river(tab, "Hear the finding", width, height)
+
+  // The count is in the sky, which is the top 76 of the picture's 640 pixels.
+  expect label.y + label.height <= start.y + start.height * 76.0 / 640.0
+  expect not tab.overflows_horizontally(css("html, .prompt, .prompt button"))
+}
+
+test "on a phone, the next pack brings all the lanes back into view" {
+  tab = open_with_races([])
+  tab.resize(360, 700)
+  tab.click("Start the race")
+  call(tab, await_pack(tab))
+  tab.scroll_by(css(".prompt"), 0.0, 400.0)
+  expect river(tab).y < -100.0
+  tab.click("Next pack")
+  wait(500ms)
+  expect river(tab).y > -1.0
+}
+
+test "carrying on brings the lanes back, if the judge scrolled away during the pause" {
+  tab = open_tab("/")
+  tab.resize(390, 800)
+  set_off(tab)
+  tab.press("p")
+  tab.scroll_by(css(".prompt"), 0.0, 600.0)
+  expect river(tab).y < -400.0
+  tab.press("p")
+  expect river(tab).y > -1.0
+}
+
+// With 18 mistakes, the finding is taller than the window.
+test "a card brings the top of its finding into view, or the whole river" {
+  set_time_limit(3m)
+  (width, height) = each((1366, 768), (390, 800), (844, 390))
+  tab = open_with_inquiries([hold_inquiry(:splash, 1, _ => :rival)])
+  tab.resize(width, height)
+  for _ in 0..2 {
+    tab.scroll_by(css(".masthead"), 0.0, 9000.0)
+    tab.click(in_row("Splashes", "See the finding"))
+    expect tab.bounding_box(css(".report")).y > -1.0
+      and fits(tab.bounding_box(css(".report h2")), width, height)
+  }
+
+  for label in ["Hold an inquiry", "Resume inquiry"] {
+    tab.scroll_by(css(".masthead"), 0.0, 9000.0)
+    tab.click(in_row("Leaps", label))
+    expect fits(river(tab), width, height)
+      and fits(tab.bounding_box("Start the heat"), width, height)
+    expect tab.is_focused("Start the heat")
   }
 }
 

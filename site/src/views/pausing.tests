@@ -1,6 +1,6 @@
 // Pauses races and heats on the page.
 import test_tabs { BrowserTab, TestColor, css, in_row, open_blank_tab, open_tab, wait }
-import ../measuring { fits, painted_colors, river }
+import ../measuring { painted_colors }
 import ../playing { await_pack, call, call_packs, count_frames, prompt, set_off, wait_frames }
 import ../samples {
   mixed_race, open_at_heat, open_with_races, save_session, saved_session, six_races, size_inquiry,
@@ -117,23 +117,6 @@ test "two quick clicks on the button itself pause and carry on" {
   expect await_pack(tab).size == 3
 }
 
-test "a phone shows the button with all twelve lanes, and pressing it doesn't move the river" {
-  set_time_limit(3m)
-  (width, height) = each((390, 800), (844, 390), (320, 568), (568, 320), (932, 430))
-  tab = open_with_races([mixed_race])
-  tab.resize(width, height)
-  set_off(tab)
-  (start, button) = (river(tab), tab.bounding_box("Pause"))
-  expect fits(start, width, height) and fits(button, width, height) and not button.overlaps(start)
-
-  for label in ["Pause", "Carry on", "Pause"] {
-    tab.click(label)
-    expect river(tab) == start
-    expect tab.bounding_box(css(".pause")).overlaps(button)
-    expect not tab.overflows_horizontally(css("html, .prompt, .prompt button"))
-  }
-}
-
 fn expect_no_pausing(tab: BrowserTab) {
   before = tab.screen()
   tab.press("p")
@@ -194,17 +177,6 @@ test "P counts once however long it's held, as a capital too, and not with Ctrl"
   expect tab.is_visible("Pause")
   tab.press("shift+p")
   expect tab.is_visible("Carry on")
-}
-
-test "carrying on brings the lanes back, if the judge scrolled away during the pause" {
-  tab = open_tab("/")
-  tab.resize(390, 800)
-  set_off(tab)
-  tab.press("p")
-  tab.scroll_by(css(".prompt"), 0.0, 600.0)
-  expect river(tab).y < -400.0
-  tab.press("p")
-  expect river(tab).y > -1.0
 }
 
 // The first finish runs from frame 86 to 123.

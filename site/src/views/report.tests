@@ -1,5 +1,4 @@
 import test_tabs { BrowserTab, css, in_row, wait }
-import ../measuring { fits, river }
 import ../playing { await_pack, call }
 import ../rules/bias { Cue }
 import ../rules/inquiry { Inquiry }
@@ -146,27 +145,5 @@ test "a finding with 36 mistakes fits a phone, and so does a photo" {
   // A dialog doesn't scroll with the page, so it isn't allowed the pixel that `fits` allows.
   for box in tab.bounding_boxes(css(".photo, .winder, .title")) {
     expect box.y >= 0.0 and box.y + box.height <= F64(height)
-  }
-}
-
-// With 18 mistakes, the finding is taller than the window.
-test "a card brings the top of its finding into view, or the whole river" {
-  set_time_limit(3m)
-  (width, height) = each((1366, 768), (390, 800), (844, 390))
-  tab = open_with_inquiries([hold_inquiry(:splash, 1, _ => :rival)])
-  tab.resize(width, height)
-  for _ in 0..2 {
-    tab.scroll_by(css(".masthead"), 0.0, 9000.0)
-    tab.click(in_row("Splashes", "See the finding"))
-    expect tab.bounding_box(css(".report")).y > -1.0
-      and fits(tab.bounding_box(css(".report h2")), width, height)
-  }
-
-  for label in ["Hold an inquiry", "Resume inquiry"] {
-    tab.scroll_by(css(".masthead"), 0.0, 9000.0)
-    tab.click(in_row("Leaps", label))
-    expect fits(river(tab), width, height)
-      and fits(tab.bounding_box("Start the heat"), width, height)
-    expect tab.is_focused("Start the heat")
   }
 }

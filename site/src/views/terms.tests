@@ -1,6 +1,5 @@
 // Opens inquiries on the page, and judges their heats.
 import test_tabs { BrowserTab, css, in_row, wait }
-import ../measuring { fits, river }
 import ../playing { await_pack, call, call_packs, judge_heat, prompt, stall }
 import ../rules/inquiry { Inquiry }
 import ../rules/judges { hold_inquiry }
@@ -207,24 +206,4 @@ test "heats still count when the browser can't save them" {
   tab.click(in_row("Leaps", hold))
   for _ in 0..2 { judge_heat(tab, "Next heat") }
   expect count(tab) == "Heat 3 of 36"
-}
-
-test "a phone shows all twelve lanes, the count and the button that hands a heat in" {
-  set_time_limit(3m)
-  (width, height) = each((360, 700), (844, 390), (568, 320), (932, 430))
-  tab = open_with_inquiries([size_inquiry(35)])
-  tab.resize(width, height)
-  tab.click(resume)
-  expect tab.texts(css(".banner p")) == ["Heat 36 of 36"] and tab.count(css(".waiting")) == 0
-  banner = tab.bounding_box(css(".banner"))
-  tab.click("Start the heat")
-  start = river(tab)
-  call(tab, await_pack(tab)[..1])
-  (button, label) = (tab.bounding_box("Hear the finding"), tab.bounding_box(css(".heat-count")))
-  expect river(tab) == start and not button.overlaps(start)
-  for box in [banner, start, button, label] { expect fits(box, width, height) }
-
-  // The count is in the sky, which is the top 76 of the picture's 640 pixels.
-  expect label.y + label.height <= start.y + start.height * 76.0 / 640.0
-  expect not tab.overflows_horizontally(css("html, .prompt, .prompt button"))
 }
