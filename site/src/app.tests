@@ -1,6 +1,6 @@
-import test_tabs { BrowserTab, TestColor, css, in_row, wait }
+import test_tabs { BrowserTab, TestColor, css, wait }
 import ./measuring { painted_colors }
-import ./playing { await_pack, call, count_frames, judge_heat, stall, wait_frames }
+import ./playing { await_pack, call, count_frames, wait_frames }
 import ./rules/judges { hold_inquiry }
 import ./samples { mixed_race, open_with_inquiries, open_with_races }
 import ./words
@@ -73,21 +73,6 @@ fn swapped_pairs(called: [Text], truth: [Text]) -> Int {
   swapped
 }
 
-test "the last race leads to the verdict, even if the browser can't save it" {
-  set_time_limit(3m)
-  tab = open_with_races(List.filled(5, mixed_race))
-  tab.set_storage_full(each(false, true))
-  tab.click("Start the race")
-  for button in ["Next pack", "Develop the photo"] {
-    call(tab, await_pack(tab))
-    tab.click(button)
-  }
-
-  expect tab.is_visible("Race 6: official result")
-  tab.click("Hear the verdict")
-  expect tab.has_text(css(".summary"), " of 90 close pairs")
-}
-
 test "clicking about at random breaks nothing" {
   set_time_limit(3m)
   tab = open_with_races([mixed_race])
@@ -103,26 +88,4 @@ test "nor does it among inquiries" {
   ])
   tab.set_frame_rate(25)
   tab.run_random_steps(40)
-}
-
-test "a whole inquiry counts each duel once each way, through a stall, a reload and a trip back" {
-  set_time_limit(8m)
-  tab = open_with_inquiries([])
-  tab.click(in_row("Lanes", "Hold an inquiry"))
-  for number in 1..=36 {
-    if number is 10 | 20 | 30 {
-      tab.click("Start the heat")
-      wait(1600ms)
-      if number == 10 { stall(tab) } else { call(tab, await_pack(tab)[1..]) }
-      if number == 20 { tab.reload() }
-      if number == 30 { tab.visit("/?again") }
-      tab.click("Resume inquiry")
-    }
-
-    expect tab.texts(css(".heat-count")) == ["Heat {number} of 36"]
-    judge_heat(tab, if number < 36 { "Next heat" } else { "Hear the finding" })
-    if number == 30 { tab.back() }
-  }
-
-  expect tab.texts(css(".bar b")) == List.filled(6, "3/6") and tab.count(css(".mistake")) == 18
 }

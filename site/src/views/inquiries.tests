@@ -199,11 +199,24 @@ test "a page that missed its inquiry's end, or a new session, doesn't count its 
   expect tab.is_visible("Race 1 of 6") == before.scorecards.is_empty()
 }
 
-test "heats still count when the browser can't save them" {
-  set_time_limit(120s)
+test "a whole inquiry counts each duel once each way, through a stall, a reload and a trip back" {
+  set_time_limit(8m)
   tab = open_with_inquiries([])
-  tab.set_storage_full(true)
-  tab.click(in_row("Leaps", hold))
-  for _ in 0..2 { judge_heat(tab, "Next heat") }
-  expect count(tab) == "Heat 3 of 36"
+  tab.click(in_row("Lanes", hold))
+  for number in 1..=36 {
+    if number is 10 | 20 | 30 {
+      tab.click("Start the heat")
+      wait(1600ms)
+      if number == 10 { stall(tab) } else { call(tab, await_pack(tab)[1..]) }
+      if number == 20 { tab.reload() }
+      if number == 30 { tab.visit("/?again") }
+      tab.click(resume)
+    }
+
+    expect count(tab) == "Heat {number} of 36"
+    judge_heat(tab, if number < 36 { "Next heat" } else { "Hear the finding" })
+    if number == 30 { tab.back() }
+  }
+
+  expect tab.texts(css(".bar b")) == List.filled(6, "3/6") and tab.count(css(".mistake")) == 18
 }

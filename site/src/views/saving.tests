@@ -1,6 +1,9 @@
-import test_tabs { css, open_blank_tab, open_tab, wait }
-import ../playing { await_pack, call, call_packs, stall }
-import ../samples { mixed_race, open_with_races, save_session, saved_session, six_races }
+// What the page saves, and what it makes of a reload, the Back button, or storage that's full.
+import test_tabs { css, in_row, open_blank_tab, open_tab, wait }
+import ../playing { await_pack, call, call_packs, judge_heat, stall }
+import ../samples {
+  mixed_race, open_with_inquiries, open_with_races, save_session, saved_session, six_races,
+}
 
 with test_tabs
 
@@ -56,6 +59,30 @@ test "a race that the browser couldn't save isn't lost when the next is recorded
 
   scores = tab.texts(css(".race.done b"))
   expect scores.size == 6 and scores[..5] == five_scores
+}
+
+test "the last race leads to the verdict, even if the browser can't save it" {
+  set_time_limit(3m)
+  tab = open_with_races(List.filled(5, mixed_race))
+  tab.set_storage_full(each(false, true))
+  tab.click("Start the race")
+  for button in ["Next pack", "Develop the photo"] {
+    call(tab, await_pack(tab))
+    tab.click(button)
+  }
+
+  expect tab.is_visible("Race 6: official result")
+  tab.click("Hear the verdict")
+  expect tab.has_text(css(".summary"), " of 90 close pairs")
+}
+
+test "heats still count when the browser can't save them" {
+  set_time_limit(120s)
+  tab = open_with_inquiries([])
+  tab.set_storage_full(true)
+  tab.click(in_row("Leaps", "Hold an inquiry"))
+  for _ in 0..2 { judge_heat(tab, "Next heat") }
+  expect tab.texts(css(".heat-count")) == ["Heat 3 of 36"]
 }
 
 test "once storage has room again, the warning goes by itself and both races are saved" {
