@@ -73,14 +73,14 @@ fn swapped_pairs(called: [Text], truth: [Text]) -> Int {
   swapped
 }
 
-test "clicking about at random breaks nothing" {
+test "clicking about at random among races breaks nothing" {
   set_time_limit(3m)
   tab = open_with_races([mixed_race])
   tab.set_frame_rate(10)
   tab.run_random_steps(40)
 }
 
-test "nor does it among inquiries" {
+test "clicking about at random among inquiries breaks nothing" {
   set_time_limit(3m)
   tab = open_with_inquiries([
     hold_inquiry(:size, 1, _ => :rival),

@@ -24,7 +24,7 @@ test "the river is painted afresh after a graphics reset" {
   expect_fresh_picture_after_reset(open_with_races([]))
 }
 
-test "a photo is painted afresh too, whether it's developing or still" {
+test "a photo is painted afresh after a graphics reset, whether it's developing or still" {
   tab = open_with_races([mixed_race])
   tab.click("Review race 1")
   wait(each(500ms, 4s))

@@ -14,7 +14,7 @@ test "a judge who calls all 36 rightly has no clear bias" (cue: Cue, seed: u64) 
   expect finding.verdict() == :unclear and finding.mistakes().is_empty()
 }
 
-test "nor has one who always picks the upper lane" (cue: Cue, seed: u64) {
+test "a judge who always picks the upper lane has no clear bias" (cue: Cue, seed: u64) {
   finding = found(hold_inquiry(cue, seed, heat => heat.duel.upper()))
   expect bars(finding) == "3/6 3/6 3/6 3/6 3/6 3/6"
   expect finding.verdict() == :unclear and finding.mistakes().size == 18

@@ -197,7 +197,7 @@ test "none of 200 packs is spoiled by refreshes that each come up to 2 ms late" 
 type Lateness = Int where 0 <= it <= 2_000
 type Pattern = List<Lateness> where it.size > 0
 
-test "no pattern of such refreshes spoils a pack, at any rate from 60 to 360" (pattern: Pattern) {
+test "refreshes up to 2 ms late never spoil a pack, from 60 to 360 Hz" (pattern: Pattern) {
   set_time_limit(120s)
   rates = List.filled_by(301, i => 60 + i)
   expect rates.filter(rate => {

@@ -44,7 +44,7 @@ const widths = [320, 375, 479, 480, 543, 544, 640, 641, 768, 896, 897, 1100, 192
 const heights = [320, 351, 352, 400, 448, 449, 480, 553, 640, 1100]
 
 // The last pack of race 6 has the longest prompt, beside the widest button.
-test "so has any window from 480 by 320 up, or 320 by 480 up, and the prompt too" {
+test "any window from 480 by 320 up, or 320 by 480 up, shows all twelve lanes and the prompt" {
   set_time_limit(5m)
   windows = widths
     .flat_map(width => heights.map(height => (width, height)))
@@ -124,7 +124,7 @@ test "a sideways phone shows all twelve lanes and the button that hands each pac
   }
 }
 
-test "a phone shows the button with all twelve lanes, and pressing it doesn't move the river" {
+test "a phone shows Pause with all twelve lanes, and pressing it doesn't move the river" {
   set_time_limit(3m)
   (width, height) = each((390, 800), (844, 390), (320, 568), (568, 320), (932, 430))
   tab = open_with_races([mixed_race])
@@ -249,7 +249,7 @@ fn swipe(tab: BrowserTab, pixels: F64) {
   tab.finger_up()
 }
 
-test "nor does a swipe, or turning a phone, in a race or a heat" {
+test "no swipe or turn of a phone takes a lane out of the window, in a race or a heat" {
   set_time_limit(3m)
   (from, to) = each(((390, 800), (390, 800)), ((390, 800), (800, 390)), ((844, 390), (390, 844)))
   tab = if each(false, true) { open_at_heat(5) } else { open_with_races([]) }

@@ -97,7 +97,7 @@ test "a double click on Next pack doesn't pause the pack that follows" {
   expect not tab.bounding_box("Pause").overlaps(next) and await_pack(tab).size == 3
 }
 
-test "nor does one whose first click scrolls Pause under the pointer" {
+test "a double click on Next pack doesn't pause, even if its first click scrolls Pause under it" {
   set_time_limit(120s)
   tab = open_tab("/")
   tab.resize(844, 390)
@@ -110,7 +110,7 @@ test "nor does one whose first click scrolls Pause under the pointer" {
   expect tab.bounding_box("Pause") == pause and await_pack(tab).size == 3
 }
 
-test "two quick clicks on the button itself pause and carry on" {
+test "two quick clicks on Pause itself pause and carry on" {
   tab = open_tab("/")
   set_off(tab)
   tab.double_click("Pause")
@@ -123,7 +123,7 @@ fn expect_no_pausing(tab: BrowserTab) {
   expect tab.count(css(".pause")) == 0 and tab.screen() == before
 }
 
-test "there's no button, and P does nothing, before a race, during a call or on the photos" {
+test "there's no Pause, and P does nothing, before a race, during a call or on the photos" {
   set_time_limit(120s)
   tab = open_with_races([mixed_race])
   tab.click("Review race 1")
@@ -226,7 +226,7 @@ test "a heat that's paused at its finish is rerun at no cost, and the device isn
 }
 
 // The first pack is ashore on frame 180.
-test "once a finish is over, the button stays but stops nothing, and nor does P" {
+test "once a finish is over, Pause stays but stops nothing, and nor does P" {
   set_time_limit(3m)
   (frame, uses_key) = (each(124, 179), each(true, false))
   tab = open_tab("/")
