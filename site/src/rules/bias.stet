@@ -4,7 +4,7 @@
 // in only the second could be a taste for big animals or just a poor eye, and the only way to tell
 // is to compare them with the first.
 import ./animals { Animal }
-import ./one_animal {
+import ./proofs/one_animal {
   Fraction, is_less, lean_in, lean_left_by, least_lean_decides, leaves_least, rests_on, tally,
 }
 import ./scorecard { Pair, Score, score_of }

@@ -4,7 +4,7 @@ import ./animals { Animal }
 import ./bias { Cue, Direction, Verdict }
 import ./duel { Duel, Margin, Side, duel_count, margins }
 import ./inquiry { Inquiry }
-import ./one_animal { leaves_least, rests_on }
+import ./proofs/one_animal { leaves_least, rests_on }
 import ./scorecard { JudgedPack, Pair, Ruling }
 
 // The count may be this far from even before it's a lean.

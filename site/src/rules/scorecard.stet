@@ -5,7 +5,9 @@ import ./animals { Animal }
 import ./call { Call }
 import ./order
 import ./pack { Pack }
-import ./pairing { matches, matches_ignore_order, matches_of_two, twos, twos_count_each_match }
+import ./proofs/pairing {
+  matches, matches_ignore_order, matches_of_two, twos, twos_count_each_match,
+}
 import ./swimmer { Swimmer }
 
 // This is a minute in. No race is a quarter as long.

@@ -1,9 +1,9 @@
 // The rule that a bias can't rest on one animal, worked out afresh from the pairs. None of this
 // runs.
-import ./animals { Animal }
-import ./bias { Cue, Direction, has_more, is_decided }
-import ./scorecard { JudgedPack, Pair, Ruling, Scorecard, pairs_count_each_match }
-import ./session { Session }
+import ../animals { Animal }
+import ../bias { Cue, Direction, has_more, is_decided }
+import ../scorecard { JudgedPack, Pair, Ruling, Scorecard, pairs_count_each_match }
+import ../session { Session }
 
 // A judge whose mistakes all involve one animal is told of no bias.
 pub proof fn one_animals_mistakes_are_no_bias(judged: Session, cue: Cue, animal: Animal) {

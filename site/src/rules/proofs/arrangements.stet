@@ -1,10 +1,10 @@
 // The rule about both arrangements, counted straight from a session's races, so that it holds
 // however the pairs are listed. None of this runs.
-import ./bias { Cue, has_more, is_decided }
+import ../bias { Cue, has_more, is_decided }
+import ../scorecard { JudgedPack, Pair, Scorecard, pairs_count_each_match }
+import ../session { Session }
+import ../swimmer { Swimmer }
 import ./pairing { matches }
-import ./scorecard { JudgedPack, Pair, Scorecard, pairs_count_each_match }
-import ./session { Session }
-import ./swimmer { Swimmer }
 
 pub proof fn verdict_needs_both_arrangements(judged: Session, cue: Cue) {
   claim if judged.pairs() returns _ {
