@@ -1,5 +1,6 @@
 import random
 import ./lineup { draw_race, rounds }
+import ./swimmer { Swimmer }
 
 const smooth = 16_667
 const stutter = 33_333

@@ -6,7 +6,8 @@ import ./bias { Cue, Verdict }
 import ./inquiry { Inquiry }
 import ./lineup { Round, rounds }
 import ./pack { Pack }
-import ./race { Race, has_no_repeats, places_carry_on }
+import ./proofs/places { has_no_repeats, places_carry_on }
+import ./race { Race }
 import ./scorecard { Pair, Scorecard, is_record_of }
 
 pub type Session {
