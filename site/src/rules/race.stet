@@ -1,4 +1,5 @@
 // A race that's under way. Each pack swims in and is called, until all twelve have a place.
+// The claims on Race also cover its methods in race/.
 import ./animals { Animal }
 import ./call { Call, Entry }
 import ./pack { Pack }
@@ -44,13 +45,9 @@ pub type Race {
   }
   claim @stage == :spoiled or @longest_stay < 50_000
   // However a pack came to be called, all of its finish has been shown.
-  claim if @stage == :calling {
-    every swimmer in @packs[@calls.size].swimmers { @playback.frame > swimmer.finish + 3 }
-  }
+  claim if @stage == :calling { is_after_finish(@packs[@calls.size], @playback.frame) }
   // No pause holds a pack still between the end of its finish and the bank.
-  claim if @stage == :paused {
-    any swimmer in @packs[@calls.size].swimmers { @playback.frame <= swimmer.finish + 3 }
-  }
+  claim if @stage == :paused { not is_after_finish(@packs[@calls.size], @playback.frame) }
   // Only the timing of its frames can spoil a race.
   claim every method except [refresh, time_paint] {
     (@stage == :spoiled) == (old @stage == :spoiled)
@@ -90,16 +87,20 @@ pub fn Race.start(edit self) {
 }
 
 fn is_at_finish(pack: Pack, frame: Frame) -> Bool {
-  // Every touch is covered, along with the frames on each side of it.
-  claim every swimmer in pack.swimmers {
-    if swimmer.finish - 10 <= frame <= swimmer.finish + 3 { result }
-  }
-
-  // Open water isn't.
-  claim if every swimmer in pack.swimmers { frame < swimmer.finish - 10 } { not result }
-  claim if every swimmer in pack.swimmers { frame > swimmer.finish + 3 } { not result }
+  // Every touch is covered, along with the frames on each side of it, and open water isn't.
+  claim result == (not is_before_finish(pack, frame) and not is_after_finish(pack, frame))
 
   pack.first_touch() - frames_before_finish <= frame <= end_of_finish(pack)
 }
 
 fn end_of_finish(pack: Pack) -> Frame { pack.last_touch() + frames_after_finish }
+
+// The claims say where a finish is by these two, which have their own numbers, so that a slip in
+// the constants above can't change both.
+pub spec fn is_before_finish(pack: Pack, frame: Frame) -> Bool {
+  every swimmer in pack.swimmers { frame < swimmer.finish - 10 }
+}
+
+spec fn is_after_finish(pack: Pack, frame: Frame) -> Bool {
+  every swimmer in pack.swimmers { frame > swimmer.finish + 3 }
+}

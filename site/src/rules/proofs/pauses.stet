@@ -1,6 +1,6 @@
 // What a pause can cost the judge, from stopping to carrying on. None of this runs.
 import ../playback { Microseconds }
-import ../race { Race }
+import ../race { Race, is_before_finish }
 
 // The judge pauses, is away for a while, and carries on. Then the screen refreshes.
 pub proof fn a_pause_costs_only_a_finish(race: Race, away: Microseconds, gap: Microseconds) {
@@ -14,7 +14,7 @@ pub proof fn a_pause_costs_only_a_finish(race: Race, away: Microseconds, gap: Mi
   claim later.packs == race.packs and later.calls == race.calls
 
   // A pause before a finish never costs them the race.
-  spec is_before = every swimmer in race.pack().swimmers { frame < swimmer.finish - 10 }
+  spec is_before = is_before_finish(race.pack(), frame)
   claim if is_before { later.stage == :swimming }
 
   // Nobody is marked on a finish that they stopped to look at.

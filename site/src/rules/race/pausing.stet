@@ -8,10 +8,7 @@ pub fn Race.can_toggle_pause(self) -> Bool {
 
 // Pauses a pack that's swimming, or carries on with one that's paused.
 pub fn Race.toggle_pause(edit self) {
-  spec is_over = every swimmer in (old @pack()).swimmers {
-    old @playback.frame > swimmer.finish + 3
-  }
-
+  spec is_over = old is_after_finish(@pack(), @playback.frame)
   claim identical(self, Race { ..old self, stage: @stage, paused_on: @paused_on })
   claim @stage == match old @stage {
     :swimming if not is_over => :paused

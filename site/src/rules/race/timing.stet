@@ -30,11 +30,6 @@ pub fn Race.refresh(edit self, gap: Microseconds) {
       and @playback.shown_for == if is_held { old @playback.shown_for + gap } else { 0 }
   }
 
-  // A pack isn't called until all of its finish has been shown.
-  claim if was_swimming and @stage is :calling | :finished {
-    every swimmer in (old @pack()).swimmers { @playback.frame > swimmer.finish + 3 }
-  }
-
   // Nobody is marked on a finish that stood still for 25 ms, on a screen that can do much better.
   claim if was_swimming and was_finishing and @stage != :spoiled and longest >= 25_000 {
     every recent in old @playback.gaps + [gap] { 2 * longest < 3 * recent }
