@@ -13,7 +13,8 @@ const slack = 4_000
 // A frame isn't kept for another refresh if that could leave it up this long, which is a drop.
 const overdue_time = 25_000
 
-// So a screen of under 90 a second may set the pace itself.
+// This decides whether a frame that's shown early has to be made up for. A screen of 90 a second or
+// more can do that, by holding later frames for longer. A slower one never could, so it's let off.
 const slowest_paced_refresh = 11_111
 
 // Any refresh may come 2 ms late, and a browser's clock blurs its time a little more.
@@ -29,6 +30,8 @@ pub type Playback {
   // How long that frame had been up at the latest refresh.
   pub readonly shown_for: Microseconds = 0,
   pub readonly gaps: List<Microseconds> = [],
+  // The time that has passed and not yet been paid out in frames. Each refresh adds its gap, up to
+  // a frame's worth, and each new frame takes a frame's worth off. It's negative if that was early.
   owed: Int = 0,
 }
   claim @gaps.size <= remembered_gaps
@@ -61,9 +64,8 @@ pub fn Playback.refresh(edit self, gap: Microseconds) {
   is_due = @owed >= frame_time - slack
   longest_next_gap = max(gap, longest_period(@gaps) + jitter)
   if is_due or @shown_for + longest_next_gap >= overdue_time {
-    // A screen that's fast enough makes up later for showing a frame early.
-    most_debt = if gap <= slowest_paced_refresh + jitter { frame_time } else { 0 }
-    @owed = max(@owed - frame_time, -most_debt)
+    most_ahead = if gap <= slowest_paced_refresh + jitter { frame_time } else { 0 }
+    @owed = max(@owed - frame_time, -most_ahead)
     @frame += 1
     @shown_for = 0
   }
