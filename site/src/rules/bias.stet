@@ -4,9 +4,8 @@
 // in only the second could be a taste for big animals or just a poor eye, and the only way to tell
 // is to compare them with the first.
 import ./animals { Animal }
-import ./proofs/one_animal {
-  Fraction, is_less, lean_in, lean_left_by, least_lean_decides, leaves_least, rests_on, tally,
-}
+import ./proofs/leans { Fraction, is_less, is_won_with, lean_in, tally }
+import ./proofs/one_animal { lean_left_by, least_lean_decides, leaves_least, rests_on }
 import ./scorecard { Pair, Score, score_of }
 import ./swimmer { Swimmer }
 
@@ -47,21 +46,13 @@ pub data Evidence { won: Score, lost: Score }
 
 // A dead heat is neither arrangement, so it's left out.
 pub fn Cue.evidence(self, pairs: [Pair]) -> Evidence {
-  claim result.won == score_of(pairs.filter(pair => is_won_with_more(self, pair)))
-  claim result.lost == score_of(pairs.filter(pair => is_won_with_less(self, pair)))
+  claim result.won == score_of(pairs.filter(pair => is_won_with(:more, self, pair)))
+  claim result.lost == score_of(pairs.filter(pair => is_won_with(:less, self, pair)))
 
   Evidence {
     won: score_of(pairs.filter(pair => pair.margin() > 0 and @winners_excess(pair) > 0)),
     lost: score_of(pairs.filter(pair => pair.margin() > 0 and @winners_excess(pair) < 0)),
   }
-}
-
-spec fn is_won_with_more(cue: Cue, pair: Pair) -> Bool {
-  is_decided(pair) and has_more(cue, pair.earlier.swimmer, pair.later.swimmer)
-}
-
-spec fn is_won_with_less(cue: Cue, pair: Pair) -> Bool {
-  is_decided(pair) and has_more(cue, pair.later.swimmer, pair.earlier.swimmer)
 }
 
 // How much more of the cue the earlier animal has than the later one.
@@ -76,28 +67,14 @@ pub type Verdict = untested | pending | unclear | rests_on(Animal) | favors_more
 // This takes the pairs to be all that there will be. The page asks `Session.verdict`, which waits.
 pub fn Cue.verdict(self, pairs: [Pair]) -> Verdict {
   // A bias is named only after both arrangements have been tested.
-  spec wins = pairs.count(pair => is_won_with_more(self, pair))
-  spec losses = pairs.count(pair => is_won_with_less(self, pair))
+  spec wins = pairs.count(pair => is_won_with(:more, self, pair))
+  spec losses = pairs.count(pair => is_won_with(:less, self, pair))
   claim (result != :untested) == (wins >= 5 and losses >= 5)
 
-  // Nobody is said to favor a kind of animal without having made a mistake in its favor.
-  claim if result == :favors_more {
-    any pair in pairs {
-      not pair.is_right() and has_more(self, pair.later.swimmer, pair.earlier.swimmer)
-    }
-  }
-
-  claim if result == :favors_less {
-    any pair in pairs {
-      not pair.is_right() and has_more(self, pair.earlier.swimmer, pair.later.swimmer)
-    }
-  }
-
-  // Nor unless they were wrong more often when that kind lost than when it won.
-  spec won = score_of(pairs.filter(pair => is_won_with_more(self, pair)))
-  spec lost = score_of(pairs.filter(pair => is_won_with_less(self, pair)))
-  claim if result == :favors_more { lost.wrong() * won.total > won.wrong() * lost.total }
-  claim if result == :favors_less { won.wrong() * lost.total > lost.wrong() * won.total }
+  // Nobody is said to favor a kind of animal unless they were wrong more often when that kind lost
+  // than when it won.
+  claim if result == :favors_more { lean_in(pairs, self, :more).over > 0 }
+  claim if result == :favors_less { lean_in(pairs, self, :less).over > 0 }
 
   // A lean that's beyond chance is named just when it rests on no one animal.
   spec by_rates = @evidence(pairs).verdict()
@@ -164,12 +141,6 @@ fn Cue.lean(self, pairs: [Pair], toward: Direction) -> Lean {
   prove (evidence.lost.total, evidence.lost.wrong()) == tally(pairs, self, :less)
   evidence.lean(toward)
 }
-
-pub spec fn is_decided(pair: Pair) -> Bool {
-  pair.earlier.swimmer.finish < pair.later.swimmer.finish
-}
-
-pub spec fn has_more(cue: Cue, a: Swimmer, b: Swimmer) -> Bool { cue.amount(a) > cue.amount(b) }
 
 // What the two error rates show, whichever animals they come from.
 pub fn Evidence.verdict(self) -> Verdict {

@@ -1,9 +1,10 @@
 // The rule about both arrangements, counted straight from a session's races, so that it holds
 // however the pairs are listed. None of this runs.
-import ../bias { Cue, has_more, is_decided }
+import ../bias { Cue }
 import ../scorecard { JudgedPack, Pair, Scorecard, pairs_count_each_match }
 import ../session { Session }
 import ../swimmer { Swimmer }
+import ./leans { has_more, is_decided }
 import ./pairing { matches }
 
 pub proof fn verdict_needs_both_arrangements(judged: Session, cue: Cue) {

@@ -5,7 +5,8 @@ import ../duel { Duel, Side, is_fair_draw, margins }
 import ../finding { Finding, JudgedHeat, finding_of }
 import ../inquiry { Inquiry }
 import ../scorecard { Pair }
-import ./one_animal { is_in, no_lean_without_mistakes, rests_on, tally }
+import ./leans { tally }
+import ./one_animal { is_in, no_lean_without_mistakes, rests_on }
 
 // Nobody is said to favor a side without five more mistakes for it than against it.
 pub proof fn a_bias_takes_five_mistakes(found: Finding) {

@@ -1,9 +1,10 @@
 // The rule that a bias can't rest on one animal, worked out afresh from the pairs. None of this
 // runs.
 import ../animals { Animal }
-import ../bias { Cue, Direction, has_more, is_decided }
+import ../bias { Cue, Direction }
 import ../scorecard { JudgedPack, Pair, Ruling, Scorecard, pairs_count_each_match }
 import ../session { Session }
+import ./leans { Fraction, is_less, lean_in, tally }
 
 // A judge whose mistakes all involve one animal is told of no bias.
 pub proof fn one_animals_mistakes_are_no_bias(judged: Session, cue: Cue, animal: Animal) {
@@ -111,33 +112,8 @@ pub proof fn least_lean_decides(
   claim if rests_on(other, pairs, cue, toward) { rests_on(least, pairs, cue, toward) }
 }
 
-pub spec data Fraction { over: Int, under: Int }
-
-pub spec fn is_less(a: Fraction, b: Fraction) -> Bool { a.over * b.under < b.over * a.under }
-
 pub spec fn lean_left_by(absent: Animal, pairs: [Pair], cue: Cue, toward: Direction) -> Fraction {
   lean_in(pairs.filter(pair => not is_in(absent, pair)), cue, toward)
-}
-
-// The share that was called wrong when the favored kind lost, less the share when it won.
-pub spec fn lean_in(pairs: [Pair], cue: Cue, toward: Direction) -> Fraction {
-  claim result.under > 0
-
-  (won, wrong_when_won) = tally(pairs, cue, toward)
-  (lost, wrong_when_lost) = tally(pairs, cue, if toward == :more { :less } else { :more })
-  if won == 0 or lost == 0 { return Fraction { over: 0, under: 1 } }
-  Fraction { over: wrong_when_lost * won - wrong_when_won * lost, under: won * lost }
-}
-
-// How many pairs were won by the animal with more of the cue, or less, and how many were mistaken.
-pub spec fn tally(pairs: [Pair], cue: Cue, winner_has: Direction) -> (Int, Int) {
-  won = pairs.filter(pair => is_decided(pair) and is_won_with(winner_has, cue, pair))
-  (won.size, won.count(pair => not pair.is_right()))
-}
-
-spec fn is_won_with(amount: Direction, cue: Cue, pair: Pair) -> Bool {
-  (winner, loser) = (pair.earlier.swimmer, pair.later.swimmer)
-  if amount == :more { has_more(cue, winner, loser) } else { has_more(cue, loser, winner) }
 }
 
 pub spec fn is_in(animal: Animal, pair: Pair) -> Bool {
