@@ -37,9 +37,9 @@ claim before game.save_heat(_, heat) { heat.stage == :finished }
 claim before game.clear_session() { dialog.confirm returned true }
 
 // No view can get a verdict without waiting for the last race, or for an inquiry's last heat.
-claim never uses Cue.verdict except [Session.verdict]
-claim never uses Evidence.verdict except [Session.verdict]
-claim never uses Cue.verdict_on_lean except [Session.verdict, Finding.verdict]
+claim never uses Cue.find_bias except [Session.verdict]
+claim never uses Evidence.test_against_chance except [Session.verdict]
+claim never uses Cue.apply_two_thirds_rule except [Session.verdict, Finding.verdict]
 
 type Shortcut = toggle_pause
 

@@ -5,7 +5,9 @@
 // is to compare them with the first.
 import ./animals { Animal }
 import ./proofs/leans { Fraction, is_less, is_won_with, lean_in, tally }
-import ./proofs/one_animal { lean_left_by, least_lean_decides, leaves_least, rests_on }
+import ./proofs/one_animal {
+  keeps_two_thirds_rule, lean_left_by, least_lean_decides, leaves_least, rests_on,
+}
 import ./scorecard { Pair, Score, score_of }
 import ./swimmer { Swimmer }
 
@@ -65,45 +67,34 @@ pub fn Cue.winners_excess(self, pair: Pair) -> Int {
 pub type Verdict = untested | pending | unclear | rests_on(Animal) | favors_more | favors_less
 
 // This takes the pairs to be all that there will be. The page asks `Session.verdict`, which waits.
-pub fn Cue.verdict(self, pairs: [Pair]) -> Verdict {
+pub fn Cue.find_bias(self, pairs: [Pair]) -> Verdict {
   // A bias is named only after both arrangements have been tested.
   spec wins = pairs.count(pair => is_won_with(:more, self, pair))
   spec losses = pairs.count(pair => is_won_with(:less, self, pair))
   claim (result != :untested) == (wins >= 5 and losses >= 5)
 
-  // Nobody is said to favor a kind of animal unless they were wrong more often when that kind lost
-  // than when it won.
+  // Nobody is said to favor a kind unless they were wrong more often when it lost than when it won.
   claim if result == :favors_more { lean_in(pairs, self, :more).over > 0 }
   claim if result == :favors_less { lean_in(pairs, self, :less).over > 0 }
 
-  // A lean that's beyond chance is named just when it rests on no one animal.
-  spec by_rates = @evidence(pairs).verdict()
-  spec way = if by_rates == :favors_more { Direction.more } else { Direction.less }
-  spec is_fragile = any animal: Animal { rests_on(animal, pairs, self, way) }
-  claim if by_rates is :favors_more | :favors_less and is_fragile {
-    result is :rests_on(_)
-  } else {
-    result == by_rates
+  // A lean is named just when it's beyond chance, and rests on no one animal.
+  claim match @evidence(pairs).test_against_chance() {
+    :too_few_pairs => result == :untested
+    :within_chance => result == :unclear
+    :leans(toward) => keeps_two_thirds_rule(result, pairs, self, toward)
   }
 
-  claim if result is :rests_on(blamed) { leaves_least(blamed, pairs, self, way) }
-
-  found = @evidence(pairs).verdict()
-  match found {
-    :favors_more => @verdict_on_lean(pairs, :more)
-    :favors_less => @verdict_on_lean(pairs, :less)
-    else => found
+  match @evidence(pairs).test_against_chance() {
+    :too_few_pairs => :untested
+    :within_chance => :unclear
+    :leans(toward) => @apply_two_thirds_rule(pairs, toward)
   }
 }
 
 // This is for a lean that's beyond chance. Two thirds of it have to remain, whichever animal is
 // left out.
-pub fn Cue.verdict_on_lean(self, pairs: [Pair], toward: Direction) -> Verdict {
-  claim if any animal: Animal { rests_on(animal, pairs, self, toward) } {
-    result is :rests_on(blamed) and leaves_least(blamed, pairs, self, toward)
-  } else {
-    result == if toward == :more { :favors_more } else { :favors_less }
-  }
+pub fn Cue.apply_two_thirds_rule(self, pairs: [Pair], toward: Direction) -> Verdict {
+  claim keeps_two_thirds_rule(result, pairs, self, toward)
 
   // It's enough to try the animal that leaves the least.
   (animal, left) = @least_lean(pairs, toward)
@@ -143,12 +134,14 @@ fn Cue.lean(self, pairs: [Pair], toward: Direction) -> Lean {
 }
 
 // What the two error rates show, whichever animals they come from.
-pub fn Evidence.verdict(self) -> Verdict {
-  if min(@won.total, @lost.total) < fewest_tests { return :untested }
-  if not @is_beyond_chance() { return :unclear }
+pub type Reading = too_few_pairs | within_chance | leans(Direction)
+
+pub fn Evidence.test_against_chance(self) -> Reading {
+  if min(@won.total, @lost.total) < fewest_tests { return :too_few_pairs }
+  if not @is_beyond_chance() { return :within_chance }
 
   lean = @lean(:more).numerator
-  if lean > 0 { :favors_more } else if lean < 0 { :favors_less } else { :unclear }
+  if lean > 0 { :leans(:more) } else if lean < 0 { :leans(:less) } else { :within_chance }
 }
 
 // This is the two-proportion z-test.

@@ -28,16 +28,16 @@ fn big_called_first(count: Size, small_finish: Int) -> List<Pair> {
 
 test "no number of mistakes names a bias until the other arrangement is tested too" {
   mistakes = big_called_first(50, 99)
-  expect Cue.size.verdict([]) == :untested
-  expect Cue.size.verdict(mistakes) == :untested
-  expect Cue.size.verdict(mistakes + big_called_first(50, 100)) == :untested
-  expect Cue.size.verdict(mistakes + big_called_first(4, 101)) == :untested
-  expect Cue.size.verdict(mistakes + big_called_first(5, 101)) == :favors_more
+  expect Cue.size.find_bias([]) == :untested
+  expect Cue.size.find_bias(mistakes) == :untested
+  expect Cue.size.find_bias(mistakes + big_called_first(50, 100)) == :untested
+  expect Cue.size.find_bias(mistakes + big_called_first(4, 101)) == :untested
+  expect Cue.size.find_bias(mistakes + big_called_first(5, 101)) == :favors_more
 }
 
 test "a pair tests only the cues in which its animals differ" {
   pairs = big_called_first(6, 99) + big_called_first(7, 101)
-  expect Cue.all.map(cue => cue.verdict(pairs))
+  expect Cue.all.map(cue => cue.find_bias(pairs))
     == [:favors_more, :untested, :favors_less, :untested]
   expect Cue.size.evidence(pairs)
     == Evidence { won: Score { right: 7, total: 7 }, lost: Score { right: 0, total: 6 } }
@@ -54,7 +54,7 @@ test "a judge who's as wrong one way as the other has no bias" {
     lost: Score { right: right * 4, total: 40 },
   }
 
-  expect evidence.verdict() == :unclear
+  expect evidence.test_against_chance() == :within_chance
 }
 
 // Some pairs with the same winner and loser, of which the judge called some right and some wrong.
@@ -71,14 +71,14 @@ fn beat(winner: Animal, loser: Animal, right: Size = 0, wrong: Size = 0) -> List
 test "an animal that's in every pair of one arrangement leaves no lean, though it's in no mistake" {
   mistakes = beat(:rat, :ox, wrong: 5) + beat(:snake, :tiger, wrong: 5)
   pigs_wins = beat(:pig, :rat, right: 5) + beat(:pig, :snake, right: 5)
-  expect Cue.size.verdict(mistakes + pigs_wins) == :rests_on(:pig)
-  expect Cue.size.verdict(mistakes + pigs_wins + beat(:horse, :goat, right: 1)) == :favors_more
+  expect Cue.size.find_bias(mistakes + pigs_wins) == :rests_on(:pig)
+  expect Cue.size.find_bias(mistakes + pigs_wins + beat(:horse, :goat, right: 1)) == :favors_more
 }
 
 test "of two animals that leave the same lean, the first in the zodiac is named" {
   fair = beat(:ox, :rat, right: 15) + beat(:tiger, :goat, right: 15) + beat(:rat, :ox, right: 5)
-  expect Cue.size.verdict(fair + beat(:pig, :horse, wrong: 10)) == :rests_on(:horse)
-  expect Cue.size.verdict(fair + beat(:snake, :horse, wrong: 10)) == :rests_on(:snake)
+  expect Cue.size.find_bias(fair + beat(:pig, :horse, wrong: 10)) == :rests_on(:horse)
+  expect Cue.size.find_bias(fair + beat(:snake, :horse, wrong: 10)) == :rests_on(:snake)
 }
 
 test "a lean that turns the other way is less than none" {
@@ -88,7 +88,7 @@ test "a lean that turns the other way is less than none" {
     + beat(:dog, :tiger, wrong: 10)
     + beat(:dog, :horse, wrong: 10)
     + beat(:rat, :pig, right: 2)
-  expect Cue.size.verdict(pairs) == :rests_on(:dog)
+  expect Cue.size.find_bias(pairs) == :rests_on(:dog)
 }
 
 // A slow model of a lean, in floating point. `sign` is 1 for more of the cue, and -1 for less.
@@ -110,8 +110,12 @@ fn model_lean(pairs: [Pair], cue: Cue, sign: Int, absent: Animal?) -> F64 {
 }
 
 fn model_verdict(pairs: [Pair], cue: Cue) -> Verdict {
-  found = cue.evidence(pairs).verdict()
-  if found is :untested | :unclear { return found }
+  found: Verdict = match cue.evidence(pairs).test_against_chance() {
+    :too_few_pairs => return :untested
+    :within_chance => return :unclear
+    :leans(:more) => :favors_more
+    :leans(:less) => :favors_less
+  }
 
   // Leans that differ at all, over a session's 102 pairs, differ by more than this.
   rounding = 1e-12

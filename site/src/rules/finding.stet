@@ -1,10 +1,9 @@
 // What a finished inquiry shows. The suspect won 18 of the 36 heats, so a fair judge picks it about
 // 18 times, however poor their eye.
-import ./animals { Animal }
 import ./bias { Cue, Direction, Verdict }
 import ./duel { Duel, Margin, Side, duel_count, margins }
 import ./inquiry { Inquiry }
-import ./proofs/one_animal { leaves_least, rests_on }
+import ./proofs/one_animal { keeps_two_thirds_rule }
 import ./scorecard { JudgedPack, Pair, Ruling }
 
 // The count may be this far from even before it's a lean.
@@ -73,15 +72,13 @@ pub fn Finding.verdict(self) -> Verdict {
   spec way = if picked > 18 { Direction.more } else { Direction.less }
   claim if 14 <= picked <= 22 {
     result == :unclear
-  } else if any animal: Animal { rests_on(animal, @pairs(), @cue, way) } {
-    result is :rests_on(blamed) and leaves_least(blamed, @pairs(), @cue, way)
   } else {
-    result == if picked > 22 { :favors_more } else { :favors_less }
+    keeps_two_thirds_rule(result, @pairs(), @cue, way)
   }
 
   excess = @suspect_picks() - duel_count
   if excess.abs() <= leeway { return :unclear }
-  @cue.verdict_on_lean(@pairs(), if excess > 0 { :more } else { :less })
+  @cue.apply_two_thirds_rule(@pairs(), if excess > 0 { :more } else { :less })
 }
 
 // This is in tenths of a frame, to the nearest.

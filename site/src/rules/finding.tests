@@ -1,5 +1,6 @@
 import random
 import ../words
+import ./animals { Animal }
 import ./judges { hold_inquiry, pick_for_bars }
 
 fn found(held: Inquiry) -> Finding { finding_of(held) else panic("the inquiry isn't finished") }

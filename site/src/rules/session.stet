@@ -129,9 +129,9 @@ pub fn Session.pairs(self) -> List<Pair> { @scorecards.flat_map(card => card.pai
 pub fn Session.verdict(self, cue: Cue) -> Verdict {
   // Until six races are recorded, the judge is neither accused nor cleared.
   claim if @scorecards.size < 6 { result is :untested | :pending }
-  claim if @scorecards.size >= 6 { result == cue.verdict(@pairs()) and result != :pending }
+  claim if @scorecards.size >= 6 { result == cue.find_bias(@pairs()) and result != :pending }
 
-  found = cue.verdict(@pairs())
+  found = cue.find_bias(@pairs())
   if found == :untested or @next_round() is none { found } else { :pending }
 }
 

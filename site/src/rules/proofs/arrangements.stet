@@ -39,7 +39,7 @@ spec fn wins_in_pairs(pairs: [Pair], is_arranged: fn(Swimmer, Swimmer) -> Bool) 
 proof fn verdict_from_pairs(pairs: [Pair], cue: Cue) {
   spec wins = wins_in_pairs(pairs, (winner, loser) => has_more(cue, winner, loser))
   spec losses = wins_in_pairs(pairs, (winner, loser) => has_more(cue, loser, winner))
-  claim (cue.verdict(pairs) != :untested) == (wins >= 5 and losses >= 5)
+  claim (cue.find_bias(pairs) != :untested) == (wins >= 5 and losses >= 5)
 }
 
 proof fn count_races(cards: [Scorecard], is_arranged: fn(Swimmer, Swimmer) -> Bool) {

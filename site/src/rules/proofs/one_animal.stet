@@ -1,7 +1,7 @@
 // The rule that a bias can't rest on one animal, worked out afresh from the pairs. None of this
 // runs.
 import ../animals { Animal }
-import ../bias { Cue, Direction }
+import ../bias { Cue, Direction, Verdict }
 import ../scorecard { JudgedPack, Pair, Ruling, Scorecard, pairs_count_each_match }
 import ../session { Session }
 import ./leans { Fraction, is_less, lean_in, tally }
@@ -60,7 +60,7 @@ proof fn mistakes_in_pack(animal: Animal, pack: JudgedPack) {
 
 proof fn no_bias_in_pairs(animal: Animal, pairs: [Pair], cue: Cue) {
   require has_every_mistake(animal, pairs)
-  claim cue.verdict(pairs) is not :favors_more | :favors_less
+  claim cue.find_bias(pairs) is not :favors_more | :favors_less
 
   // A bias needs some lean, and without that animal there's none.
   bias_has_a_lean(pairs, cue)
@@ -77,12 +77,22 @@ pub proof fn no_lean_without_mistakes(pairs: [Pair], cue: Cue, toward: Direction
 }
 
 proof fn bias_has_a_lean(pairs: [Pair], cue: Cue) {
-  claim if cue.evidence(pairs).verdict() == :favors_more { lean_in(pairs, cue, :more).over > 0 }
-  claim if cue.evidence(pairs).verdict() == :favors_less { lean_in(pairs, cue, :less).over > 0 }
+  claim if cue.evidence(pairs).test_against_chance() is :leans(toward) {
+    lean_in(pairs, cue, toward).over > 0
+  }
 
   evidence = cue.evidence(pairs)
   prove (evidence.won.total, evidence.won.wrong()) == tally(pairs, cue, :more)
   prove (evidence.lost.total, evidence.lost.wrong()) == tally(pairs, cue, :less)
+}
+
+// A lean is named unless it rests on an animal, and then the one that leaves the least is blamed.
+pub spec fn keeps_two_thirds_rule(found: Verdict, pairs: [Pair], cue: Cue, way: Direction) -> Bool {
+  if any animal: Animal { rests_on(animal, pairs, cue, way) } {
+    found is :rests_on(blamed) and leaves_least(blamed, pairs, cue, way)
+  } else {
+    found == if way == :more { :favors_more } else { :favors_less }
+  }
 }
 
 // Less than two thirds of the lean remains without this animal.
