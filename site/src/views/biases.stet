@@ -69,7 +69,7 @@ view InquiryOffer(cue: Cue) {
   // That alone would show only what's focused.
   fn open() {
     game.open_inquiry(cue)
-    Window.focus(if @found is none { "start" } else { "finding" })
+    Window.focus(if @found is none { "start" } else { "proclamation" })
     Window.scroll_to("desk")
   }
 

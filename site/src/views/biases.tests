@@ -39,7 +39,7 @@ test "each pair is counted under the arrangement that it tested" {
   ]
   expect tab.count(css(".cue h3", text: too_few)) == 4
 
-  bars = tab.bounding_boxes(css(".cue .right"))
+  bars = tab.bounding_boxes(css(".cue .fill"))
   expect (bars[3].width / bars[2].width).is_near(0.6, 0.01)
 }
 

@@ -1,20 +1,5 @@
-.finale {
-  display: grid;
-  align-content: center;
-  align-self: stretch;
-  justify-items: center;
-  gap: 0.7rem;
-  padding: 2rem 1.25rem;
-  border-radius: 14px;
-  background: linear-gradient(#1b5f6d, var(--deep));
-  box-shadow: var(--lift);
-  color: var(--cream);
-  text-align: center;
-}
-
-.finale .eyebrow, .summary b { color: var(--gold) }
-.finale h2 { font-size: clamp(1.7rem, 3.4vw, 2.6rem); line-height: 1.15; outline: none }
-.summary { font: 1.2rem / 1.35 var(--font-heading) }
+.finale { --side-padding: 1.25rem; --heading-size: clamp(1.7rem, 3.4vw, 2.6rem) }
+.summary b { color: var(--gold) }
 
 .calendar {
   --portrait-size: clamp(2.6rem, 7vw, 4.5rem);

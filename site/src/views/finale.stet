@@ -5,27 +5,25 @@ import ../rules/lineup { rounds }
 import ../rules/scorecard { Scorecard, score_of }
 import ../words
 import ./portrait { Portrait }
+import ./proclamation { Proclamation }
 import ./score_bar { ScoreBar }
 
 pub view Finale() {
   live score = score_of(game.judged.pairs())
   live favorites = Cue.all.filter_map(cue => words.favorite(cue, game.judged.verdict(cue)))
+  live heading = if @favorites.is_empty() {
+    "No bias was found in you."
+  } else {
+    "You favor {words.listed(@favorites)}."
+  }
 
-  <section class="finale dark">
-    <p class="eyebrow">"The Jade Emperor's verdict"</p>
-    <h2 tabindex="-1" autofocus>
-      if @favorites.is_empty() {
-        "No bias was found in you."
-      } else {
-        "You favor {words.listed(@favorites)}."
-      }
-    </h2>
+  <Proclamation class="finale" occasion="The Jade Emperor's verdict" heading={@heading}>
     <p class="summary">
       "You called {@score.right} of {@score.total} close pairs right, and are hereby named "
       <b>{words.honor(@score)}</b> "."
     </p>
     if game.judged.scorecards.last() is some(card) { <Calendar card={card}/> }
-  </section>
+  </Proclamation>
   <Rounds/>
 }
 

@@ -1,20 +1,4 @@
-.report {
-  display: grid;
-  align-content: center;
-  align-self: stretch;
-  justify-items: center;
-  gap: 0.7rem;
-  padding: 2rem 1rem;
-  border-radius: 14px;
-  background: linear-gradient(#1b5f6d, var(--deep));
-  box-shadow: var(--lift);
-  color: var(--cream);
-  text-align: center;
-}
-
-.report .eyebrow { color: var(--gold) }
-.report h2 { font-size: clamp(1.6rem, 3vw, 2.2rem); line-height: 1.15; outline: none }
-.summary { font: 1.2rem / 1.35 var(--font-heading) }
+.report { --side-padding: 1rem; --heading-size: clamp(1.6rem, 3vw, 2.2rem) }
 
 .mistakes { margin-top: 0.5rem; padding: 0; font: 1.05rem / 1.3 var(--font-heading); list-style: none }
 .mistakes li { display: flex; align-items: center; gap: 0.5rem; margin: 0 }
@@ -53,6 +37,4 @@
 .title button { flex: none; background: var(--cream); color: var(--ink) }
 
 .bars { display: flex; flex-direction: column; gap: 1.1rem }
-.bar { display: grid; grid-template-columns: 1fr auto; gap: 0.25rem 0.5rem }
-.track { grid-column: 1 / -1; overflow: hidden; height: 0.6rem; border-radius: 1rem; background: var(--paper) }
-.picked { height: 100%; background: light-dark(#b9860b, var(--gold)) }
+.bar { --fill: light-dark(#b9860b, var(--gold)) }

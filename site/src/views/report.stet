@@ -6,19 +6,23 @@ import ../rules/finding { Finding, JudgedHeat }
 import ../rules/scorecard { Scorecard }
 import ../words
 import ./darkroom { Darkroom }
+import ./meter { Meter }
+import ./proclamation { Proclamation }
 import ./review { Lures }
 import ./terms { LeaveButton }
 
 pub view Report(found: Finding) {
-  <section class="report dark">
-    <p class="eyebrow">"Inquiry: {words.cue_title(found.cue)}"</p>
-    <h2 id="finding" tabindex="-1" autofocus>{words.describe_finding(found)}</h2>
+  <Proclamation
+    class="report"
+    occasion="Inquiry: {words.cue_title(found.cue)}"
+    heading={words.describe_finding(found)}
+  >
     if words.reason(found.verdict()) is some(reason) { <p class="summary">{reason}</p> }
     <p class="summary">
       "You picked the {words.suspect(found.cue)} in {found.suspect_picks()} of {found.heats.size} heats. It won {duel_count}."
     </p>
     <MistakenHeats heats={found.mistakes()}/>
-  </section>
+  </Proclamation>
   <Bars found={found}/>
 }
 
@@ -59,16 +63,9 @@ view Bars(found: Finding) {
   <section class="panel bars">
     <h2>"How often you picked the {words.suspect(found.cue)}"</h2>
     for i, bar in found.bars() key i {
-      <div class="bar">
-        <span>
-          "When it {if bar.winner == :suspect { "won" } else { "lost" }} by {words.frames(bar.margin)}"
-        </span>
-        " "
-        <b>"{bar.picked}/{bar.total}"</b>
-        <div class="track">
-          <div class="picked" style.width="{100 * bar.picked / bar.total}%"></div>
-        </div>
-      </div>
+      <Meter class="bar" part={bar.picked} whole={bar.total} figure="{bar.picked}/{bar.total}">
+        "When it {if bar.winner == :suspect { "won" } else { "lost" }} by {words.frames(bar.margin)}"
+      </Meter>
     }
     <LeaveButton/>
   </section>

@@ -93,7 +93,7 @@ test "the finding has six bars, and each mistaken heat opens its photo" {
     "When it won by 5 frames 6/6", "When it won by 3 frames 6/6", "When it won by 1 frame 5/6",
     "When it lost by 1 frame 4/6", "When it lost by 3 frames 3/6", "When it lost by 5 frames 1/6",
   ]
-  widths = tab.bounding_boxes(css(".picked")).map(box => box.width)
+  widths = tab.bounding_boxes(css(".bar .fill")).map(box => box.width)
   expect (widths[4] / widths[0]).is_near(0.5, 0.01)
 
   mistake = "Dog beat Pig by 5 frames. You gave it to Pig."
