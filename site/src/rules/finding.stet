@@ -4,7 +4,7 @@ import ./bias { Cue, Direction, Verdict }
 import ./duel { Duel, Margin, Side, duel_count, margins }
 import ./inquiry { Inquiry }
 import ./proofs/one_animal { keeps_two_thirds_rule }
-import ./scorecard { JudgedPack, Pair, Ruling }
+import ./scorecard { Pair, Ruling }
 
 // The count may be this far from even before it's a lean.
 const leeway = 4
@@ -19,10 +19,6 @@ pub fn JudgedHeat.pair(self) -> Pair {
 
   loser: Side = if @winner == :suspect { :rival } else { :suspect }
   Pair { earlier: @ruling(@winner), later: @ruling(loser) }
-}
-
-pub fn JudgedHeat.pack(self) -> JudgedPack {
-  JudgedPack { rulings: Side.all.map(side => @ruling(side)).sorted_by(it => it.swimmer.lane) }
 }
 
 fn JudgedHeat.ruling(self, side: Side) -> Ruling {

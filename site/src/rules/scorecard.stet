@@ -81,9 +81,9 @@ fn JudgedPack.is_ahead_of(self, next: JudgedPack) -> Bool {
   )
 }
 
-pub fn Scorecard.place_of(self, swimmer: Swimmer) -> Int {
-  order.place_of(swimmer, @rulings().map(ruling => ruling.swimmer))
-}
+pub fn Scorecard.field(self) -> List<Swimmer> { @rulings().map(ruling => ruling.swimmer) }
+
+pub fn Scorecard.place_of(self, swimmer: Swimmer) -> Int { order.place_of(swimmer, @field()) }
 
 // The official result goes by the frames on the card.
 pub proof fn official_places_follow_frames(card: Scorecard, a: Ruling, b: Ruling) {

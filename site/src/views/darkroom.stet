@@ -3,15 +3,16 @@ import browser
 import icons { Icon }
 import ../art/photo { Photo }
 import ../rules/film { Film }
+import ../rules/order
 import ../rules/pack { Pack }
-import ../rules/scorecard { Scorecard }
-import ../rules/swimmer { Frame }
+import ../rules/swimmer { Frame, Swimmer }
 import ../words { ordinal }
 
 const slice_time = 35ms
 
-// Give this a `key`, so that it starts over for another pack.
-pub view Darkroom(card: Scorecard, pack: Pack) {
+// Places are out of `field`, which is everyone in the race or heat. Give this a `key`, so that it
+// starts over for another pack.
+pub view Darkroom(pack: Pack, field: [Swimmer]) {
   live strip = Film(pack)
   var now: Frame = Film(pack).first
   var picture: Photo? = none
@@ -56,7 +57,7 @@ pub view Darkroom(card: Scorecard, pack: Pack) {
     <canvas role="img" aria-label="The photo finish" on.mount={develop(element)}></canvas>
     <Captions/>
     <Ruler strip={@strip} now={@now}/>
-    <Labels card={card} pack={pack} now={@now}/>
+    <Labels pack={pack} field={field} now={@now}/>
     if @now == @strip.last() { <WindBackHint/> }
   </div>
   <div class="winder">
@@ -101,7 +102,7 @@ view Ruler(strip: Film, now: Frame) {
 }
 
 // A swimmer's place appears on the frame of its touch, and then travels with its nose.
-view Labels(card: Scorecard, pack: Pack, now: Frame) {
+view Labels(pack: Pack, field: [Swimmer], now: Frame) {
   for row, swimmer in pack.swimmers {
     <div class="labels" style.top="{100.0 * photo.row_level(pack, row) / photo.height}%">
       <span class="entrant" class.gone={now > swimmer.finish + 24}>
@@ -112,7 +113,7 @@ view Labels(card: Scorecard, pack: Pack, now: Frame) {
           class="touch"
           style.left="{100.0 * photo.slice_edge(swimmer.finish, now) / photo.width}%"
         >
-          <b>{ordinal(card.place_of(swimmer))}</b>" "<small>"frame {swimmer.finish}"</small>
+          <b>{ordinal(order.place_of(swimmer, field))}</b>" "<small>"frame {swimmer.finish}"</small>
         </span>
       }
     </div>

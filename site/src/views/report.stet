@@ -3,7 +3,6 @@ import icons { Icon }
 import widgets/dialog
 import ../rules/duel { duel_count }
 import ../rules/finding { Finding, JudgedHeat }
-import ../rules/scorecard { Scorecard }
 import ../words
 import ./darkroom { Darkroom }
 import ./meter { Meter }
@@ -48,14 +47,14 @@ view MistakenHeats(heats: [JudgedHeat]) {
 }
 
 view HeatPhoto(heat: JudgedHeat, on.close) {
-  live judged = heat.pack()
+  live pack = heat.duel.heat(heat.winner)
 
   <dialog.Dialog class="heat-photo" aria-label="Photo finish" on.close={on.close()}>
     <div class="title">
       <p>{words.describe_mistake(heat.pair())}</p>
       <button class="small" on.click={on.close()}>"Close"</button>
     </div>
-    <Darkroom card={Scorecard { packs: [@judged] }} pack={@judged.pack()}/>
+    <Darkroom pack={@pack} field={@pack.swimmers}/>
   </dialog.Dialog>
 }
 

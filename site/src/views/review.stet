@@ -28,7 +28,7 @@ pub view Review(card: Scorecard) {
     </tabs.Tabs>
     <tabs.Panel id="packs" class="pack">
       if card.packs.get(@selected) is some(pack) {
-        <Darkroom key={@selected} card={card} pack={pack.pack()}/>
+        <Darkroom key={@selected} pack={pack.pack()} field={card.field()}/>
         <Mistakes pack={pack}/>
       }
     </tabs.Panel>
