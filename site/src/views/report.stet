@@ -5,10 +5,10 @@ import ../rules/duel { duel_count }
 import ../rules/finding { Finding, JudgedHeat }
 import ../words
 import ./darkroom { Darkroom }
+import ./leave_button { LeaveButton }
+import ./lures { Lures }
 import ./meter { Meter }
 import ./proclamation { Proclamation }
-import ./review { Lures }
-import ./terms { LeaveButton }
 
 pub view Report(found: Finding) {
   <Proclamation

@@ -18,12 +18,3 @@
 
 .mistakes { display: grid; gap: 0.3rem; padding: 0.3rem 1rem 1rem; list-style: none }
 .mistakes li { margin: 0; font: 1.05rem / 1.4 var(--font-heading) }
-
-.lure {
-  padding: 0.1rem 0.5rem;
-  border: 1px solid currentColor;
-  border-radius: 1rem;
-  color: var(--gold);
-  font: 0.75rem var(--font-sans);
-  white-space: nowrap;
-}

@@ -1,8 +1,9 @@
 // The photo finishes of a race that's been judged.
 import widgets/tabs
-import ../rules/scorecard { JudgedPack, Pair, Scorecard, score_of }
+import ../rules/scorecard { JudgedPack, Scorecard, score_of }
 import ../words
 import ./darkroom { Darkroom }
+import ./lures { Lures }
 
 pub view Review(card: Scorecard) {
   // It opens on the first pack that the judge got wrong.
@@ -52,8 +53,4 @@ view Mistakes(pack: JudgedPack) {
       </li>
     }
   </ul>
-}
-
-pub view Lures(pair: Pair) {
-  for lure in words.lures(pair) { " " <span class="lure">{lure}</span> }
 }

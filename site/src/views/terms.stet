@@ -1,10 +1,9 @@
 // This stands beside the river during an inquiry. It's told nothing about the judge's picks.
-import icons { Icon }
-import ../game
 import ../rules/bias { Cue }
 import ../rules/duel { duel_count }
 import ../rules/inquiry { heat_count }
 import ../words
+import ./leave_button { LeaveButton }
 
 pub view Terms(cue: Cue) {
   <section class="panel terms">
@@ -21,10 +20,4 @@ pub view Terms(cue: Cue) {
     </p>
     <LeaveButton/>
   </section>
-}
-
-pub view LeaveButton() {
-  <button class="leave" disabled={game.is_racing} on.click={game.leave_inquiry()}>
-    <Icon name={icons.arrow_left}/>"Back to the verdict"
-  </button>
 }

@@ -1,0 +1,1 @@
+.leave { min-height: 2.75rem; margin-top: auto }
