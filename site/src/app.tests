@@ -1,11 +1,22 @@
-import test_tabs { BrowserTab, TestColor, css, wait }
+import test_tabs { BrowserTab, TestColor, css, open_tab, wait }
 import ./measuring { painted_colors }
-import ./playing { await_pack, call, count_frames, wait_frames }
+import ./playing { await_pack, call, call_packs, count_frames, wait_frames }
 import ./rules/judges { hold_inquiry }
 import ./samples { mixed_race, open_with_inquiries, open_with_races }
 import ./words
 
 with test_tabs
+
+// README.md shows this, so change it if the answers change.
+test "a judge who calls race 1 from the top lane down gets README.md's score and mistake" {
+  set_time_limit(3m)
+  tab = open_tab("/")
+  tab.click("Start the race")
+  call_packs(tab, 4)
+  expect tab.texts(css(".result h2")) == ["7 of 12 close pairs right"]
+  expect tab.texts(css(".mistakes li"))
+    == ["✗ Rabbit beat Monkey by 12 frames. You gave it to Monkey. bigger"]
+}
 
 test "every screen fits a phone" {
   races = each(0, 1, 6)
